@@ -7,7 +7,9 @@ pub type Answer = unknown | like | tired | dislike
 pub data Tally { unknown: Size = 0, like: Size = 0, tired: Size = 0, dislike: Size = 0 }
 
 pub fn Tally.of(answers: [Answer]) -> Tally {
-  claim every kind: Answer { result.count(kind) == answers.count(answer => answer == kind) }
+  claim every kind: Answer {
+    result.count(kind) == answers.count(answer => answer == kind)
+  }
 
   var tally = Tally {}
   for answer in answers {
@@ -38,9 +40,7 @@ pub fn Tally.answered(self) -> Int { @known() + @unknown }
 pub fn Tally.percent_known(self) -> Int? { percent(@known(), @answered()) }
 
 // The share who hold this opinion among those who know the song, or none if nobody knows it.
-pub fn Tally.percent_of_known(self, opinion: Answer) -> Int? {
-  percent(@count(opinion), @known())
-}
+pub fn Tally.percent_of_known(self, opinion: Answer) -> Int? { percent(@count(opinion), @known()) }
 
 // This rounds down, so that a figure never seems to reach a threshold that it has just missed.
 pub fn percent(part: Int, whole: Int) -> Int? {

@@ -3,10 +3,14 @@ import server/backend
 import server/http
 import ./account
 import ./account_mail
+import ./closing
+import ./lineup
 import ./people
+import ./planning
 import ./reset
 import ./songs
 import ./state { database }
+import ./weeks
 
 // To keep one user from filling the server, add `calls_per_tenant` (`stet doc OVERLOAD`).
 pub fn config() -> http.Config {
@@ -18,12 +22,16 @@ pub fn config() -> http.Config {
 // A file's add_routes serves its queries and mutations.
 pub fn add(edit router: backend.Router) {
   account.add_routes(edit router)
+  lineup.add_routes(edit router)
   people.add_routes(edit router)
+  planning.add_routes(edit router)
   reset.add_routes(edit router)
   songs.add_routes(edit router)
+  weeks.add_routes(edit router)
   backend.add_sign_out(edit router, database)
   router.background(() => account_mail.send_codes(database))
   router.background(() => account_mail.send_links(database))
+  router.background(() => closing.close_weeks_when_due())
 }
 
 // Says who sent each request.

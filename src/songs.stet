@@ -7,12 +7,16 @@ import ./state { Artist, Song, State, Title }
 
 pub data SongName { title: Title, artist: Artist }
 
-pub data LibrarySong { key id: Text, name: SongName }
+pub data LibrarySong { key id: Text, name: SongName, is_in_lineup: Bool }
 
 pub fn name_of(song: Song) -> SongName { SongName { title: song.title, artist: song.artist } }
 
 export query library(_: Staff, db: State) -> List<LibrarySong> {
-  db.songs.all().map(row => LibrarySong { id: row.key(), name: name_of(row.value()) })
+  db.songs.all().map(row => LibrarySong {
+    id: row.key(),
+    name: name_of(row.value()),
+    is_in_lineup: db.lineup.has(row.key()),
+  })
 }
 
 // Returns the song's id.
@@ -32,6 +36,11 @@ export mutation rename(staff: Staff, edit db: State, id: Text, change: Edit<Song
 
 export mutation delete(staff: Staff, edit db: State, id: Text, seen: Seen<SongName>) {
   seen.check_unchanged(name_of(access.song(db, staff, id)))
+  if db.times_asked(id) > 0 {
+    fail calls.invalid("The panel has been asked about that song, so it stays in the library.")
+  }
+
+  db.lineup.remove(id)
   db.songs.remove(id)
 }
 

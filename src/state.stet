@@ -28,10 +28,37 @@ pub SongIndexes is store.Indexes<Text, Song> {
   fn add_keys(edit self, _id: Text, song: Song) { @name.add_unique(song.name_key()) }
 }
 
-pub type State {
-  pub names: store.Table<Text, UserName> = store.Table(),                           // by user id
-  pub songs: store.Table<Text, Song, store.InMemory, SongIndexes> = store.Table(),  // by id
+// `songs` has ids. `is_closed` is set just after `closes_at`, when the answers are counted.
+pub data Week { songs: List<Text>, opened_at: Moment, closes_at: Moment, is_closed: Bool = false }
+
+pub fn Week.is_open_at(self, now: Moment) -> Bool {
+  // The rules and the code both call this, so only this claim would notice a mistake in it.
+  claim result == not (@is_closed or now >= @closes_at)
+
+  not @is_closed and now < @closes_at
 }
+
+pub data WeekIndexes { closes: store.Due, song: store.Index<Text> }
+
+pub WeekIndexes is store.Indexes<Int, Week> {
+  fn add_keys(edit self, _number: Int, week: Week) {
+    if not week.is_closed { @closes.add(week.closes_at) }
+    for song_id in week.songs { @song.add(song_id) }
+  }
+}
+
+pub type State {
+  pub names: store.Table<Text, UserName> = store.Table(),  // by user id
+  pub songs: store.Table<Text, Song, store.InMemory, SongIndexes> = store.Table(),  // by id
+  pub lineup: store.Table<Text, ()> = store.Table(),  // the ids of the next week's songs
+  pub weeks: store.Table<Int, Week, store.InMemory, WeekIndexes> = store.Table(),  // from 1
+}
+
+// The number of the last week that opened, or 0 if none has.
+pub fn State.latest_week(self) -> Int { @weeks.size() }
+
+// How many weeks have had this song on their list.
+pub fn State.times_asked(self, song_id: Str) -> Int { @weeks.count_by(it => it.song, song_id) }
 
 pub State is store.Tables
 
@@ -55,15 +82,64 @@ pub State is saved_state.Stored {
   // This runs after every change, whichever mutation, job or sign-up made it. If a rule is broken,
   // nothing is saved. Each `proved require` has `stet prove` show that no change can break one.
   fn rules(before: State, after: State, edit tx: saved_state.Tx) {
-    State { names, songs } = after
+    State { names, songs, lineup, weeks } = after
     is_programmer = tx.role >= Role.programmer.rank()
 
     only_own_name = names.all_changes(before.names, (member_id, _, _) => member_id == tx.user_id)
     tx.guard_rule("only a programmer can set someone else's name", only_own_name or is_programmer)
 
     same_songs = songs.all_changes(before.songs, (_, _, _) => false)
+      and lineup.all_changes(before.lineup, (_, _, _) => false)
     kept_songs =
       tx.keeps_rule("only a programmer can change the songs", same_songs or is_programmer)
     proved require kept_songs
+
+    // The server itself closes a week whose deadline has passed.
+    only_expiry = weeks.all_changes(before.weeks, (_, old_week, new_week) => {
+      old_week is some(week)
+        and tx.now >= week.closes_at
+        and new_week == Week { ..week, is_closed: true }
+    })
+
+    tx.guard_rule("only a programmer can open or change a week", only_expiry or is_programmer)
+
+    one_at_a_time = weeks.all_changes(before.weeks, (number, old_week, _) => {
+      old_week is not none or number == 1 or weeks.get(number - 1)?.is_closed == true
+    })
+
+    kept_one_at_a_time = tx.keeps_rule("a week opens after the last has closed", one_at_a_time)
+    proved require kept_one_at_a_time
+
+    same_lists = weeks.all_changes(before.weeks, (_, old_week, new_week) => {
+      old_week is none or new_week?.songs == old_week?.songs
+    })
+
+    kept_lists = tx.keeps_rule("a week's list never changes", same_lists)
+    proved require kept_lists
+
+    stays_closed = weeks.all_changes(before.weeks, (_, old_week, new_week) => {
+      week = old_week else return true
+      week.is_open_at(tx.now) or new_week == Week { ..week, is_closed: true }
+    })
+
+    kept_closed = tx.keeps_rule("a closed week never reopens", stays_closed)
+    proved require kept_closed
+  }
+
+  // These are tested after every change too, and on all the rows when a new release starts.
+  fn invariants(before: State, after: State, edit checks: saved_state.Checks) {
+    State { songs, lineup, weeks, .. } = after
+
+    songs_exist = weeks.all_new_values(
+      before.weeks,
+      week => week.songs,
+      ids => ids.all(id => songs.has(id)),
+    )
+      and lineup.all_changes(before.lineup, (id, _, entry) => entry is none or songs.has(id))
+      and songs.all_changes(before.songs, (id, _, song) => {
+        song is not none or (after.times_asked(id) == 0 and not lineup.has(id))
+      })
+
+    checks.guard_rule("every song on a list is in the library", songs_exist)
   }
 }

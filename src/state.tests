@@ -3,17 +3,25 @@
 
 const midnight = Song { title: "Minuit", artist: "Les Ondes" }
 
+const start = Moment.epoch()
+const deadline = start + 168h
+const open_week = Week { songs: ["minuit"], opened_at: start, closes_at: deadline }
+const closed_week = Week { ..open_week, is_closed: true }
+
+// Week 1 has closed, and week 2 is open.
 fn sample_state() -> State {
   var sample = State {}
   sample.songs.insert("minuit", midnight)
+  sample.weeks.insert(1, closed_week)
+  sample.weeks.insert(2, open_week)
   sample
 }
 
 // Returns whether the rules let this user make the edit. Pia is the programmer.
-fn is_allowed(user_id: Str, make_edit: fn(edit State)) -> Bool {
+fn is_allowed(user_id: Str, now: Moment = start, make_edit: fn(edit State)) -> Bool {
   role = if user_id == "pia" { Role.programmer } else { Role.listener }
   before = sample_state()
-  var after = copy before, tx = saved_state.fake_tx(user_id, Moment.epoch(), role.rank())
+  var after = copy before, tx = saved_state.fake_tx(user_id, now, role.rank())
   make_edit(edit after)
   saved_state.run_rules(before, after, edit tx)
   tx.broken_rule is none
@@ -28,4 +36,44 @@ test "only a programmer can change the songs" {
   renamed = Song { ..midnight, title: "Midi" }
   expect is_allowed("pia", db => db.songs.put("minuit", renamed))
   expect not is_allowed("ann", db => db.songs.put(each("minuit", "midi"), renamed))
+}
+
+test "only a programmer can change the line-up" {
+  expect is_allowed("pia", db => db.lineup.put("minuit", ()))
+  expect not is_allowed("ann", db => db.lineup.put("minuit", ()))
+}
+
+test "only a programmer can close a week early, or move its deadline" {
+  expect is_allowed("pia", db => db.weeks.put(2, closed_week))
+  expect is_allowed("", deadline, db => db.weeks.put(2, closed_week))
+  expect not is_allowed(each("", "ann"), db => db.weeks.put(2, closed_week))
+  expect not is_allowed("ann", db => db.weeks.put(2, Week {
+    ..open_week,
+    closes_at: deadline + 1h,
+  }))
+}
+
+test "a week opens after the last has closed" {
+  expect not is_allowed("pia", db => db.weeks.put(each(3, 4), open_week))
+  expect is_allowed("pia", db => {
+    db.weeks.put(2, closed_week)
+    db.weeks.put(3, open_week)
+  })
+}
+
+test "a week's list never changes" {
+  expect not is_allowed("pia", db => db.weeks.put(2, Week { ..open_week, songs: [] }))
+  expect not is_allowed("pia", db => db.weeks.remove(2))
+}
+
+test "a closed week never reopens, even one that hasn't been counted yet" {
+  extended = Week { ..open_week, closes_at: deadline + 1h }
+  expect not is_allowed("pia", db => db.weeks.put(1, open_week))
+  expect is_allowed("pia", deadline - 1ms, db => db.weeks.put(2, extended))
+  expect not is_allowed("pia", deadline, db => db.weeks.put(2, extended))
+}
+
+test "every song on a list is in the library" {
+  expect not is_allowed("pia", db => db.songs.remove("minuit"))
+  expect not is_allowed("pia", db => db.lineup.put("midi", ()))
 }

@@ -1,0 +1,73 @@
+// How a programmer opens a week, moves its deadline, and closes it.
+import calls { Edit, Seen }
+import time
+import server/backend { Staff, Tx }
+import ../share/limits { max_days_ahead }
+import ./closing
+import ./paris
+import ./state { State, Week }
+
+// A week's number, and its days in Paris.
+pub data WeekDates { key number: Int, first_day: time.Date, last_day: time.Date }
+
+pub fn dates_of(number: Int, week: Week) -> WeekDates {
+  WeekDates { number, first_day: paris.day_of(week.opened_at), last_day: last_day_of(week) }
+}
+
+// A deadline at midnight belongs to the day that ends then.
+fn last_day_of(week: Week) -> time.Date { paris.day_of(max(week.opened_at, week.closes_at - 1ms)) }
+
+// Puts the line-up to the panel. `seen_songs` has the ids that the programmer was shown.
+export mutation open(
+  _: Staff,
+  edit db: State,
+  edit tx: Tx,
+  seen_songs: Seen<List<Text>>,
+  last_day: time.Date,
+) {
+  latest = db.latest_week()
+  if latest > 0 and db.weeks.get(latest)?.is_closed != true {
+    fail calls.invalid("A week is already open. Close it before you open the next.")
+  }
+
+  songs = db.lineup.all().keys()
+  seen_songs.check_unchanged(songs)
+  if songs.is_empty() { fail calls.invalid("Put at least one song in the line-up.") }
+
+  closes_at = deadline(last_day, tx.now)
+  db.weeks.insert(latest + 1, Week { songs, opened_at: tx.now, closes_at })
+}
+
+export mutation set_last_day(
+  _: Staff,
+  edit db: State,
+  edit tx: Tx,
+  number: Int,
+  change: Edit<time.Date>,
+) -> time.Date {
+  week = still_open(db, number, tx.now)
+  last_day = change.over(last_day_of(week))
+  db.weeks.put(number, Week { ..week, closes_at: deadline(last_day, tx.now) })
+  last_day
+}
+
+export mutation close_now(_: Staff, edit db: State, edit tx: Tx, number: Int) {
+  _ = still_open(db, number, tx.now)
+  closing.close(edit db, edit tx, number)
+}
+
+fn still_open(db: State, number: Int, now: Moment) -> Week {
+  week = db.weeks.get(number) else fail calls.not_found("There is no such week.")
+  if not week.is_open_at(now) { fail calls.invalid("That week has already closed.") }
+  week
+}
+
+fn deadline(last_day: time.Date, now: Moment) -> Moment {
+  days_ahead = time.days_between(paris.day_of(now), last_day)
+  if days_ahead < 0 { fail calls.invalid("That day has already passed in Paris.") }
+  if days_ahead > max_days_ahead {
+    fail calls.invalid("Choose a day within the next four weeks.")
+  }
+
+  paris.end_of(last_day)
+}

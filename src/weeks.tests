@@ -1,0 +1,129 @@
+import server/scenarios { TestClient, kill, start, wait }
+import ./account { joined, signed_in }
+import ./lineup
+import ./main { play }
+import ./planning
+import ./songs { SongName, add_song }
+
+with scenarios
+
+// A scene starts on Monday, March 1.
+pub fn march(day: Int) -> time.Date { time.Date.of(2027, 3, day) else panic("that's not in March") }
+
+// Adds the songs to the library and the line-up, and returns their ids.
+pub fn line_up(programmer: TestClient, titles: [Str]) -> List<Text> {
+  ids = titles.map(title => add_song(programmer, title))
+  for id in ids { programmer.send(Server.lineup.set_listed(id, true)) }
+  ids
+}
+
+pub fn open_week(programmer: TestClient, last_day: time.Date = march(7)) {
+  listed = programmer.send(Server.songs.library()).filter(song => song.is_in_lineup)
+  programmer.send(Server.weeks.open(Seen.of(listed.map(song => song.id)), last_day))
+}
+
+fn open_dates(programmer: TestClient) -> WeekDates? {
+  programmer.send(Server.planning.overview()).open_week?.dates
+}
+
+test "a week closes by itself at midnight in Paris, and only then can the next open" {
+  play(() => {
+    admin = signed_in("admin")
+    _ = line_up(admin, ["Minuit"])
+    open_week(admin, march(1))
+    wait(13h + 58m)
+    expect open_dates(admin) == WeekDates { number: 1, first_day: march(1), last_day: march(1) }
+    expect open_week(admin) fails e and e.message.contains("already open")
+
+    wait(3m)
+    expect open_dates(admin) is none
+    open_week(admin)
+    expect open_dates(admin) == WeekDates { number: 2, first_day: march(2), last_day: march(7) }
+  })
+}
+
+test "a week whose deadline passes while the server is down is closed when it starts" {
+  play(() => {
+    admin = signed_in("admin")
+    _ = line_up(admin, ["Minuit"])
+    open_week(admin, march(1))
+    kill()
+    wait(15h)
+    start([])
+    extending = Server.weeks.set_last_day(1, Edit.of(march(1), march(7)))
+    expect admin.send(extending) fails e and e.message == "That week has already closed."
+    wait(5s)
+    expect open_dates(admin) is none
+  })
+}
+
+test "a deadline can be moved, but not into the past or the far future" {
+  play(() => {
+    admin = signed_in("admin")
+    _ = line_up(admin, ["Minuit"])
+    (yesterday, far) =
+      (paris.days_after(march(1), -1), time.Date { year: 9999, month: 12, day: 31 })
+    expect open_week(admin, yesterday) fails e and e.message.contains("already passed")
+    open_week(admin, march(1))
+    for wrong in [yesterday, march(30), far] {
+      moving = Server.weeks.set_last_day(1, Edit.of(march(1), wrong))
+      expect admin.send(moving) fails e and e.kind is :invalid
+    }
+
+    _ = admin.send(Server.weeks.set_last_day(1, Edit.of(march(1), march(29))))
+    wait(15h)
+    expect open_dates(admin)?.last_day == march(29)
+  })
+}
+
+test "a screen that's out of date can't open a changed line-up, or close the next week" {
+  play(() => {
+    admin = signed_in("admin")
+    expect open_week(admin) fails e and e.message.contains("at least one song")
+    seen = line_up(admin, ["Minuit"])
+    _ = line_up(admin, ["Aube"])
+    expect admin.send(Server.weeks.open(Seen.of(seen), march(7))) fails e
+      and e.code == "changed_elsewhere"
+
+    open_week(admin)
+    admin.send(Server.weeks.close_now(1))
+    open_week(admin)
+    expect admin.send(Server.weeks.close_now(1)) fails e and e.message.contains("already closed")
+    expect open_dates(admin)?.number == 2
+  })
+}
+
+test "the line-up holds forty songs" {
+  play(() => {
+    admin = signed_in("admin")
+    for number in 1..=40 { _ = line_up(admin, ["Song {number}"]) }
+    expect line_up(admin, ["One more"]) fails e and e.message.contains("full at 40 songs")
+  })
+}
+
+test "a song can be deleted from the line-up, but not once the panel has been asked about it" {
+  play(() => {
+    admin = signed_in("admin")
+    ids = line_up(admin, ["Minuit", "Aube"])
+    admin.send(Server.songs.delete(ids[0], Seen.of(SongName {
+      title: "Minuit",
+      artist: "Les Ondes",
+    })))
+
+    open_week(admin)
+    expect admin.send(Server.planning.overview()).open_week?.song_count == 1
+    dawn = Seen.of(SongName { title: "Aube", artist: "Les Ondes" })
+    expect admin.send(Server.songs.delete(ids[1], dawn)) fails e and e.kind is :invalid
+  })
+}
+
+test "a listener can't touch the line-up or a week" {
+  play(() => {
+    (admin, ann) = (signed_in("admin"), joined("ann"))
+    ids = line_up(admin, ["Minuit"])
+    expect ann.send(Server.lineup.set_listed(ids[0], false)) fails e and e.kind is :forbidden
+    expect ann.send(Server.weeks.open(Seen.of(ids), march(7))) fails e and e.kind is :forbidden
+    open_week(admin)
+    expect ann.send(Server.weeks.close_now(1)) fails e and e.kind is :forbidden
+  })
+}
