@@ -1,9 +1,32 @@
-// Who may see what. Queries and mutations get their rows from these functions, and don't test the
-// user themselves. One that takes `Staff` can only be called for a programmer.
+// Who may see and do what. Queries and mutations get their rows from these functions, and don't
+// test the user themselves. One that takes `Staff` can only be called for a programmer.
 import calls
-import server/backend { Staff }
-import ./state { Song, State }
+import server/backend { Staff, Tx, User }
+import server/private_rows { Private }
+import ./roles { Role }
+import ./state { Ballot, Song, State }
 
 pub fn song(db: State, _programmer: Staff, id: Str) -> Song {
   db.songs.get(id) else fail calls.not_found("That song isn't in the library.")
+}
+
+// Programmers have seen the results, and act on them, so their own answers would skew the advice.
+pub fn check_on_panel(tx: Tx) {
+  if tx.role >= Role.programmer.rank() {
+    fail calls.forbidden("Only listeners answer. Programmers read the results.")
+  }
+}
+
+// This is the only way for a query to look inside a ballot. It gives none for someone else's.
+pub fn own(user: User, stored: Private<Ballot>) -> read Ballot? {
+  from stored
+  claim (result is not none) == (stored.owner == user.id)
+
+  stored.read(private_rows.read_as(user.id))
+}
+
+// The user's answers in one week, which may be none at all.
+pub fn own_ballot(db: State, user: User, week: Int) -> Ballot {
+  stored = db.ballots.get((week, user.id)) else return Ballot {}
+  own(user, stored) else panic("a ballot is saved under its owner's id")
 }

@@ -1,15 +1,20 @@
+import calls { Seen }
 import server/access_test { Customer }
-import server/scenarios { anonymous }
+import server/scenarios { TestClient, anonymous }
 import server/two_worlds
 import ./account { joined, signed_in }
 import ./main { play }
 import ./people { invited }
+import ./songs { add_song }
+import ./weeks { line_up, march, open_week }
+import ./answering
+import ./reset
 
 // This fails if a user can see or change what's another's, or use what's only for staff. It finds
 // each export by itself, so only what the app is meant to share is listed here.
 test "each route keeps users apart" with scenarios {
   set_time_limit(5m)
-  access_test.run(play, set_up_users, [
+  access_test.run(play_with_open_week, set_up_users, [
     :shared("/_calls/account/join"),
     :shared("/_calls/reset/*"),
   ])
@@ -27,7 +32,32 @@ test "only staff can tell what a member's email address is" with scenarios {
       () => admin.post_call(Server.people.invite("Ann", "ann@example.com", :listener)),
       () => admin.post_call(Server.people.invite("Ann", "amy@example.com", :listener)),
     )
+    make_remaining_calls([bo, anonymous()])
   })
+}
+
+test "while a week is open, nobody else can tell what a listener has answered" with scenarios {
+  set_time_limit(5m)
+  two_worlds.run(play, worlds => {
+    (admin, ann, bo) = (signed_in("admin"), joined("ann"), joined("bo"))
+    song = line_up(admin, ["Minuit"])[0]
+    open_week(admin)
+    _ = worlds.secretly_either(
+      owner: ann,
+      outsiders: [admin, bo, anonymous()],
+      () => ann.post_call(Server.answering.set(song, 1, :like)),
+      () => ann.post_call(Server.answering.set(song, 1, :dislike)),
+    )
+    make_remaining_calls([admin, bo, anonymous()])
+  })
+}
+
+// two_worlds makes every other call by itself, but can't make up the arguments of these.
+fn make_remaining_calls(outsiders: [TestClient]) {
+  for outsider in outsiders {
+    _ = outsider.post_call(Server.weeks.open(Seen.of([]), march(7)))
+    _ = outsider.post_call(Server.reset.set_password("a-guess", "a-password"))
+  }
 }
 
 // List what a lower role may use after `except`, so that a route that's added later is refused too.
@@ -36,6 +66,15 @@ const only_for_admins = """
   /_calls/people/set_disabled
   """
 
+fn play_with_open_week(scene: fn()) {
+  play(() => {
+    admin = signed_in("admin")
+    _ = line_up(admin, ["Minuit"])
+    open_week(admin)
+    scene()
+  })
+}
+
 // This is called for each of two users, on one server. If the test can't make an export work, it
 // prints a line to add here, and a release waits for that.
 fn set_up_users(name: Str) -> Customer {
@@ -43,6 +82,11 @@ fn set_up_users(name: Str) -> Customer {
   expect signed_out.post("/_calls/sign_out", "").status() == 204
   ((clerk, _), (leaver, leaver_id)) =
     (invited("clerk-{name}", :programmer), invited("left-{name}", :programmer))
+
+  _ = add_song(leaver, "Song of {name}")
+  song = (admin.send(Server.answering.latest()) else panic("a week is open")).questions[0]
+  user.send(Server.answering.set(song.song_id, 1, :like))
+
   Customer {
     people: [user],
     staff: [copy admin, copy clerk],  // They may see every user's data.

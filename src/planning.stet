@@ -5,7 +5,7 @@ import ./paris
 import ./state { State }
 import ./weeks { WeekDates }
 
-pub data OpenWeek { dates: WeekDates, song_count: Int }
+pub data OpenWeek { dates: WeekDates, song_count: Int, turnout: Int }
 
 pub data Planning { open_week: OpenWeek?, next_number: Int, today: time.Date }
 
@@ -17,5 +17,9 @@ fn open_week(db: State) -> OpenWeek? {
   number = db.latest_week()
   week = try db.weeks.get(number)
   if week.is_closed { return none }
-  OpenWeek { dates: weeks.dates_of(number, week), song_count: week.songs.size }
+  OpenWeek {
+    dates: weeks.dates_of(number, week),
+    song_count: week.songs.size,
+    turnout: db.turnout(number),
+  }
 }

@@ -2,8 +2,10 @@
 // synced to a log on disk before the reply is sent.
 import unicode
 import server/members
+import server/private_rows { Private }
 import server/saved_state
 import server/store
+import ../share/answers { Answer }
 import ./roles { Role }
 
 // A form shows the message that follows each `where`.
@@ -47,15 +49,30 @@ pub WeekIndexes is store.Indexes<Int, Week> {
   }
 }
 
+// One listener's answers in one week, by song id.
+pub data Ballot { answers: Map<Text, Answer> = Map() }
+
+// The week's number, and the listener's id.
+pub type BallotKey = (Int, Text)
+
 pub type State {
   pub names: store.Table<Text, UserName> = store.Table(),  // by user id
   pub songs: store.Table<Text, Song, store.InMemory, SongIndexes> = store.Table(),  // by id
   pub lineup: store.Table<Text, ()> = store.Table(),  // the ids of the next week's songs
   pub weeks: store.Table<Int, Week, store.InMemory, WeekIndexes> = store.Table(),  // from 1
+  pub ballots: store.Table<BallotKey, Private<Ballot>> = store.Table(),
 }
 
 // The number of the last week that opened, or 0 if none has.
 pub fn State.latest_week(self) -> Int { @weeks.size() }
+
+// For a song that's on a week's list, or in the line-up.
+pub fn State.listed_song(self, id: Str) -> Song {
+  @songs.get(id) else panic("a song that's on a list is never removed")
+}
+
+// How many listeners have answered anything in a week.
+pub fn State.turnout(self, week: Int) -> Int { @ballots.count_under(week) }
 
 // How many weeks have had this song on their list.
 pub fn State.times_asked(self, song_id: Str) -> Int { @weeks.count_by(it => it.song, song_id) }
@@ -82,7 +99,7 @@ pub State is saved_state.Stored {
   // This runs after every change, whichever mutation, job or sign-up made it. If a rule is broken,
   // nothing is saved. Each `proved require` has `stet prove` show that no change can break one.
   fn rules(before: State, after: State, edit tx: saved_state.Tx) {
-    State { names, songs, lineup, weeks } = after
+    State { names, songs, lineup, weeks, ballots } = after
     is_programmer = tx.role >= Role.programmer.rank()
 
     only_own_name = names.all_changes(before.names, (member_id, _, _) => member_id == tx.user_id)
@@ -124,6 +141,29 @@ pub State is saved_state.Stored {
 
     kept_closed = tx.keeps_rule("a closed week never reopens", stays_closed)
     proved require kept_closed
+
+    only_own = ballots.all_changes(before.ballots, (key, _, ballot) => {
+      not is_programmer and key.1 == tx.user_id and (ballot is none or ballot?.owner == tx.user_id)
+    })
+
+    kept_own = tx.keeps_rule("only a listener answers, and only for themselves", only_own)
+    proved require kept_own
+
+    in_time = ballots.all_changes(before.ballots, (key, _, _) => {
+      weeks.get(key.0) is some(week) and week.is_open_at(tx.now)
+    })
+
+    kept_locked = tx.keeps_rule("answers lock when the week closes", in_time)
+    proved require kept_locked
+
+    only_listed = ballots.all_changes(before.ballots, (key, _, ballot) => {
+      stored = ballot else return true
+      weeks.get(key.0) is some(week)
+        and stored.read(private_rows.read_as(stored.owner)) is some(given)
+        and given.answers.all((song_id, _) => week.songs.has(song_id))
+    })
+
+    tx.guard_rule("an answer is for a song on that week's list", only_listed)
   }
 
   // These are tested after every change too, and on all the rows when a new release starts.

@@ -14,7 +14,14 @@ fn sample_state() -> State {
   sample.songs.insert("minuit", midnight)
   sample.weeks.insert(1, closed_week)
   sample.weeks.insert(2, open_week)
+  for week in 1..=2 { sample.ballots.insert((week, "ann"), ballot("ann", :like)) }
   sample
+}
+
+fn ballot(owner: Str, answer: Answer, song_id: Str = "minuit") -> Private<Ballot> {
+  var given = Ballot {}
+  given.answers[song_id] = answer
+  Private(owner, given)
 }
 
 // Returns whether the rules let this user make the edit. Pia is the programmer.
@@ -76,4 +83,23 @@ test "a closed week never reopens, even one that hasn't been counted yet" {
 test "every song on a list is in the library" {
   expect not is_allowed("pia", db => db.songs.remove("minuit"))
   expect not is_allowed("pia", db => db.lineup.put("midi", ()))
+}
+
+test "only a listener answers, and only for themselves" {
+  expect is_allowed("ann", db => db.ballots.put((2, "ann"), ballot("ann", :tired)))
+  expect not is_allowed("bo", db => db.ballots.put((2, "ann"), ballot(each("ann", "bo"), :tired)))
+  expect not is_allowed("bo", db => db.ballots.put((2, "bo"), ballot("ann", :tired)))
+  expect not is_allowed(each("bo", "pia", ""), db => db.ballots.remove((2, "ann")))
+  expect not is_allowed("pia", db => db.ballots.put((2, "pia"), ballot("pia", :like)))
+}
+
+test "answers lock when the week closes" {
+  expect is_allowed("ann", deadline - 1ms, db => db.ballots.put((2, "ann"), ballot("ann", :tired)))
+  expect not is_allowed("ann", deadline, db => db.ballots.put((2, "ann"), ballot("ann", :tired)))
+  expect not is_allowed("ann", db => db.ballots.put((each(1, 3), "ann"), ballot("ann", :tired)))
+  expect not is_allowed("ann", db => db.ballots.remove((1, "ann")))
+}
+
+test "an answer is for a song on that week's list" {
+  expect not is_allowed("ann", db => db.ballots.put((2, "ann"), ballot("ann", :like, "midi")))
 }
