@@ -6,7 +6,23 @@
 :root {
   --font-heading: "Iowan Old Style", Charter, Georgia, "Liberation Serif", serif;
   --radius: .7rem;
+  --studio: light-dark(#251a4d, #352a63);
+  --on-air: #ffb547;
 }
+
+/* A tone gives a color for shapes, a stronger one for text, and a wash for backgrounds. */
+.tone-like { --tone: #1fa088; --tone-text: light-dark(#0b6e5c, #5fd6bd) }
+.tone-tired { --tone: #f0a52b; --tone-text: light-dark(#8f5600, #f7c168) }
+.tone-dislike { --tone: #c93a5c; --tone-text: light-dark(#b0254a, #ff94ac) }
+.tone-unknown { --tone: light-dark(#c3c1cf, #5f5c70); --tone-text: light-dark(#5a576b, #b9b6c9) }
+[class*="tone-"] { --tone-wash: color-mix(in oklab, var(--tone) 16%, transparent) }
+
+.chip {
+  display: inline-flex; align-items: center; gap: .35em; padding: .2em .7em; border-radius: 1em;
+  background: var(--tone-wash); color: var(--tone-text); font-size: .875rem; font-weight: 600; white-space: nowrap;
+}
+.chip svg { width: 1.1em; height: 1.1em }
+.eyebrow { color: var(--primary-text); font-size: .9rem; font-weight: 600 }
 
 h1 { font-size: 2.1rem }
 h2 { font-size: 1.35rem }

@@ -1,3 +1,4 @@
+import test_tabs { css }
 import server/scenarios { TestClient, anonymous, kill, start, wait }
 import ./account { joined, signed_in }
 import ./main { play }
@@ -88,5 +89,68 @@ test "an old answer that's sent again after a crash doesn't undo a newer one" {
     start([])
     same_call.send(Server.answering.set(song, 1, :like))
     expect answer_of(ann, song) == :tired
+  })
+}
+
+// ## Through the page
+
+test "a listener answers each song, changes their mind, and clears one" with test_tabs {
+  play(() => {
+    (admin, ann) = (signed_in("admin"), joined("ann"))
+    tab = ann.open_tab("/")
+    expect tab.is_visible("The first songs are on their way")
+    ids = line_up(admin, ["Minuit", "Aube"])
+    open_week(admin)
+    wait(2s)
+    expect tab.is_visible("Week 1 · Open until midnight on Sunday, March 7, 2027, Paris time")
+    expect tab.texts(css(".song strong")).sorted() == ["Aube", "Minuit"]
+
+    tab.click("Like it: Minuit")
+    tab.click("Tired of it: Minuit")
+    expect tab.is_visible("1 of 2 answered")
+    expect tab.texts(css("[aria-pressed=true]")) == ["Tired of it"]
+    tab.click("Don't know it: Aube")
+    expect tab.has_text(css(".progress"), "Thank you!")
+    expect answer_of(ann, ids[0]) == :tired and answer_of(ann, ids[1]) == :unknown
+
+    tab.click("Clear my answer: Minuit")
+    expect tab.is_visible("1 of 2 answered") and answer_of(ann, ids[0]) is none
+  })
+}
+
+test "an answer that arrives after the week closes is refused, and the page says why"
+    with test_tabs {
+  play(() => {
+    admin = signed_in("admin")
+    _ = line_up(admin, ["Minuit"])
+    open_week(admin)
+    tab = joined("ann").open_tab("/")
+    tab.click("Like it: Minuit")
+    tab.set_network(:late_request(2s))
+    tab.click("Dislike it: Minuit")
+    admin.send(Server.weeks.close_now(1))
+    wait(6s)
+    expect tab.has_text(css("body"), "This week has closed, so its answers are locked.")
+    expect tab.texts(css(".chip")) == ["Like it"] and tab.count(css(".choice")) == 0
+  })
+}
+
+test "an answer is saved if a reply is lost, and goes back if it can't be saved" with test_tabs {
+  play(() => {
+    (admin, ann) = (signed_in("admin"), joined("ann"))
+    song = line_up(admin, ["Minuit"])[0]
+    open_week(admin)
+    tab = ann.open_tab("/")
+    tab.set_network(:lost_reply(1))
+    tab.click("Like it: Minuit")
+    wait(45s)
+    expect answer_of(ann, song) == :like
+
+    tab.set_network(:offline)
+    tab.click("Dislike it: Minuit")
+    expect tab.texts(css("[aria-pressed=true]")) == ["Dislike it"]
+    wait(1m)
+    expect tab.texts(css("[aria-pressed=true]")) == ["Like it"]
+    expect tab.has_text(css("body"), "The server can't be reached")
   })
 }

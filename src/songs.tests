@@ -12,7 +12,7 @@ pub fn add_song(programmer: TestClient, title: Str, artist: Str = "Les Ondes") -
 
 test "a programmer adds a song, but can't add it again in another spelling" with test_tabs {
   play(() => {
-    tab = signed_in("admin").open_tab("/")
+    tab = signed_in("admin").open_tab("/songs")
     for (title, artist) in [(" Été ", "Zoé"), ("ÉTÉ", "zoé ")] {
       tab.type("Title", title)
       tab.type("Artist", artist)

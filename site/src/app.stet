@@ -4,6 +4,7 @@ import messages
 import site
 import ./layout { Layout }
 import ./account_screen
+import ./answering_screen
 import ./library_screen
 import ./people_screen
 import ./reset_screens

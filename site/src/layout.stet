@@ -12,6 +12,7 @@ table Say       | text: Literal? {
   app_name      | `Loved, Unknown or Worn Out`
   brand         | `The Panel`
   sign_in_again | `Sign in again`
+  this_week     | `This week`
   songs         | `Songs`
   panel         | `Panel`
   account       | `Your account`
@@ -44,8 +45,10 @@ pub view Shell(children: view()) in Layout {
     <header>
       <a class="brand" href="/"><Icon name={icons.radio_tower}/>{say(:brand)}</a>
       <nav>
-        if @me.role is not :listener {
-          <Tab section=""><Icon name={icons.disc_3}/>{say(:songs)}</Tab>
+        if @me.role is :listener {
+          <Tab section=""><Icon name={icons.headphones}/>{say(:this_week)}</Tab>
+        } else {
+          <Tab section="songs"><Icon name={icons.disc_3}/>{say(:songs)}</Tab>
           <Tab section="people"><Icon name={icons.users}/>{say(:panel)}</Tab>
         }
       </nav>

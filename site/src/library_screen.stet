@@ -22,7 +22,7 @@ data Row { id: Text, name: SongName }
 
 Row is fields.Fields
 
-view LibraryScreen() at "/" in Shell {
+view LibraryScreen() at "/songs" in Shell {
   live library = await Server.songs.library()
   live rows = @library.map(song => Row { id: song.id, name: song.name })
   live columns = [data_table.column("name.title", say(:song), also_shows: ["name.artist"])]
