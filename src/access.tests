@@ -1,10 +1,11 @@
-import calls { Seen }
+import calls { Edit, Seen }
 import server/access_test { Customer }
 import server/scenarios { TestClient, anonymous }
 import server/two_worlds
 import ./account { joined, signed_in }
 import ./main { play }
 import ./people { invited }
+import ./results { run_week }
 import ./songs { add_song }
 import ./weeks { line_up, march, open_week }
 import ./answering
@@ -36,19 +37,66 @@ test "only staff can tell what a member's email address is" with scenarios {
   })
 }
 
+// Closing the week is meant to show its totals. The next test takes over from there.
 test "while a week is open, nobody else can tell what a listener has answered" with scenarios {
+  set_time_limit(5m)
+  two_worlds.run(
+    play,
+    worlds => {
+      (admin, ann, bo) = (signed_in("admin"), joined("ann"), joined("bo"))
+      song = line_up(admin, ["Minuit"])[0]
+      open_week(admin)
+      _ = worlds.secretly_either(
+        owner: ann,
+        outsiders: [admin, bo, anonymous()],
+        () => ann.post_call(Server.answering.set(song, 1, :like)),
+        () => ann.post_call(Server.answering.set(song, 1, :dislike)),
+      )
+      make_remaining_calls([admin, bo, anonymous()])
+    },
+    except: ["POST /_calls/weeks/close_now"],
+  )
+}
+
+// The totals are the same in both worlds, and only who gave which answer differs.
+test "once a week has closed, nobody else can tell who said what" with scenarios {
+  set_time_limit(5m)
+  two_worlds.run(play, worlds => {
+    (admin, panel, cy) = (signed_in("admin"), [joined("ann"), joined("bo")], joined("cy"))
+    ids = line_up(admin, ["Minuit"])
+    run_week(admin, panel, ids, ["??"])
+    open_week(admin)
+    _ = worlds.secretly_either(
+      owner: panel[0],
+      outsiders: [admin, cy, anonymous()],
+      () => {
+        panel[1].send(Server.answering.set(ids[0], 2, :dislike))
+        panel[0].post_call(Server.answering.set(ids[0], 2, :like))
+      },
+      () => {
+        panel[1].send(Server.answering.set(ids[0], 2, :like))
+        panel[0].post_call(Server.answering.set(ids[0], 2, :dislike))
+      },
+    )
+    admin.send(Server.weeks.close_now(2))
+    make_remaining_calls([admin, cy, anonymous()])
+  })
+}
+
+test "a listener can't tell what the totals were" with scenarios {
   set_time_limit(5m)
   two_worlds.run(play, worlds => {
     (admin, ann, bo) = (signed_in("admin"), joined("ann"), joined("bo"))
     song = line_up(admin, ["Minuit"])[0]
     open_week(admin)
-    _ = worlds.secretly_either(
+    bo.send(Server.answering.set(song, 1, :like))
+    _ = worlds.secretly(
       owner: ann,
-      outsiders: [admin, bo, anonymous()],
-      () => ann.post_call(Server.answering.set(song, 1, :like)),
+      outsiders: [bo, anonymous()],
       () => ann.post_call(Server.answering.set(song, 1, :dislike)),
     )
-    make_remaining_calls([admin, bo, anonymous()])
+    admin.send(Server.weeks.close_now(1))
+    make_remaining_calls([bo, anonymous()])
   })
 }
 
@@ -56,6 +104,7 @@ test "while a week is open, nobody else can tell what a listener has answered" w
 fn make_remaining_calls(outsiders: [TestClient]) {
   for outsider in outsiders {
     _ = outsider.post_call(Server.weeks.open(Seen.of([]), march(7)))
+    _ = outsider.post_call(Server.weeks.set_last_day(2, Edit.of(march(7), march(8))))
     _ = outsider.post_call(Server.reset.set_password("a-guess", "a-password"))
   }
 }
@@ -69,7 +118,7 @@ const only_for_admins = """
 fn play_with_open_week(scene: fn()) {
   play(() => {
     admin = signed_in("admin")
-    _ = line_up(admin, ["Minuit"])
+    run_week(admin, [], line_up(admin, ["Minuit"]), [])
     open_week(admin)
     scene()
   })
@@ -85,14 +134,14 @@ fn set_up_users(name: Str) -> Customer {
 
   _ = add_song(leaver, "Song of {name}")
   song = (admin.send(Server.answering.latest()) else panic("a week is open")).questions[0]
-  user.send(Server.answering.set(song.song_id, 1, :like))
+  user.send(Server.answering.set(song.song_id, 2, :like))
 
   Customer {
     people: [user],
     staff: [copy admin, copy clerk],  // They may see every user's data.
     staff_only: [
-      "/_calls/lineup/*", "/_calls/people/*", "/_calls/planning/*", "/_calls/songs/*",
-      "/_calls/weeks/*",
+      "/_calls/lineup/*", "/_calls/people/*", "/_calls/planning/*", "/_calls/results/*",
+      "/_calls/songs/*", "/_calls/weeks/*",
     ],
     refused: [(signed_out, "/_calls/account/me"), (clerk, only_for_admins)],
     leavers: [(leaver, admin.new_call(Server.people.set_disabled(leaver_id, true)))],

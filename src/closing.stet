@@ -1,7 +1,14 @@
-// Closing a week, at its deadline or before.
+// Closing a week, at its deadline or before. This is the only time that the panel's ballots are
+// read together, and only totals come out of it.
 import server/jobs
+import server/private_rows
 import server/saved_state { Tx }
-import ./state { database, State, Week }
+import ../share/answers { Answer, Tally }
+import ../share/shifts { Comparison, Shifts }
+import ./state { Ballot, database, Result, State, Week }
+
+// One week's ballots, by listener.
+type Ballots = Map<Text, Ballot>
 
 // Runs until the server stops. It may be late, as after a restart, so a week's deadline is also
 // checked wherever it matters.
@@ -13,5 +20,49 @@ pub fn close(edit db: State, edit tx: Tx, number: Int) {
   week = db.weeks.get(number) else panic("a week is never removed")
   if week.is_closed { return }
 
+  results = count(db, number, week.songs)
+  for song_id, result in results { db.results.insert((song_id, number), result) }
   db.weeks.put(number, Week { ..week, closes_at: min(week.closes_at, tx.now), is_closed: true })
+}
+
+// Gives each song's result, by its id.
+fn count(db: State, number: Int, song_ids: [Text]) -> Map<Text, Result> {
+  ballots = read_ballots(db, number)
+
+  // Most songs are compared with the same week, so each earlier week is read only once.
+  var earlier_ballots = Map<Int, Ballots>(), results = Map<Text, Result>()
+  for song_id in song_ids {
+    answers = answers_for(song_id, ballots)
+    var result = Result { tally: Tally.of(answers.values()) }
+    if db.latest_result(song_id) is some((week, _)) {
+      if not earlier_ballots.has(week) { earlier_ballots[week] = read_ballots(db, week) }
+      shifts = Shifts.between(answers_for(song_id, earlier_ballots[week]), answers)
+      result.comparison = Comparison { week, shifts }
+    }
+
+    results[song_id] = result
+  }
+
+  results
+}
+
+fn read_ballots(db: State, week: Int) -> Ballots {
+  var ballots = Ballots()
+  for row in db.ballots.all().under(week) {
+    stored = row.value()
+    ballot = stored.read(private_rows.read_as(stored.owner)) else panic("its owner can read it")
+    ballots[stored.owner] = ballot
+  }
+
+  ballots
+}
+
+// Gives the answers by listener. Someone who skipped the song isn't among those answering it.
+fn answers_for(song_id: Str, ballots: Ballots) -> Map<Text, Answer> {
+  var answers = Map<Text, Answer>()
+  for listener, ballot in ballots {
+    if ballot.answers.get(song_id) is some(answer) { answers[listener] = answer }
+  }
+
+  answers
 }

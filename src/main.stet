@@ -13,12 +13,14 @@ import server/http
 import server/private_rows
 import server/saved_state
 import ./access
+import ./closing
 import ./people
 import ./routes
 import ./state { database }
 
-// Nothing else can look inside a ballot. `own` only opens the caller's, and the rules show nothing.
-claim never uses private_rows.read_as except [access.own, state.State.rules]
+// Nothing else can look inside a ballot. `own` only opens the caller's, and the others return
+// nothing.
+claim never uses private_rows.read_as except [access.own, closing.close, state.State.rules]
 
 fn main() {
   system.private_file_modes()  // so that this machine's other users can't read what it saves

@@ -9,6 +9,7 @@ import ./lineup
 import ./people
 import ./planning
 import ./reset
+import ./results
 import ./songs
 import ./state { database }
 import ./weeks
@@ -28,6 +29,7 @@ pub fn add(edit router: backend.Router) {
   people.add_routes(edit router)
   planning.add_routes(edit router)
   reset.add_routes(edit router)
+  results.add_routes(edit router)
   songs.add_routes(edit router)
   weeks.add_routes(edit router)
   backend.add_sign_out(edit router, database)

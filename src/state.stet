@@ -5,7 +5,8 @@ import server/members
 import server/private_rows { Private }
 import server/saved_state
 import server/store
-import ../share/answers { Answer }
+import ../share/answers { Answer, Tally }
+import ../share/shifts { Comparison }
 import ./roles { Role }
 
 // A form shows the message that follows each `where`.
@@ -55,12 +56,16 @@ pub data Ballot { answers: Map<Text, Answer> = Map() }
 // The week's number, and the listener's id.
 pub type BallotKey = (Int, Text)
 
+// What the panel said of one song in one week. It's saved as the week closes, and names nobody.
+pub data Result { tally: Tally, comparison: Comparison? = none }
+
 pub type State {
   pub names: store.Table<Text, UserName> = store.Table(),  // by user id
   pub songs: store.Table<Text, Song, store.InMemory, SongIndexes> = store.Table(),  // by id
   pub lineup: store.Table<Text, ()> = store.Table(),  // the ids of the next week's songs
   pub weeks: store.Table<Int, Week, store.InMemory, WeekIndexes> = store.Table(),  // from 1
   pub ballots: store.Table<BallotKey, Private<Ballot>> = store.Table(),
+  pub results: store.Table<(Text, Int), Result> = store.Table(),  // by song and week
 }
 
 // The number of the last week that opened, or 0 if none has.
@@ -73,6 +78,15 @@ pub fn State.listed_song(self, id: Str) -> Song {
 
 // How many listeners have answered anything in a week.
 pub fn State.turnout(self, week: Int) -> Int { @ballots.count_under(week) }
+
+// The last closed week in which anyone answered for this song, and what they said.
+pub fn State.latest_result(self, song_id: Str) -> (Int, Result)? {
+  for row in @results.all().under(song_id).reversed() {
+    if row.value().tally.answered() > 0 { return (row.key().1, row.value()) }
+  }
+
+  none
+}
 
 // How many weeks have had this song on their list.
 pub fn State.times_asked(self, song_id: Str) -> Int { @weeks.count_by(it => it.song, song_id) }
@@ -99,7 +113,7 @@ pub State is saved_state.Stored {
   // This runs after every change, whichever mutation, job or sign-up made it. If a rule is broken,
   // nothing is saved. Each `proved require` has `stet prove` show that no change can break one.
   fn rules(before: State, after: State, edit tx: saved_state.Tx) {
-    State { names, songs, lineup, weeks, ballots } = after
+    State { names, songs, lineup, weeks, ballots, results } = after
     is_programmer = tx.role >= Role.programmer.rank()
 
     only_own_name = names.all_changes(before.names, (member_id, _, _) => member_id == tx.user_id)
@@ -164,6 +178,16 @@ pub State is saved_state.Stored {
     })
 
     tx.guard_rule("an answer is for a song on that week's list", only_listed)
+
+    same_results = results.all_old_rows(before.results, _ => false)
+    kept_results = tx.keeps_rule("a week's totals never change", same_results)
+    proved require kept_results
+
+    counted_at_close = results.all_changes(before.results, (key, _, _) => {
+      before.weeks.get(key.1)?.is_closed == false and weeks.get(key.1)?.is_closed == true
+    })
+
+    tx.guard_rule("a week is only counted as it closes", counted_at_close)
   }
 
   // These are tested after every change too, and on all the rows when a new release starts.

@@ -15,6 +15,7 @@ fn sample_state() -> State {
   sample.weeks.insert(1, closed_week)
   sample.weeks.insert(2, open_week)
   for week in 1..=2 { sample.ballots.insert((week, "ann"), ballot("ann", :like)) }
+  sample.results.insert(("minuit", 1), Result { tally: Tally { like: 1 } })
   sample
 }
 
@@ -102,4 +103,14 @@ test "answers lock when the week closes" {
 
 test "an answer is for a song on that week's list" {
   expect not is_allowed("ann", db => db.ballots.put((2, "ann"), ballot("ann", :like, "midi")))
+}
+
+test "a week is only counted as it closes, and its totals never change" {
+  result = Result { tally: Tally { like: 9 } }
+  expect not is_allowed("pia", db => db.results.put(("minuit", each(1, 2)), result))
+  expect not is_allowed("pia", db => db.results.remove(("minuit", 1)))
+  expect is_allowed("pia", db => {
+    db.results.put(("minuit", 2), result)
+    db.weeks.put(2, closed_week)
+  })
 }

@@ -1,0 +1,58 @@
+// How the same listeners' answers for one song changed between two weeks. Two weeks' totals can't
+// show that, since they also move whenever someone joins the panel or skips a week.
+import ./answers { Answer, Tally }
+
+// One week's answers for a song, by listener.
+pub type Answers = Map<Text, Answer>
+
+// For each earlier answer, what the listeners who gave it say now.
+pub data Shifts { from_unknown: Tally, from_like: Tally, from_tired: Tally, from_dislike: Tally }
+
+// The shifts since `week`, which is the last one in which anyone answered for the song.
+pub data Comparison { week: Int, shifts: Shifts }
+
+pub fn Shifts.between(earlier: Answers, later: Answers) -> Shifts {
+  Shifts {
+    from_unknown: follow(:unknown, earlier, later),
+    from_like: follow(:like, earlier, later),
+    from_tired: follow(:tired, earlier, later),
+    from_dislike: follow(:dislike, earlier, later),
+  }
+}
+
+// What the listeners whose earlier answer was `first` say now.
+fn follow(first: Answer, earlier: Answers, later: Answers) -> Tally {
+  listeners = later.keys().filter(listener => earlier.get(listener) == first)
+  Tally.of(listeners.map(listener => later[listener]))
+}
+
+// Each count is of just the listeners who gave the first answer and then the second.
+pub proof fn follows_the_same_listeners(
+  earlier: Answers,
+  later: Answers,
+  first: Answer,
+  second: Answer,
+) {
+  claim Shifts.between(earlier, later).from(first).count(second)
+    == later.keys().count(id => earlier.get(id) == first and later[id] == second)
+
+  prove Shifts.between(earlier, later).from(first) == follow(first, earlier, later)
+}
+
+pub fn Shifts.from(self, earlier: Answer) -> Tally {
+  match earlier {
+    :unknown => @from_unknown
+    :like => @from_like
+    :tired => @from_tired
+    :dislike => @from_dislike
+  }
+}
+
+// How many listeners answered in both weeks.
+pub fn Shifts.listeners(self) -> Int { Answer.all.sum(answer => @from(answer).answered()) }
+
+// A song is fading when at least one in five of its returning fans has grown tired of it. That can
+// show a week or two before the advice turns to resting it.
+pub fn Shifts.is_fading(self) -> Bool {
+  @from_like.tired > 0 and @from_like.tired * 5 >= @from_like.answered()
+}

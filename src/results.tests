@@ -1,0 +1,109 @@
+import tasks
+import server/scenarios { TestClient, kill, start, wait }
+import ../share/answers { Answer, Tally }
+import ./account { joined, signed_in }
+import ./answering { answer_of }
+import ./main { play }
+import ./weeks { line_up, march, open_week }
+import ./planning
+
+with scenarios
+
+pub fn panel_of(size: Int) -> List<TestClient> {
+  List.filled_by(size, number => joined("listener{number}"))
+}
+
+// Has the panel answer one song. `letters` has one for each listener, as in "LLT?D-", where a dash
+// skips the song.
+pub fn give_answers(panel: [TestClient], week: Int, song_id: Str, letters: Str) {
+  for i, letter in letters.bytes {
+    if letter != '-' {
+      panel[i].send(Server.answering.set(song_id, week, answer_for(letter)))
+    }
+  }
+}
+
+table answer_for(letter: u8) -> Answer {
+  'L'  => :like
+  'T'  => :tired
+  'D'  => :dislike
+  else => :unknown
+}
+
+// Opens a week, has the panel answer each song as `give_answers` does, and closes it.
+pub fn run_week(programmer: TestClient, panel: [TestClient], song_ids: [Text], letters: [Str]) {
+  number = programmer.send(Server.planning.overview()).next_number
+  open_week(programmer)
+  for i, song_letters in letters { give_answers(panel, number, song_ids[i], song_letters) }
+  programmer.send(Server.weeks.close_now(number))
+}
+
+fn results_of(programmer: TestClient, week: Int) -> List<SongResult> {
+  counted = programmer.send(Server.results.report(week)) else panic("a week was named")
+  counted.songs
+}
+
+test "each song is counted among those who answered it, and only for a programmer" {
+  play(() => {
+    (admin, panel) = (signed_in("admin"), panel_of(5))
+    run_week(admin, panel, line_up(admin, ["Minuit", "Aube", "Midi"]), ["LLT?D", "?-?D-"])
+    expect results_of(admin, 1).map(result => result.tally) == [
+      Tally { unknown: 1, like: 2, tired: 1, dislike: 1 },
+      Tally { unknown: 2, dislike: 1 },
+      Tally {},
+    ]
+    expect panel[0].send(Server.results.report(1)) fails e and e.kind is :forbidden
+  })
+}
+
+test "there are no results until the deadline, and they outlast a crash" {
+  play(() => {
+    (admin, panel) = (signed_in("admin"), panel_of(2))
+    song = line_up(admin, ["Minuit"])[0]
+    open_week(admin, march(1))
+    give_answers(panel, 1, song, "LT")
+    expect admin.send(Server.results.report(none)) is none
+    expect admin.send(Server.results.report(1)) fails e and e.message.contains("when it closes")
+
+    wait(14h + 1m)
+    kill()
+    start([])
+    expect results_of(admin, 1)[0].tally == Tally { like: 1, tired: 1 }
+  })
+}
+
+test "the same listeners are followed from the last week in which the song had answers" {
+  play(() => {
+    (admin, panel) = (signed_in("admin"), panel_of(5))
+    ids = line_up(admin, ["Minuit", "Aube"])
+    run_week(admin, panel, ids, ["LLL?-", "?????"])
+    run_week(admin, panel, ids, ["-----", "LL---"])
+    run_week(admin, panel, ids, ["TL-LT", "D-LLL"])
+    expect results_of(admin, 1)[0].comparison is none
+
+    [midnight, dawn] = results_of(admin, 3).filter_map(result => result.comparison) else never
+    expect midnight.week == 1 and midnight.shifts.listeners() == 3
+    expect midnight.shifts.from_like == Tally { like: 1, tired: 1 }
+    expect midnight.shifts.from_unknown == Tally { like: 1 }
+    expect dawn.week == 2 and dawn.shifts.listeners() == 1
+    expect dawn.shifts.from_like == Tally { dislike: 1 }
+  })
+}
+
+test "when answers race with the close, just those that were accepted are counted" {
+  play(() => {
+    simulate(only: [], () => {
+      (admin, panel) = (signed_in("admin"), panel_of(4))
+      song = line_up(admin, ["Minuit"])[0]
+      open_week(admin)
+      replies = tasks.map_index(panel.size + 1, i => {
+        listener = panel.get(i) else return admin.post_call(Server.weeks.close_now(1))
+        listener.post_call(Server.answering.set(song, 1, :like))
+      })
+
+      accepted = replies[..panel.size].count(reply => reply.status() == 200)
+      expect results_of(admin, 1)[0].tally == Tally { like: accepted }
+      expect panel.count(listener => answer_of(listener, song) == :like) == accepted
+    })
+  })
+}
