@@ -21,6 +21,7 @@
   display: inline-flex; align-items: center; gap: .35em; padding: .2em .7em; border-radius: 1em;
   background: var(--tone-wash); color: var(--tone-text); font-size: .875rem; font-weight: 600; white-space: nowrap;
 }
+.chip.outlined { background: none; box-shadow: inset 0 0 0 1px var(--tone) }
 .chip svg { width: 1.1em; height: 1.1em }
 .eyebrow { color: var(--primary-text); font-size: .9rem; font-weight: 600 }
 
@@ -29,9 +30,8 @@ h2 { font-size: 1.35rem }
 .brand { font-family: var(--font-heading); font-size: 1.2rem }
 
 /* A row of fields that ends in its button. */
-.inline-form { display: flex; flex-flow: row wrap; align-items: start; gap: .75rem }
+.inline-form { display: flex; flex-flow: row wrap; align-items: end; gap: .75rem }
 .inline-form > div { flex: 1 1 12rem }
-.inline-form > button { margin-top: 1.65rem }
 
 .sign-in { width: 100%; max-width: 24rem; margin-inline: auto }
 .signed-out { visibility: hidden }

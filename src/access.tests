@@ -112,7 +112,7 @@ fn make_remaining_calls(outsiders: [TestClient]) {
 // List what a lower role may use after `except`, so that a route that's added later is refused too.
 const only_for_admins = """
   /_calls/people/* except /_calls/people/list /_calls/people/invite /_calls/people/withdraw
-  /_calls/people/set_disabled
+  /_calls/people/set_disabled /_calls/people/panel_size
   """
 
 fn play_with_open_week(scene: fn()) {

@@ -49,6 +49,13 @@ export query list(staff: Staff) -> List<Person> {
   })
 }
 
+// How many listeners can sign in.
+export query panel_size(_: Staff) -> Int {
+  database.members().list().items.count(member => {
+    roles.with_rank(member.role) is :listener and not member.invited and not member.disabled
+  })
+}
+
 // Adds a member, and mails them a link. Until they've used it, inviting them again sends a new one.
 // Checking the mail settings needs a port, which a transaction can't use. So this returns `After`,
 // and Invitation's `save` is the transaction.

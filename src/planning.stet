@@ -5,21 +5,25 @@ import ./paris
 import ./state { State }
 import ./weeks { WeekDates }
 
-pub data OpenWeek { dates: WeekDates, song_count: Int, turnout: Int }
+pub data OpenWeek { dates: WeekDates, titles: List<Text>, turnout: Int }
 
 pub data Planning { open_week: OpenWeek?, next_number: Int, today: time.Date }
 
 export query overview(_: Staff, db: State, now: Now) -> Planning {
-  Planning { open_week: open_week(db), next_number: db.latest_week() + 1, today: paris.day_of(now) }
+  Planning {
+    open_week: current_week(db),
+    next_number: db.latest_week() + 1,
+    today: paris.day_of(now),
+  }
 }
 
-fn open_week(db: State) -> OpenWeek? {
+fn current_week(db: State) -> OpenWeek? {
   number = db.latest_week()
   week = try db.weeks.get(number)
   if week.is_closed { return none }
   OpenWeek {
     dates: weeks.dates_of(number, week),
-    song_count: week.songs.size,
+    titles: week.songs.map(id => Text(db.listed_song(id).title)),
     turnout: db.turnout(number),
   }
 }

@@ -2,25 +2,46 @@
 import calls { Edit, Seen }
 import unicode
 import server/backend { Staff, Tx }
+import ../share/advice { Advice }
 import ./access
 import ./state { Artist, Song, State, Title }
 
 pub data SongName { title: Title, artist: Artist }
 
-pub data LibrarySong { key id: Text, name: SongName, is_in_lineup: Bool }
+// `advice` and `is_fading` are from the last week in which the song had answers.
+pub data LibrarySong {
+  key id: Text,
+  name: SongName,
+  is_in_lineup: Bool,
+  times_asked: Int,
+  advice: Advice?,
+  is_fading: Bool,
+}
 
 pub fn name_of(song: Song) -> SongName { SongName { title: song.title, artist: song.artist } }
 
+pub fn describe(db: State, id: Str, song: Song) -> LibrarySong {
+  latest = db.latest_result(id).map(((_, result)) => result)
+  LibrarySong {
+    id,
+    name: name_of(song),
+    is_in_lineup: db.lineup.has(id),
+    times_asked: db.times_asked(id),
+    advice: latest.map(result => advice.advise(result.tally)),
+    is_fading: latest?.comparison?.shifts.is_fading() else false,
+  }
+}
+
 export query library(_: Staff, db: State) -> List<LibrarySong> {
-  db.songs.all().map(row => LibrarySong {
-    id: row.key(),
-    name: name_of(row.value()),
-    is_in_lineup: db.lineup.has(row.key()),
-  })
+  db.songs.all().map(row => describe(db, row.key(), row.value()))
 }
 
 // Returns the song's id.
 export mutation add(_: Staff, edit db: State, edit tx: Tx, name: SongName) -> Text {
+  create(edit db, edit tx, name)
+}
+
+pub fn create(edit db: State, edit tx: Tx, name: SongName) -> Text {
   id = tx.new_id()
   save(edit db, id, Song { title: unicode.trim(name.title), artist: unicode.trim(name.artist) })
   id

@@ -111,7 +111,7 @@ test "a song can be deleted from the line-up, but not once the panel has been as
     })))
 
     open_week(admin)
-    expect admin.send(Server.planning.overview()).open_week?.song_count == 1
+    expect admin.send(Server.planning.overview()).open_week?.titles == ["Aube"]
     dawn = Seen.of(SongName { title: "Aube", artist: "Les Ondes" })
     expect admin.send(Server.songs.delete(ids[1], dawn)) fails e and e.kind is :invalid
   })

@@ -1,7 +1,9 @@
 // The first screen, where a listener answers the week's songs.
 import icons { Icon }
 import messages
+import router
 import ../../share/answers { Answer }
+import ../../src/account
 import ../../src/answering { Question, Questionnaire }
 import ./answer_labels { AnswerChip, AnswerIcon, answer_label }
 import ./layout { Shell }
@@ -29,8 +31,16 @@ Say is translated
 
 view AnsweringScreen() at "/" in Shell {
   live latest = await Server.answering.latest()
+  live me = await Server.account.me()
+
+  task send_programmers_on {
+    run while @me.role is not :listener
+
+    router.replace("/planning")
+  }
 
   <title>{say(:this_week)}</title>
+  if @me.role is not :listener { return }
   match @latest {
     some(week) if week.is_closed => <ClosedWeek week={week}/>
     some(week) => <OpenWeek week={week} key={week.dates.number}/>

@@ -7,6 +7,7 @@ import ./account_screen
 import ./answering_screen
 import ./library_screen
 import ./people_screen
+import ./planning_screen
 import ./reset_screens
 import ./sign_in { Welcome }
 

@@ -5,6 +5,7 @@ import messages
 import router
 import widgets/dialog
 import widgets/toasts
+import widgets/tooltips
 import ../../src/account
 import ./sign_in { SignInAgain }
 
@@ -30,6 +31,7 @@ pub view Layout(children: view()) {
   <div class.signed-out={Server.session_ended}>children()</div>
   <dialog.ConfirmDialog/>
   <toasts.ToastList/>
+  <tooltips.Tooltips/>
 
   // The last title wins, and the screen's may be private.
   if Server.session_ended { <title>{say(:sign_in_again)}</title> }
@@ -48,6 +50,7 @@ pub view Shell(children: view()) in Layout {
         if @me.role is :listener {
           <Tab section=""><Icon name={icons.headphones}/>{say(:this_week)}</Tab>
         } else {
+          <Tab section="planning"><Icon name={icons.calendar_days}/>{say(:this_week)}</Tab>
           <Tab section="songs"><Icon name={icons.disc_3}/>{say(:songs)}</Tab>
           <Tab section="people"><Icon name={icons.users}/>{say(:panel)}</Tab>
         }

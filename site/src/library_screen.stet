@@ -3,16 +3,14 @@ import fields
 import messages
 import extra/data_table { DataTable }
 import ../../src/songs { LibrarySong, SongName }
-import ./layout { Field, Shell }
+import ./layout { Shell }
+import ./song_forms { NewSongForm }
 import ./song_label { SongLabel }
 
 table Say  | text: Literal? {
   songs    | `Songs`
   about    | `Every song that you have put to the panel, or may one day.`
   song     | `Song`
-  title    | `Title`
-  artist   | `Artist`
-  add      | `Add song`
   no_songs | `There are no songs yet. Add the first one above.`
 }
 
@@ -30,17 +28,7 @@ view LibraryScreen() at "/songs" in Shell {
 
   <title>{say(:songs)}</title>
   <header><hgroup><h1>{say(:songs)}</h1><p>{say(:about)}</p></hgroup></header>
-  <form
-    class="card inline-form"
-    on.submit={
-      _ = await Server.songs.add(form)
-      form.reset()
-    }
-  >
-    <Field label={say(:title)} name="title" required autocomplete="off"/>
-    <Field label={say(:artist)} name="artist" required autocomplete="off"/>
-    <button class="primary">{say(:add)}</button>
-  </form>
+  <div class="card"><NewSongForm on.add={_ = await Server.songs.add(value)}/></div>
   <DataTable table={@table} label={say(:songs)} empty={say(:no_songs)}>
     view cell(row, _field) { <SongLabel name={row.name}/> }
   </DataTable>

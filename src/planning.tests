@@ -1,0 +1,68 @@
+import test_tabs { css }
+import server/scenarios { wait }
+import ./account { signed_in }
+import ./main { play }
+import ./people { invited }
+import ./results { give_answers, panel_of, run_week }
+import ./songs { add_song }
+import ./weeks { line_up, open_week }
+
+with scenarios, test_tabs
+
+test "a programmer makes a line-up, opens the week, moves its deadline and closes it" {
+  play(() => {
+    admin = signed_in("admin")
+    _ = (add_song(admin, "Été"), add_song(admin, "Hiver"))
+    tab = admin.open_tab("/")
+    expect tab.address() == "/planning" and tab.is_disabled("Open week 1")
+    for title in ["Minuit", "Aube"] {
+      tab.type("Title", title)
+      tab.type("Artist", "Zoé")
+      tab.click("Add song")
+    }
+
+    tab.type("Add from the library", "ete")
+    tab.click(css("[role=option]"))
+    tab.click("Take Aube off the line-up")
+    expect tab.texts(css(".lineup strong")) == ["Été", "Minuit"]
+
+    tab.click("Open week 1")
+    expect tab.is_visible("Open until midnight on Sunday, March 7, 2027, Paris time")
+    expect tab.is_visible("2 songs on the list") and tab.is_visible("Line-up for week 2")
+    tab.type("Last day", "2027-03-09")
+    tab.click("Move the deadline")
+    expect tab.is_visible("Open until midnight on Tuesday, March 9, 2027, Paris time")
+
+    tab.click("Close now")
+    tab.click("Close and count")
+    expect admin.send(Server.planning.overview()).open_week is none
+  })
+}
+
+test "the turnout follows the panel, which doesn't include programmers or those who have left" {
+  play(() => {
+    (admin, panel, _, (_, leaver)) =
+      (signed_in("admin"), panel_of(3), invited("pia", :programmer), invited("left"))
+    admin.send(Server.people.set_disabled(leaver, true))
+    admin.send(Server.people.invite("Late", "late@example.com", :listener))
+    ids = line_up(admin, ["Minuit", "Aube"])
+    open_week(admin)
+    tab = admin.open_tab("/planning")
+    give_answers(panel, 1, ids[0], "L--")
+    give_answers(panel, 1, ids[1], "L?-")
+    wait(3s)
+    expect tab.is_visible("2 listeners have answered, of 3 on the panel")
+  })
+}
+
+test "the line-up shows each song's latest advice" {
+  play(() => {
+    (admin, panel) = (signed_in("admin"), panel_of(2))
+    ids = line_up(admin, ["Minuit", "Aube", "Midi"])
+    run_week(admin, panel, ids, ["LL", "DD"])
+    run_week(admin, panel, ids, ["LT"])
+    tab = admin.open_tab("/planning")
+    expect tab.texts(css(".lineup .chip")) == ["Fading", "Rest it", "Drop it"]
+    expect tab.is_visible("No answers yet")
+  })
+}
