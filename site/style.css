@@ -23,6 +23,8 @@
 }
 .chip.outlined { background: none; box-shadow: inset 0 0 0 1px var(--tone) }
 .chip svg { width: 1.1em; height: 1.1em }
+.song-link { text-decoration: none }
+.song-link:hover strong { text-decoration: underline }
 .eyebrow { color: var(--primary-text); font-size: .9rem; font-weight: 600 }
 
 h1 { font-size: 2.1rem }

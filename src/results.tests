@@ -1,4 +1,5 @@
 import tasks
+import test_tabs { BrowserTab, css }
 import server/scenarios { TestClient, kill, start, wait }
 import ../share/answers { Answer, Tally }
 import ./account { joined, signed_in }
@@ -105,5 +106,64 @@ test "when answers race with the close, just those that were accepted are counte
       expect results_of(admin, 1)[0].tally == Tally { like: accepted }
       expect panel.count(listener => answer_of(listener, song) == :like) == accepted
     })
+  })
+}
+
+// ## Through the page
+
+// Each row of the screen's table, with its cells joined by bars.
+pub fn table_rows(tab: BrowserTab) -> List<Text> {
+  cells = tab.texts(css("tbody td"))
+  cells.chunks(tab.count(css("thead th"))).map(row => row.join(" | "))
+}
+
+test "each song is under its advice, with the reason and the figures" with test_tabs {
+  play(() => {
+    (admin, panel) = (signed_in("admin"), panel_of(10))
+    ids = line_up(admin, ["Hit", "Old", "Dud", "New", "Torn", "Skipped"])
+    run_week(admin, panel, ids, ["LLLLLLLL??", "LLLLLL----"])
+    run_week(admin, panel, ids, [
+      "LLLLLLTDL?", "TTTL?-TL?D", "DDDLT?????", "DDDD??????", "LLDD------",
+    ])
+    tab = admin.open_tab("/results")
+    expect tab.is_visible("Advice from week 2") and tab.has_text(css("hgroup"), "10 listeners took")
+
+    expect tab.texts(css(".verdict.tone-like strong")) == ["Hit"]
+    expect tab.texts(css(".verdict.tone-unknown strong")) == ["Torn", "New", "Skipped"]
+    expect tab.texts(css(".verdict.tone-tired strong")) == ["Old"]
+    expect tab.texts(css(".verdict.tone-dislike strong")) == ["Dud"]
+    expect tab.texts(css(".verdict .count")) == ["1", "3", "1", "1"]
+    expect tab.texts(css(".verdict article p")) == [
+      "Liked by 7 of the 9 who know it.",
+      "No clear view: liked by 2 of the 4 who know it.",
+      "Known to only 4 of the 10 who answered.",
+      "Nobody answered.",
+      "Worn out for 4 of the 7 who know it.",
+      "Disliked by 3 of the 5 who know it.",
+    ]
+    expect tab.texts(css(".verdict .chip")) == ["Few answers", "Fading", "Few answers"]
+    expect table_rows(tab) == [
+      "Torn Les Ondes |  | 4 | 100% | 50% | 0% | 50% | – | Give it time",
+      "Hit Les Ondes |  | 10 | 90% | 77% | 11% | 11% | 1 of 8 | Play heavily",
+      "Old Les Ondes |  | 9 | 77% | 28% | 57% | 14% | 3 of 5 | Rest it",
+      "Dud Les Ondes |  | 10 | 50% | 20% | 20% | 60% | – | Drop it",
+      "New Les Ondes |  | 10 | 40% | 0% | 0% | 100% | – | Give it time",
+      "Skipped Les Ondes |  | 0 | – | – | – | – | – | Give it time",
+    ]
+    expect tab.count(css(`.bar[aria-label="Dislike it: 4, Don't know it: 6"]`)) == 1
+
+    tab.click("Week 1")
+    expect tab.texts(css(".verdict.tone-like strong")) == ["Hit", "Old"]
+  })
+}
+
+test "the results screen is empty until a week closes, and refuses a listener" with test_tabs {
+  play(() => {
+    admin = signed_in("admin")
+    _ = line_up(admin, ["Minuit"])
+    open_week(admin)
+    expect admin.open_tab("/results").is_visible("No results yet")
+    expect admin.open_tab("/results?week=1").is_visible("That week's results come when it closes.")
+    expect not joined("ann").open_tab("/results").has_text(css("body"), "Advice")
   })
 }

@@ -9,6 +9,7 @@ import ./library_screen
 import ./people_screen
 import ./planning_screen
 import ./reset_screens
+import ./results_screen
 import ./sign_in { Welcome }
 
 const config = site.Config {}

@@ -14,6 +14,7 @@ table Say       | text: Literal? {
   brand         | `The Panel`
   sign_in_again | `Sign in again`
   this_week     | `This week`
+  results       | `Results`
   songs         | `Songs`
   panel         | `Panel`
   account       | `Your account`
@@ -51,6 +52,7 @@ pub view Shell(children: view()) in Layout {
           <Tab section=""><Icon name={icons.headphones}/>{say(:this_week)}</Tab>
         } else {
           <Tab section="planning"><Icon name={icons.calendar_days}/>{say(:this_week)}</Tab>
+          <Tab section="results"><Icon name={icons.chart_bar_big}/>{say(:results)}</Tab>
           <Tab section="songs"><Icon name={icons.disc_3}/>{say(:songs)}</Tab>
           <Tab section="people"><Icon name={icons.users}/>{say(:panel)}</Tab>
         }

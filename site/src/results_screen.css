@@ -1,0 +1,16 @@
+.verdicts { display: grid; grid-template-columns: repeat(4, minmax(0, 1fr)); gap: .9rem }
+.verdict { display: grid; align-content: start; gap: .5rem; padding: .6rem; border-radius: calc(var(--radius) * 1.4); background: var(--tone-wash) }
+.verdict h2 { display: flex; align-items: center; gap: .45rem; padding: .35rem .4rem; color: var(--tone-text); font-size: 1.15rem }
+.verdict .count { margin-inline-start: auto; font-family: var(--font-sans); font-size: 1rem }
+.verdict > p { padding: 0 .4rem .4rem; font-size: .875rem }
+
+.verdict article { position: relative; display: grid; gap: .4rem; padding: .75rem; border-radius: var(--radius); background: var(--card) }
+.verdict article:hover { box-shadow: 0 0 0 2px var(--tone) }
+.verdict article a { text-decoration: none }
+.verdict article a::after { content: ""; position: absolute; inset: 0 }
+.verdict article p { color: var(--muted-foreground); font-size: .85rem }
+.verdict .row { position: relative; justify-self: start; --gap: .3rem }
+.verdict .row:empty { display: none }
+
+@media (max-width: 62rem) { .verdicts { grid-template-columns: repeat(2, minmax(0, 1fr)) } }
+@media (max-width: 34rem) { .verdicts { grid-template-columns: minmax(0, 1fr) } }
