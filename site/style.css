@@ -22,6 +22,7 @@
   background: var(--tone-wash); color: var(--tone-text); font-size: .875rem; font-weight: 600; white-space: nowrap;
 }
 .chip.outlined { background: none; box-shadow: inset 0 0 0 1px var(--tone) }
+.chips { display: inline-flex; flex-wrap: wrap; gap: .3rem }
 .chip svg { width: 1.1em; height: 1.1em }
 .song-link { text-decoration: none }
 .song-link:hover strong { text-decoration: underline }

@@ -141,7 +141,7 @@ fn set_up_users(name: Str) -> Customer {
     staff: [copy admin, copy clerk],  // They may see every user's data.
     staff_only: [
       "/_calls/lineup/*", "/_calls/people/*", "/_calls/planning/*", "/_calls/results/*",
-      "/_calls/songs/*", "/_calls/weeks/*",
+      "/_calls/song_history/*", "/_calls/songs/*", "/_calls/weeks/*",
     ],
     refused: [(signed_out, "/_calls/account/me"), (clerk, only_for_admins)],
     leavers: [(leaver, admin.new_call(Server.people.set_disabled(leaver_id, true)))],

@@ -10,6 +10,7 @@ import ./people
 import ./planning
 import ./reset
 import ./results
+import ./song_history
 import ./songs
 import ./state { database }
 import ./weeks
@@ -30,6 +31,7 @@ pub fn add(edit router: backend.Router) {
   planning.add_routes(edit router)
   reset.add_routes(edit router)
   results.add_routes(edit router)
+  song_history.add_routes(edit router)
   songs.add_routes(edit router)
   weeks.add_routes(edit router)
   backend.add_sign_out(edit router, database)

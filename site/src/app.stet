@@ -11,6 +11,7 @@ import ./planning_screen
 import ./reset_screens
 import ./results_screen
 import ./sign_in { Welcome }
+import ./song_screen
 
 const config = site.Config {}
 

@@ -27,7 +27,7 @@ pub view LineupList(songs: List<LibrarySong>) {
   <ul class="list lineup" tabindex="-1">
     for song in songs {
       <li>
-        <div><SongLabel name={song.name}/></div>
+        <div><a class="song-link" href="/songs/{song.id}"><SongLabel name={song.name}/></a></div>
         if song.is_fading { <FadingMark/> }
         if song.advice is some(advice) {
           <AdviceChip advice={advice}/>

@@ -1,0 +1,3 @@
+.sleeve { display: flex; flex: 1 1 18rem; align-items: center; gap: 1.1rem; overflow-wrap: anywhere; --record-size: 4.5rem }
+.sleeve p { font-size: 1.1rem }
+.latest { font-size: 1.05rem }

@@ -1,0 +1,97 @@
+// How the panel's feelings about one song have changed from week to week.
+import fields
+import messages
+import extra/data_table
+import ../../share/shifts { Comparison }
+import ../../src/song_history { SongWeek }
+import ./answer_labels { AnswerChip, answer_label }
+import ./figures_table { FigureCell, Figures, FiguresNote, figure_columns }
+import ./flow_chart { FlowChart }
+import ./flow_layout { stack_order }
+import ./tally_views { Legend, TallyBar }
+import ./week_labels { week_name }
+
+table Say                            | text: Literal? {
+  life                               | `Its life on the panel`
+  about_chart
+    | `Each ribbon follows the same listeners from one answer to their next. The bright amber ones are fans who have grown tired.`
+  same_listeners(from: Int, to: Int) | `The same listeners, from week {from} to week {to}`
+  in_both(count: Int)                | `{count, plural, =0 {Nobody} one {# listener} other {# listeners}} answered in both weeks.`
+  group(count: Int)                  | `{count, plural, one {# listener} other {# listeners}}, who now said:`
+  part(answer: Text, count: Int)     | `{answer} {count}`
+  every_week                         | `Every week`
+  week                               | `Week`
+}
+
+Say is translated
+
+const most_weeks_drawn = 8
+
+pub view SongStory(weeks: List<SongWeek>) {
+  live answered = weeks.filter(week => week.tally.answered() > 0)
+
+  if @answered.last() is some(latest) {
+    <section>
+      <header><h2>{say(:life)}</h2><Legend/></header>
+      <FlowChart weeks={@answered[max(0, @answered.size - most_weeks_drawn)..]}/>
+      <p><small class="muted">{say(:about_chart)}</small></p>
+    </section>
+    if latest.comparison is some(comparison) {
+      <SameListeners comparison={comparison} week={latest.dates.number}/>
+    }
+  }
+  <section>
+    <h2>{say(:every_week)}</h2>
+    <WeeksTable weeks={weeks}/>
+    <FiguresNote/>
+  </section>
+}
+
+view SameListeners(comparison: Comparison, week: Int) {
+  <section>
+    <hgroup>
+      <h2>{say(:same_listeners(comparison.week, week))}</h2>
+      <p>{say(:in_both(comparison.shifts.listeners()))}</p>
+    </hgroup>
+    <div class="shifts">
+      for earlier in stack_order key earlier {
+        now = comparison.shifts.from(earlier)
+        if now.answered() == 0 { continue }
+        given = stack_order.filter(answer => now.count(answer) > 0)
+        <div class="card stack">
+          <div><AnswerChip answer={earlier}/></div>
+          <p>{say(:group(now.answered()))}</p>
+          <TallyBar tally={now} has_tick={false}/>
+          <small>
+            {given.map(answer => say(:part(answer_label(answer), now.count(answer)))).join(" · ")}
+          </small>
+        </div>
+      }
+    </div>
+  </section>
+}
+
+data Row { week: Int, figures: Figures }
+
+Row is fields.Fields
+
+view WeeksTable(weeks: List<SongWeek>) {
+  live rows = weeks.map(week => Row {
+    week: week.dates.number,
+    figures: Figures(week.tally, week.comparison),
+  })
+
+  live columns = [data_table.Column { field: "week", label: say(:week) }] + figure_columns()
+  live table =
+    data_table.table(@rows, row => "{row.week}", @columns, default_sort: "-week", is_paged: false)
+
+  <data_table.Table table={@table} label={say(:every_week)}>
+    view cell(row, field) {
+      if field == "week" {
+        <a href="/results?week={row.week}">{week_name(row.week)}</a>
+      } else {
+        <FigureCell figures={row.figures} field={field}/>
+      }
+    }
+  </data_table.Table>
+}

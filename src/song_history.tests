@@ -1,0 +1,76 @@
+import test_tabs { BrowserTab, css }
+import server/scenarios
+import ./account { signed_in }
+import ./main { play }
+import ./results { panel_of, run_week, table_rows }
+import ./songs { add_song }
+import ./weeks { line_up }
+
+with scenarios, test_tabs
+
+fn has_ribbon(tab: BrowserTab, tip: Str) -> Bool {
+  tab.count(css(`.ribbon[data-tip="` + tip + `"]`)) == 1
+}
+
+test "a song's screen follows its listeners from not knowing it, through liking it, to fatigue" {
+  play(() => {
+    (admin, panel) = (signed_in("admin"), panel_of(6))
+    ids = line_up(admin, ["Minuit"])
+    for letters in ["????L-", "LLL?L-", "------", "TTL-LD"] {
+      run_week(admin, panel, ids, [letters])
+    }
+
+    tab = admin.open_tab("/songs/{ids[0]}")
+    expect tab.is_visible("Week 4 · Worn out for 2 of the 5 who know it.")
+
+    expect tab.texts(css("svg .week")) == ["Week 1", "Week 2", "Week 4"]
+    expect tab.texts(css("svg .advice")) == ["Give it time", "Play heavily", "Rest it"]
+    expect tab.texts(css("svg .block text")) == ["4", "1", "1", "4", "2", "2", "1"]
+    expect tab.count(css(".ribbon")) == 5
+    expect has_ribbon(tab, "Don't know it → Like it: 3 listeners")
+    expect has_ribbon(tab, "Like it → Tired of it: 2 listeners")
+
+    expect tab.is_visible("The same listeners, from week 2 to week 4")
+    expect tab.is_visible("4 listeners answered in both weeks.")
+    expect tab.texts(css(".shifts .chip")) == ["Like it"]
+    expect tab.texts(css(".shifts small")) == ["Like it 2 · Tired of it 2"]
+    expect table_rows(tab) == [
+      "Week 4 |  | 5 | 100% | 40% | 40% | 20% | 2 of 4 | Rest it",
+      "Week 3 |  | 0 | – | – | – | – | – | Give it time",
+      "Week 2 |  | 5 | 80% | 100% | 0% | 0% | 0 of 1 | Play heavily",
+      "Week 1 |  | 5 | 20% | 100% | 0% | 0% | – | Give it time",
+    ]
+    expect not tab.is_visible("Delete")
+
+    tab.click("Songs")
+    expect table_rows(tab) == ["Minuit Les Ondes | Rest it Fading | 4 | "]
+  })
+}
+
+test "the chart has the last eight weeks" {
+  play(() => {
+    (admin, panel) = (signed_in("admin"), panel_of(1))
+    ids = line_up(admin, ["Minuit"])
+    for _ in 1..=9 { run_week(admin, panel, ids, ["L"]) }
+    tab = admin.open_tab("/songs/{ids[0]}")
+    expect tab.texts(css("svg .week")) == List.filled_by(8, i => "Week {i + 2}")
+    expect tab.count(css(".ribbon")) == 7
+  })
+}
+
+test "a programmer corrects a song, puts it in the line-up, and deletes it" {
+  play(() => {
+    admin = signed_in("admin")
+    tab = admin.open_tab("/songs/{add_song(admin, "Minit")}")
+    tab.click("Correct the name")
+    tab.type("Title", "Minuit")
+    tab.click("Save")
+    tab.click("In the line-up")
+    expect tab.texts(css("h1")) == ["Minuit"]
+    expect admin.send(Server.songs.library())[0].is_in_lineup
+
+    tab.click("Delete")
+    tab.click(css("dialog button", text: "Delete"))
+    expect tab.is_visible("There are no songs yet. Add the first one above.")
+  })
+}
