@@ -24,17 +24,22 @@
 .chip.outlined { background: none; box-shadow: inset 0 0 0 1px var(--tone) }
 .chips { display: inline-flex; flex-wrap: wrap; gap: .3rem }
 .chip svg { width: 1.1em; height: 1.1em }
+/* A bar on the dark studio color. */
+progress.lit { --primary: var(--on-air); background: #ffffff2e }
+progress.lit::-webkit-progress-bar { background: none }
+
 .song-link { text-decoration: none }
 .song-link:hover strong { text-decoration: underline }
 .eyebrow { color: var(--primary-text); font-size: .9rem; font-weight: 600 }
 
 h1 { font-size: 2.1rem }
-h2 { font-size: 1.35rem }
+h2 { font-family: var(--font-heading); font-size: 1.45rem }
 .brand { font-family: var(--font-heading); font-size: 1.2rem }
 
 /* A row of fields that ends in its button. */
 .inline-form { display: flex; flex-flow: row wrap; align-items: end; gap: .75rem }
-.inline-form > div { flex: 1 1 12rem }
+.inline-form > div { flex: 1 1 14rem }
+.inline-form > button { align-self: end }
 
 .sign-in { width: 100%; max-width: 24rem; margin-inline: auto }
 .signed-out { visibility: hidden }

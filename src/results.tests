@@ -133,7 +133,7 @@ test "each song is under its advice, with the reason and the figures" with test_
     expect tab.texts(css(".verdict.tone-tired strong")) == ["Old"]
     expect tab.texts(css(".verdict.tone-dislike strong")) == ["Dud"]
     expect tab.texts(css(".verdict .count")) == ["1", "3", "1", "1"]
-    expect tab.texts(css(".verdict article p")) == [
+    expect tab.texts(css(".entry p")) == [
       "Liked by 7 of the 9 who know it.",
       "No clear view: liked by 2 of the 4 who know it.",
       "Known to only 4 of the 10 who answered.",

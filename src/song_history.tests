@@ -33,7 +33,8 @@ test "a song's screen follows its listeners from not knowing it, through liking 
     expect tab.is_visible("The same listeners, from week 2 to week 4")
     expect tab.is_visible("4 listeners answered in both weeks.")
     expect tab.texts(css(".shifts .chip")) == ["Like it"]
-    expect tab.texts(css(".shifts small")) == ["Like it 2 · Tired of it 2"]
+    expect tab.texts(css(".shifts small")) == ["Like it: 2 · Tired of it: 2"]
+    expect tab.is_visible("4 said so in week 2. In week 4:")
     expect table_rows(tab) == [
       "Week 4 |  | 5 | 100% | 40% | 40% | 20% | 2 of 4 | Rest it",
       "Week 3 |  | 0 | – | – | – | – | – | Give it time",

@@ -11,10 +11,11 @@
   margin-inline: .5rem .2rem; padding-inline-start: .9rem; border-inline-start: 1px solid var(--border);
   color: var(--muted-foreground); font-size: .8rem; line-height: 2.2rem;
 }
-.choice { min-height: 2.6rem; border-radius: 2rem; box-shadow: none }
+.choice { min-height: 2.6rem; font-size: .95rem; border-radius: 2rem; box-shadow: none }
 .choice :global(svg) { color: var(--tone-text) }
 .choice:hover { border-color: var(--tone); background: var(--tone-wash) }
 .choice[aria-pressed=true] { border-color: var(--tone-text); background: var(--tone-text); color: var(--background) }
+.choice.tone-tired[aria-pressed=true] { border-color: var(--tone); background: var(--tone); color: #2b1a00 }
 .choice[aria-pressed=true] :global(svg) { color: inherit }
 
 .progress {
@@ -22,7 +23,7 @@
   padding: .8rem 1.25rem; border-radius: 1.5rem; background: var(--studio); color: white;
   box-shadow: 0 6px 24px #0003;
 }
-.progress progress { flex: 1; width: auto; accent-color: var(--on-air) }
+.progress progress { flex: 1; width: auto }
 .progress.finished { background: #11624f }
 
 @media (max-width: 62rem) {

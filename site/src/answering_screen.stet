@@ -73,7 +73,7 @@ view OpenWeek(week: Questionnaire) {
     if @done == @total {
       <span>{say(:thanks)}</span>
     } else {
-      <progress value={@done} max={@total} aria-hidden="true"></progress>
+      <progress class="lit" value={@done} max={@total} aria-hidden="true"></progress>
     }
   </div>
 }

@@ -17,7 +17,7 @@ table Say                   | text: Literal? {
   advice                    | `Advice`
   part(count: Int, of: Int) | `{count} of {of}`
   about
-    | `“Know it” is a share of those who answered. The three opinions are shares of those who know the song. “Fans now tired” follows the listeners who liked it last time and answered again.`
+    | `“Know it” is a share of those who answered, and the tick on a bar marks half of them. The three opinions are shares of those who know the song, in italics if too few do. “Fans now tired” follows the listeners who liked it last time and answered again.`
 }
 
 Say is translated
@@ -73,13 +73,18 @@ pub view FigureCell(figures: Figures, field: Str) {
     "bar" => <TallyBar tally={figures.tally}/>
     "figures.answered" => "{figures.answered}"
     "figures.known" => "{percent_text(figures.known)}"
-    "figures.like" => "{percent_text(figures.like)}"
-    "figures.tired" => "{percent_text(figures.tired)}"
-    "figures.dislike" => "{percent_text(figures.dislike)}"
+    "figures.like" => <Opinion percent={figures.like} tally={figures.tally}/>
+    "figures.tired" => <Opinion percent={figures.tired} tally={figures.tally}/>
+    "figures.dislike" => <Opinion percent={figures.dislike} tally={figures.tally}/>
     "figures.tiring" if @fans.answered() == 0 => "–"
     "figures.tiring" => "{say(:part(@fans.tired, @fans.answered()))}"
     else => <AdviceChip advice={figures.advice}/>
   }
+}
+
+// A few early opinions of a song that most don't know aren't to be acted on.
+view Opinion(percent: Int?, tally: Tally) {
+  <span class.unsure={advice.verdict(tally) is :unfamiliar}>{percent_text(percent)}</span>
 }
 
 pub view FiguresNote() { <p><small class="muted">{say(:about)}</small></p> }

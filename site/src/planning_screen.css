@@ -1,4 +1,4 @@
-.planning { display: grid; grid-template-columns: minmax(0, 1fr) 21rem; align-items: start; gap: 2.5rem }
+.planning { display: grid; grid-template-columns: minmax(0, 1fr) 21rem; align-items: start; gap: 2.5rem; margin-top: 2rem }
 
 .studio {
   display: grid; grid-template-columns: minmax(0, 1fr) 14rem; align-items: start; gap: 1.5rem 3rem;
@@ -6,9 +6,12 @@
 }
 .studio h2 { font-size: 2.4rem }
 .studio hgroup p, .studio details p { color: #d5cff0 }
-.studio progress { width: 100%; accent-color: var(--on-air) }
+.studio progress { width: 100% }
 .studio form { gap: .6rem }
-.studio form button { width: 100% }
+.studio form button { width: 100%; background: #ffffff1f }
+.studio form button:hover { background: #ffffff33 }
+.studio :global(input) { background: #00000038 }
+.studio details { border: 0 }
 .studio .on-air { color: var(--on-air); font-size: .8rem; font-weight: 700; letter-spacing: .1em; text-transform: uppercase }
 .on-air::before { content: "●"; margin-inline-end: .5em }
 

@@ -113,7 +113,12 @@ view OpenWeekCard(week: OpenWeek, panel_size: Int, today: time.Date) {
         <h2>{week_name(@number)}</h2>
         <p>{open_until(week.dates.last_day)}</p>
       </hgroup>
-      <progress value={week.turnout} max={max(panel_size, 1)} aria-hidden="true"></progress>
+      <progress
+        class="lit"
+        value={week.turnout}
+        max={max(panel_size, 1)}
+        aria-hidden="true"
+      ></progress>
       <p><strong>{say(:turnout(week.turnout, panel_size))}</strong>". {say(:sealed)}"</p>
       <details>
         <summary>{say(:song_list(week.titles.size))}</summary>

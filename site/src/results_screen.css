@@ -4,11 +4,11 @@
 .verdict .count { margin-inline-start: auto; font-family: var(--font-sans); font-size: 1rem }
 .verdict > p { padding: 0 .4rem .4rem; font-size: .875rem }
 
-.verdict article { position: relative; display: grid; gap: .4rem; padding: .75rem; border-radius: var(--radius); background: var(--card) }
-.verdict article:hover { box-shadow: 0 0 0 2px var(--tone) }
-.verdict article a { text-decoration: none }
-.verdict article a::after { content: ""; position: absolute; inset: 0 }
-.verdict article p { color: var(--muted-foreground); font-size: .85rem }
+.entry { position: relative; display: grid; gap: .4rem; padding: .75rem; border-radius: var(--radius); background: var(--card) }
+.entry:hover { box-shadow: 0 0 0 2px var(--tone) }
+.entry a { text-decoration: none }
+.entry a::after { content: ""; position: absolute; inset: 0 }
+.entry p { color: var(--muted-foreground); font-size: .85rem }
 .verdict .row { position: relative; justify-self: start; --gap: .3rem }
 .verdict .row:empty { display: none }
 

@@ -97,14 +97,14 @@ view AdviceColumn(kind: Advice, songs: List<SongResult>) {
     </h2>
     if songs.is_empty() { <p class="muted">{say(:nothing)}</p> }
     for song in @ranked {
-      <article>
+      <div class="entry">
         <a href="/songs/{song.id}"><SongLabel name={song.name}/></a>
         <p>{reason(song.tally)}</p>
         <div class="row">
           if song.comparison?.shifts.is_fading() else false { <FadingMark/> }
           <FewAnswersMark tally={song.tally}/>
         </div>
-      </article>
+      </div>
     }
   </div>
 }
@@ -132,13 +132,7 @@ view SongsTable(songs: List<SongResult>) {
 
   live columns =
     [data_table.column("name.title", say(:song), cell_class: "wrap")] + figure_columns()
-  live table = data_table.table(
-    @rows,
-    row => row.id,
-    @columns,
-    default_sort: "-figures.known",
-    is_paged: false,
-  )
+  live table = data_table.table(@rows, row => row.id, @columns, default_sort: "-figures.known")
 
   <data_table.Table table={@table} label={say(:figures)}>
     view cell(row, field) {
@@ -149,6 +143,7 @@ view SongsTable(songs: List<SongResult>) {
       }
     }
   </data_table.Table>
+  if @table.page_count > 1 { <data_table.Footer table={@table}/> }
 }
 
 view Method() {

@@ -11,16 +11,16 @@ import ./flow_layout { stack_order }
 import ./tally_views { Legend, TallyBar }
 import ./week_labels { week_name }
 
-table Say                            | text: Literal? {
-  life                               | `Its life on the panel`
+table Say                               | text: Literal? {
+  life                                  | `Its life on the panel`
   about_chart
     | `Each ribbon follows the same listeners from one answer to their next. The bright amber ones are fans who have grown tired.`
-  same_listeners(from: Int, to: Int) | `The same listeners, from week {from} to week {to}`
-  in_both(count: Int)                | `{count, plural, =0 {Nobody} one {# listener} other {# listeners}} answered in both weeks.`
-  group(count: Int)                  | `{count, plural, one {# listener} other {# listeners}}, who now said:`
-  part(answer: Text, count: Int)     | `{answer} {count}`
-  every_week                         | `Every week`
-  week                               | `Week`
+  same_listeners(from: Int, to: Int)    | `The same listeners, from week {from} to week {to}`
+  in_both(count: Int)                   | `{count, plural, =0 {Nobody} one {# listener} other {# listeners}} answered in both weeks.`
+  group(count: Int, from: Int, to: Int) | `{count} said so in week {from}. In week {to}:`
+  part(answer: Text, count: Int)        | `{answer}: {count}`
+  every_week                            | `Every week`
+  week                                  | `Week`
 }
 
 Say is translated
@@ -60,7 +60,7 @@ view SameListeners(comparison: Comparison, week: Int) {
         given = stack_order.filter(answer => now.count(answer) > 0)
         <div class="card stack">
           <div><AnswerChip answer={earlier}/></div>
-          <p>{say(:group(now.answered()))}</p>
+          <p>{say(:group(now.answered(), comparison.week, week))}</p>
           <TallyBar tally={now} has_tick={false}/>
           <small>
             {given.map(answer => say(:part(answer_label(answer), now.count(answer)))).join(" · ")}
@@ -82,8 +82,7 @@ view WeeksTable(weeks: List<SongWeek>) {
   })
 
   live columns = [data_table.Column { field: "week", label: say(:week) }] + figure_columns()
-  live table =
-    data_table.table(@rows, row => "{row.week}", @columns, default_sort: "-week", is_paged: false)
+  live table = data_table.table(@rows, row => "{row.week}", @columns, default_sort: "-week")
 
   <data_table.Table table={@table} label={say(:every_week)}>
     view cell(row, field) {
@@ -94,4 +93,5 @@ view WeeksTable(weeks: List<SongWeek>) {
       }
     }
   </data_table.Table>
+  if @table.page_count > 1 { <data_table.Footer table={@table}/> }
 }

@@ -1,4 +1,4 @@
-.bar { position: relative; display: flex; width: 100%; min-width: 9rem; height: .8rem }
+.bar { position: relative; display: flex; width: 100%; min-width: 7rem; height: .8rem }
 .bar > span { flex-basis: 0; background: var(--tone) }
 .bar > span + span { box-shadow: inset 1px 0 var(--background) }
 .bar > :first-child { border-start-start-radius: 3px; border-end-start-radius: 3px }

@@ -1,0 +1,1 @@
+.unsure { color: var(--muted-foreground); font-style: italic }
