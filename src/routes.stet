@@ -6,6 +6,7 @@ import ./account_mail
 import ./answering
 import ./closing
 import ./lineup
+import ./own_history
 import ./people
 import ./planning
 import ./reset
@@ -27,6 +28,7 @@ pub fn add(edit router: backend.Router) {
   account.add_routes(edit router)
   answering.add_routes(edit router)
   lineup.add_routes(edit router)
+  own_history.add_routes(edit router)
   people.add_routes(edit router)
   planning.add_routes(edit router)
   reset.add_routes(edit router)

@@ -5,6 +5,7 @@ import site
 import ./layout { Layout }
 import ./account_screen
 import ./answering_screen
+import ./history_screen
 import ./library_screen
 import ./people_screen
 import ./planning_screen

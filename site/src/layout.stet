@@ -14,6 +14,7 @@ table Say       | text: Literal? {
   brand         | `The Panel`
   sign_in_again | `Sign in again`
   this_week     | `This week`
+  my_answers    | `My answers`
   results       | `Results`
   songs         | `Songs`
   panel         | `Panel`
@@ -50,6 +51,7 @@ pub view Shell(children: view()) in Layout {
       <nav>
         if @me.role is :listener {
           <Tab section=""><Icon name={icons.headphones}/>{say(:this_week)}</Tab>
+          <Tab section="history"><Icon name={icons.history}/>{say(:my_answers)}</Tab>
         } else {
           <Tab section="planning"><Icon name={icons.calendar_days}/>{say(:this_week)}</Tab>
           <Tab section="results"><Icon name={icons.chart_bar_big}/>{say(:results)}</Tab>

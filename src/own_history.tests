@@ -1,0 +1,34 @@
+import test_tabs { css }
+import server/scenarios
+import ./account { joined, signed_in }
+import ./main { play }
+import ./results { panel_of, run_week, table_rows }
+import ./weeks { line_up }
+
+with scenarios, test_tabs
+
+test "a listener sees how their own answers have changed, and nobody else's" {
+  play(() => {
+    (admin, panel) = (signed_in("admin"), panel_of(2))
+    ids = line_up(admin, ["Minuit", "Aube", "Midi"])
+    run_week(admin, panel, ids, ["?D", "DL", "-L"])
+    run_week(admin, panel, ids, ["LD", "-L", "-L"])
+    run_week(admin, panel, ids, ["-D"])
+    run_week(admin, panel, ids, ["TD"])
+
+    tab = panel[0].open_tab("/")
+    tab.click("My answers")
+    expect table_rows(tab)
+      == ["Minuit Les Ondes | 1 2 4 | Tired of it | 4", "Aube Les Ondes | 1 | Dislike it | 1"]
+    expect tab.count(css(`.step[aria-label="Week 2: Like it"]`)) == 1
+    expect tab.texts(css(".stats dd")) == ["2", "1", "1"]
+  })
+}
+
+test "a newcomer's history is empty" {
+  play(() => {
+    expect joined("ann")
+      .open_tab("/history")
+      .is_visible("Your answers will gather here, week by week.")
+  })
+}
