@@ -10,6 +10,12 @@ pub fn song(db: State, _programmer: Staff, id: Str) -> Song {
   db.songs.get(id) else fail calls.not_found("That song isn't in the library.")
 }
 
+// A song may be an unreleased one, so listeners can't hear it until it's been on a week's list.
+pub fn song_to_play(db: State, user: User, id: Str) -> Song {
+  if user.role < Role.programmer.rank() and db.times_asked(id) == 0 { fail calls.not_found() }
+  db.songs.get(id) else fail calls.not_found()
+}
+
 // Programmers have seen the results, and act on them, so their own answers would skew the advice.
 pub fn check_on_panel(tx: Tx) {
   if tx.role >= Role.programmer.rank() {

@@ -3,6 +3,7 @@ import server/access_test { Customer }
 import server/scenarios { TestClient, anonymous }
 import server/two_worlds
 import ./account { joined, signed_in }
+import ./excerpts { add_excerpt }
 import ./main { play }
 import ./people { invited }
 import ./results { run_week }
@@ -118,7 +119,9 @@ const only_for_admins = """
 fn play_with_open_week(scene: fn()) {
   play(() => {
     admin = signed_in("admin")
-    run_week(admin, [], line_up(admin, ["Minuit"]), [])
+    ids = line_up(admin, ["Minuit"])
+    add_excerpt(admin, ids[0])
+    run_week(admin, [], ids, [])
     open_week(admin)
     scene()
   })
@@ -132,16 +135,17 @@ fn set_up_users(name: Str) -> Customer {
   ((clerk, _), (leaver, leaver_id)) =
     (invited("clerk-{name}", :programmer), invited("left-{name}", :programmer))
 
-  _ = add_song(leaver, "Song of {name}")
+  add_excerpt(leaver, add_song(leaver, "Song of {name}"))
   song = (admin.send(Server.answering.latest()) else panic("a week is open")).questions[0]
   user.send(Server.answering.set(song.song_id, 2, :like))
+  _ = user.stream("/excerpts/{song.song_id}")
 
   Customer {
     people: [user],
     staff: [copy admin, copy clerk],  // They may see every user's data.
     staff_only: [
-      "/_calls/lineup/*", "/_calls/people/*", "/_calls/planning/*", "/_calls/results/*",
-      "/_calls/song_history/*", "/_calls/songs/*", "/_calls/weeks/*",
+      "/_calls/excerpts/*", "/_calls/lineup/*", "/_calls/people/*", "/_calls/planning/*",
+      "/_calls/results/*", "/_calls/song_history/*", "/_calls/songs/*", "/_calls/weeks/*",
     ],
     refused: [(signed_out, "/_calls/account/me"), (clerk, only_for_admins)],
     leavers: [(leaver, admin.new_call(Server.people.set_disabled(leaver_id, true)))],

@@ -9,7 +9,7 @@ import ./songs { SongName }
 import ./state { State }
 import ./weeks { WeekDates }
 
-pub data Question { key song_id: Text, name: SongName, answer: Answer? }
+pub data Question { key song_id: Text, name: SongName, has_excerpt: Bool, answer: Answer? }
 
 pub data Questionnaire { dates: WeekDates, is_closed: Bool, questions: List<Question> }
 
@@ -18,10 +18,14 @@ export query latest(user: User, db: State) -> Questionnaire? {
   number = db.latest_week()
   week = try db.weeks.get(number)
   ballot = access.own_ballot(db, user, number)
-  var questions = week.songs.map(id => Question {
-    song_id: id,
-    name: songs.name_of(db.listed_song(id)),
-    answer: ballot.answers.get(id),
+  var questions = week.songs.map(id => {
+    song = db.listed_song(id)
+    Question {
+      song_id: id,
+      name: songs.name_of(song),
+      has_excerpt: song.excerpt is not none,
+      answer: ballot.answers.get(id),
+    }
   })
 
   // People flag as a list goes on, so each gets an order of their own, and no song is always last.

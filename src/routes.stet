@@ -1,10 +1,12 @@
 // The server's routes.
 import server/backend
 import server/http
+import server/verbs { Verbs }
 import ./account
 import ./account_mail
 import ./answering
 import ./closing
+import ./excerpts
 import ./lineup
 import ./own_history
 import ./people
@@ -27,6 +29,7 @@ pub fn config() -> http.Config {
 pub fn add(edit router: backend.Router) {
   account.add_routes(edit router)
   answering.add_routes(edit router)
+  excerpts.add_routes(edit router)
   lineup.add_routes(edit router)
   own_history.add_routes(edit router)
   people.add_routes(edit router)
@@ -36,6 +39,7 @@ pub fn add(edit router: backend.Router) {
   song_history.add_routes(edit router)
   songs.add_routes(edit router)
   weeks.add_routes(edit router)
+  router.stream("GET /excerpts/:id", excerpts.send)
   backend.add_sign_out(edit router, database)
   router.background(() => account_mail.send_codes(database))
   router.background(() => account_mail.send_links(database))

@@ -12,6 +12,7 @@ pub data SongName { title: Title, artist: Artist }
 pub data LibrarySong {
   key id: Text,
   name: SongName,
+  has_excerpt: Bool,
   is_in_lineup: Bool,
   times_asked: Int,
   advice: Advice?,
@@ -25,6 +26,7 @@ pub fn describe(db: State, id: Str, song: Song) -> LibrarySong {
   LibrarySong {
     id,
     name: name_of(song),
+    has_excerpt: song.excerpt is not none,
     is_in_lineup: db.lineup.has(id),
     times_asked: db.times_asked(id),
     advice: latest.map(result => advice.advise(result.tally)),

@@ -1,6 +1,7 @@
 // What the server saves, and the rules that it follows. Rows are held in memory, and each change is
 // synced to a log on disk before the reply is sent.
 import unicode
+import server/backend_uploads { SavedFile }
 import server/members
 import server/private_rows { Private }
 import server/saved_state
@@ -19,7 +20,7 @@ pub type Title = Text
 pub type Artist = Text
   where not it.is_blank() and it.char_count() <= 120, "Enter an artist of up to 120 characters."
 
-pub data Song { title: Title, artist: Artist }
+pub data Song { title: Title, artist: Artist, excerpt: SavedFile? = none }
 
 // A song that was entered twice would have its history split, so spellings that only differ in case
 // or spacing count as one.
@@ -108,6 +109,7 @@ pub const store_options: saved_state.Options = saved_state.Options {
 pub State is saved_state.Stored {
   keeps_members = true
   keeps_jobs = true
+  keeps_files = true
   staff_role = Role.programmer.rank()  // The lowest rank for an export that takes `Staff`.
 
   // This runs after every change, whichever mutation, job or sign-up made it. If a rule is broken,

@@ -6,6 +6,7 @@
 }
 .questions.locked > li { grid-template-columns: minmax(0, 1fr) auto }
 
+.asked { display: flex; align-items: center; justify-content: space-between; gap: .75rem }
 .choices { display: flex; align-items: center; gap: .4rem }
 .if-known {
   margin-inline: .5rem .2rem; padding-inline-start: .9rem; border-inline-start: 1px solid var(--border);

@@ -6,6 +6,7 @@ import ../../share/answers { Answer }
 import ../../src/account
 import ../../src/answering { Question, Questionnaire }
 import ./answer_labels { AnswerChip, AnswerIcon, answer_label }
+import ./excerpt_views { PlayButton, Player, stop_playing }
 import ./layout { Shell }
 import ./song_label { SongLabel }
 import ./week_labels { open_until, week_days, week_name }
@@ -56,6 +57,9 @@ view OpenWeek(week: Questionnaire) {
   live done = week.questions.count(question => question.answer is not none)
   live total = week.questions.size
 
+  // Otherwise an excerpt that was left playing would start again on coming back.
+  task start_in_silence { stop_playing() }
+
   <header>
     <hgroup>
       <p class="eyebrow">"{week_name(week.dates.number)} · {open_until(week.dates.last_day)}"</p>
@@ -87,8 +91,13 @@ view OpenQuestion(question: Question, week: Int) {
 
   fn choose(chosen: Answer?) { Server.answering.set(question.song_id, week, chosen) }
 
-  <li class.answered={@answer is not none} tabindex="-1">
-    <SongLabel name={question.name}/>
+  <li tabindex="-1">
+    <div class="asked">
+      <SongLabel name={question.name}/>
+      if question.has_excerpt {
+        <PlayButton song_id={question.song_id} title={question.name.title}/>
+      }
+    </div>
     <div class="choices">
       <Choice answer={:unknown} chosen={@answer} question={question} on.click={choose(:unknown)}/>
       <span class="if-known">{say(:known)}</span>
@@ -106,6 +115,7 @@ view OpenQuestion(question: Question, week: Int) {
         <Icon name={icons.x}/>
       </button>
     }
+    <Player song_id={question.song_id}/>
   </li>
 }
 

@@ -7,6 +7,7 @@ import ../../src/lineup
 import ../../src/song_history
 import ../../src/songs { LibrarySong }
 import ./advice_labels { AdviceChip, FadingMark }
+import ./excerpt_views { ExcerptEditor }
 import ./layout { Shell }
 import ./song_forms { LineupSwitch, RenameDialog }
 import ./song_label { Record }
@@ -45,6 +46,7 @@ view SongScreen(id: Text) at "/songs/{id}" in Shell {
       <FewAnswersMark tally={latest.tally}/>
     </div>
   }
+  <ExcerptEditor song={@song}/>
   if @history.weeks.is_empty() {
     <p class="empty">{say(:no_history)}</p>
   } else {

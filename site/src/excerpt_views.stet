@@ -1,0 +1,91 @@
+// Playing a song's excerpt, and choosing one.
+import icons { Icon }
+import messages
+import uploads
+import widgets/dialog
+import ../../src/excerpts
+import ../../src/songs { LibrarySong }
+
+table Say             | text: Literal? {
+  listen(title: Text) | `Listen to {title}`
+  stop(title: Text)   | `Stop {title}`
+  cannot_play         | `That excerpt couldn't be played.`
+  why                 | `Add ten seconds or so of the chorus, so that listeners can recognize the song. It can be up to 5 MB.`
+  add                 | `Add an excerpt`
+  remove_excerpt      | `Remove the excerpt`
+  ask_to_remove       | `Remove the excerpt? Listeners will only have the title to go by.`
+  remove              | `Remove`
+}
+
+Say is translated
+
+// The id of the song that's playing, so that starting one stops another.
+var playing: Text? = none
+
+pub view PlayButton(song_id: Str, title: Str) {
+  live is_playing = @playing == song_id
+
+  <button
+    class="icon play"
+    aria-label={if @is_playing { say(:stop(title)) } else { say(:listen(title)) }}
+    on.click={@playing = if @is_playing { none } else { Text(song_id) }}
+  >
+    if @is_playing { <Icon name={icons.square}/> } else { <Icon name={icons.play}/> }
+  </button>
+}
+
+// The browser's controls are shown too, since some phones won't start a sound by themselves.
+pub view Player(song_id: Str) {
+  var has_failed = false
+
+  if @playing == song_id {
+    <div class="player">
+      <audio
+        src="/excerpts/{song_id}"
+        controls
+        autoplay
+        on.playing={@has_failed = false}
+        on.ended={stop_playing()}
+        on.error={@has_failed = true}
+      ></audio>
+      if @has_failed {
+        <small class="danger" role="alert">{say(:cannot_play)}</small>
+      }
+    </div>
+  }
+}
+
+pub fn stop_playing() { @playing = none }
+
+pub view ExcerptEditor(song: LibrarySong) {
+  action attach(files: List<File>) {
+    overlap if running
+
+    (song_id, file) = (song.id, files.first() else return)
+    _ = await uploads.send(file, () => await Server.excerpts.set(song_id, file), group: song_id)
+  }
+
+  action remove() {
+    skip if running
+
+    if await dialog.confirm(say(:ask_to_remove), accept: say(:remove), is_destructive: true) {
+      await Server.excerpts.remove(song.id)
+    }
+  }
+
+  if song.has_excerpt {
+    <div class="row">
+      <audio src="/excerpts/{song.id}" controls preload="none"></audio>
+      <button class="ghost" on.click={remove()}>{say(:remove_excerpt)}</button>
+    </div>
+  } else {
+    <uploads.DropZone class="excerpt" on.files={attach(value)}>
+      <uploads.FileButton accept="audio/*" multiple={false} on.files={attach(value)}>
+        <Icon name={icons.audio_lines}/>
+        {say(:add)}
+      </uploads.FileButton>
+      <small class="muted">{say(:why)}</small>
+      <uploads.UploadList group={song.id}/>
+    </uploads.DropZone>
+  }
+}
