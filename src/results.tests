@@ -167,3 +167,20 @@ test "the results screen is empty until a week closes, and refuses a listener" w
     expect not joined("ann").open_tab("/results").has_text(css("body"), "Advice")
   })
 }
+
+test "a week downloads as a spreadsheet, in which a title can't run as a formula" with test_tabs {
+  play(() => {
+    (admin, panel) = (signed_in("admin"), panel_of(6))
+    ids = line_up(admin, ["=1+1"])
+    run_week(admin, panel, ids, ["LLLL??"])
+    run_week(admin, panel, ids, ["TTLT?L"])
+    tab = admin.open_tab("/results")
+    tab.click("Download")
+    expect tab.downloads()[0].name == "week-2.csv"
+    expect tab.downloads()[0].body.starts_with("\u{feff}")
+    expect tab.downloads()[0].text().replace(`"`, "").lines() == [
+      "Title,Artist,Advice,Don't know it,Like it,Tired of it,Dislike it,Returning fans,Fans now tired",
+      "'=1+1,Les Ondes,Rest it,1,2,3,0,4,3",
+    ]
+  })
+}

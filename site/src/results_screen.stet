@@ -9,6 +9,7 @@ import ../../src/songs { SongName }
 import ./advice_labels { AdviceIcon, FadingMark, advice_label, tone_of }
 import ./figures_table { FigureCell, Figures, FiguresNote, figure_columns }
 import ./layout { Shell }
+import ./results_sheet { results_sheet }
 import ./song_label { SongLabel }
 import ./tally_views { FewAnswersMark, Legend, reason }
 import ./week_labels { week_days, week_name }
@@ -19,6 +20,7 @@ table Say                     | text: Literal? {
   none_yet_detail             | `They'll be here as soon as the first week closes.`
   heading(week: Int)          | `Advice from week {week}`
   turnout(count: Int)         | `{count, plural, one {# listener} other {# listeners}} took part`
+  download                    | `Download`
   nothing                     | `No songs this week.`
   figures                     | `The figures`
   song                        | `Song`
@@ -83,6 +85,10 @@ view ReportHeader(report: Report) {
           <Icon name={icons.chevron_right}/>
         </a>
       }
+      <button class="ghost" on.click={Files.download(results_sheet(report))}>
+        <Icon name={icons.download}/>
+        {say(:download)}
+      </button>
     </div>
   </header>
 }

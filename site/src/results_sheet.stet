@@ -1,0 +1,46 @@
+// A week's results as a spreadsheet, to take to the playlist meeting or the scheduling software.
+import browser
+import csv
+import locale
+import messages
+import ../../share/advice
+import ../../share/answers { Answer, Tally }
+import ../../src/results { Report, SongResult }
+import ./advice_labels { advice_label }
+import ./answer_labels { answer_label }
+
+table Say              | text: Literal? {
+  file_name(week: Int) | `week-{week}.csv`
+  title                | `Title`
+  artist               | `Artist`
+  advice               | `Advice`
+  returning_fans       | `Returning fans`
+  fans_now_tired       | `Fans now tired`
+}
+
+Say is translated
+
+// Without this, Excel garbles accents.
+const byte_order_mark = "\u{feff}"
+
+pub fn results_sheet(report: Report) -> File {
+  // Where the comma is the decimal mark, as in France, spreadsheets expect semicolons.
+  separator: csv.Separator = if locale.decimal_mark() == "," { ';' } else { ',' }
+  var sheet = csv.Writer.for_people(separator, [:words, :words])
+  sheet.write_row(headings())
+  for song in report.songs { sheet.write_row(cells(song)) }
+  File([byte_order_mark, sheet.take_text()], say(:file_name(report.dates.number)))
+}
+
+fn headings() -> List<Text> {
+  [say(:title), say(:artist), say(:advice)]
+    + Answer.all.map(answer => answer_label(answer))
+    + [say(:returning_fans), say(:fans_now_tired)]
+}
+
+fn cells(song: SongResult) -> List<Text> {
+  fans = song.comparison?.shifts.from_like else Tally {}
+  [Text(song.name.title), Text(song.name.artist), advice_label(advice.advise(song.tally))]
+    + Answer.all.map(answer => "{song.tally.count(answer)}")
+    + ["{fans.answered()}", "{fans.tired}"]
+}
