@@ -41,6 +41,7 @@ h2 { font-family: var(--font-heading); font-size: 1.45rem }
 .inline-form > div { flex: 1 1 14rem }
 .inline-form > button { align-self: end }
 
+.settings { max-width: 32rem }
 .sign-in { width: 100%; max-width: 24rem; margin-inline: auto }
 .signed-out { visibility: hidden }
 .sign-in-again { width: 26rem; border: 0; background: none; box-shadow: none }

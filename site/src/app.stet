@@ -11,8 +11,8 @@ import ./people_screen
 import ./planning_screen
 import ./reset_screens
 import ./results_screen
-import ./sign_in { Welcome }
 import ./song_screen
+import ./welcome { Welcome }
 
 const config = site.Config {}
 
