@@ -11,6 +11,7 @@ import ./lineup
 import ./own_history
 import ./people
 import ./planning
+import ./reminders
 import ./reset
 import ./results
 import ./song_history
@@ -18,7 +19,6 @@ import ./songs
 import ./state { database }
 import ./weeks
 
-// To keep one user from filling the server, add `calls_per_tenant` (`stet doc OVERLOAD`).
 pub fn config() -> http.Config {
   http.Config {
     logged_params: ["id"],  // The log shows each mutation's id, so it mustn't be a secret.
@@ -34,6 +34,7 @@ pub fn add(edit router: backend.Router) {
   own_history.add_routes(edit router)
   people.add_routes(edit router)
   planning.add_routes(edit router)
+  reminders.add_routes(edit router)
   reset.add_routes(edit router)
   results.add_routes(edit router)
   song_history.add_routes(edit router)
@@ -44,6 +45,7 @@ pub fn add(edit router: backend.Router) {
   router.background(() => account_mail.send_codes(database))
   router.background(() => account_mail.send_links(database))
   router.background(() => closing.close_weeks_when_due())
+  router.background(() => reminders.send_queued())
 }
 
 // Says who sent each request.

@@ -67,6 +67,7 @@ pub type State {
   pub weeks: store.Table<Int, Week, store.InMemory, WeekIndexes> = store.Table(),  // from 1
   pub ballots: store.Table<BallotKey, Private<Ballot>> = store.Table(),
   pub results: store.Table<(Text, Int), Result> = store.Table(),  // by song and week
+  pub reminders: store.Table<Text, ()> = store.Table(),           // the ids of those who want them
 }
 
 // The number of the last week that opened, or 0 if none has.
@@ -115,11 +116,14 @@ pub State is saved_state.Stored {
   // This runs after every change, whichever mutation, job or sign-up made it. If a rule is broken,
   // nothing is saved. Each `proved require` has `stet prove` show that no change can break one.
   fn rules(before: State, after: State, edit tx: saved_state.Tx) {
-    State { names, songs, lineup, weeks, ballots, results } = after
+    State { names, songs, lineup, weeks, ballots, results, reminders } = after
     is_programmer = tx.role >= Role.programmer.rank()
 
     only_own_name = names.all_changes(before.names, (member_id, _, _) => member_id == tx.user_id)
     tx.guard_rule("only a programmer can set someone else's name", only_own_name or is_programmer)
+
+    only_own_reminder = reminders.all_changes(before.reminders, (id, _, _) => id == tx.user_id)
+    tx.guard_rule("nobody can ask for someone else's reminders", only_own_reminder)
 
     same_songs = songs.all_changes(before.songs, (_, _, _) => false)
       and lineup.all_changes(before.lineup, (_, _, _) => false)

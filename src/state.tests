@@ -40,6 +40,11 @@ test "only a programmer can set someone else's name" {
   expect not is_allowed("bo", db => db.names.put("ann", "Ann"))
 }
 
+test "nobody can ask for someone else's reminders" {
+  expect is_allowed("ann", db => db.reminders.put("ann", ()))
+  expect not is_allowed(each("bo", "pia"), db => db.reminders.put("ann", ()))
+}
+
 test "only a programmer can change the songs" {
   renamed = Song { ..midnight, title: "Midi" }
   expect is_allowed("pia", db => db.songs.put("minuit", renamed))

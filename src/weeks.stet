@@ -5,6 +5,7 @@ import server/backend { Staff, Tx }
 import ../share/limits { max_days_ahead }
 import ./closing
 import ./paris
+import ./reminders
 import ./state { State, Week }
 
 // A week's number, and its days in Paris.
@@ -36,6 +37,7 @@ export mutation open(
 
   closes_at = deadline(last_day, tx.now)
   db.weeks.insert(latest + 1, Week { songs, opened_at: tx.now, closes_at })
+  reminders.queue_all(db, edit tx)
 }
 
 export mutation set_last_day(

@@ -2,6 +2,7 @@
 import messages
 import ../../src/account
 import ./layout { Field, Shell }
+import ./reminder_switch { ReminderSwitch }
 
 table Say | text: Literal? {
   account | `Your account`
@@ -14,10 +15,12 @@ table Say | text: Literal? {
 Say is translated
 
 view AccountScreen() at "/account" in Shell {
+  live me = await Server.account.me()
   var is_changed = false
 
   <title>{say(:account)}</title>
-  <h1>{say(:account)}</h1>
+  <header><hgroup><h1>{say(:account)}</h1><p>{@me.name}</p></hgroup></header>
+  if @me.role is :listener { <ReminderSwitch/> }
   <form
     class="card settings"
     on.submit={

@@ -8,6 +8,7 @@ import ../../src/answering { Question, Questionnaire }
 import ./answer_labels { AnswerChip, AnswerIcon, answer_label }
 import ./excerpt_views { PlayButton, Player, stop_playing }
 import ./layout { Shell }
+import ./reminder_switch { ReminderSwitch }
 import ./song_label { SongLabel }
 import ./week_labels { open_until, week_days, week_name }
 
@@ -51,6 +52,7 @@ view AnsweringScreen() at "/" in Shell {
       <p>{say(:not_yet_detail)}</p>
     </div>
   }
+  <ReminderSwitch/>
 }
 
 view OpenWeek(week: Questionnaire) {
