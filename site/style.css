@@ -41,6 +41,8 @@ h2 { font-family: var(--font-heading); font-size: 1.45rem }
 .inline-form > div { flex: 1 1 14rem }
 .inline-form > button { align-self: end }
 
+.language { display: inline-flex; align-items: center; justify-self: center; gap: .4rem; color: var(--muted-foreground); font-size: .875rem }
+.language svg { width: 1rem; height: 1rem }
 .settings { max-width: 32rem }
 .sign-in { width: 100%; max-width: 24rem; margin-inline: auto }
 .signed-out { visibility: hidden }

@@ -154,3 +154,24 @@ test "an answer is saved if a reply is lost, and goes back if it can't be saved"
     expect tab.has_text(css("body"), "The server can't be reached")
   })
 }
+
+test "a listener can have the page in French, refusals included" with test_tabs {
+  play(() => {
+    admin = signed_in("admin")
+    _ = line_up(admin, ["Minuit"])
+    open_week(admin)
+    tab = joined("ann").open_tab("/")
+    tab.click("Français")
+    expect tab.texts(css(".choice"))
+      == ["Je ne connais pas", "J’aime", "Trop entendu", "Je n’aime pas"]
+    tab.visit("/songs/unknown/address")
+    expect tab.is_visible("Il n’y a rien à cette adresse.")
+
+    tab.visit("/")
+    tab.set_network(:late_request(2s))
+    tab.click(css(".choice.tone-like"))
+    admin.send(Server.weeks.close_now(1))
+    wait(6s)
+    expect tab.has_text(css("body"), "ses réponses sont verrouillées")
+  })
+}

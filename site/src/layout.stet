@@ -1,6 +1,7 @@
 // The frame around the screens.
 import avatar { Avatar }
 import icons { Icon }
+import locale
 import messages
 import router
 import widgets/dialog
@@ -64,7 +65,10 @@ pub view Shell(children: view()) in Layout {
         <button class="ghost small" on.click={Server.sign_out("/")}>{say(:sign_out)}</button>
       </div>
     </header>
-    <main class="flow">children()</main>
+    <main class="flow">
+      children()
+      <footer><LanguageLink/></footer>
+    </main>
   </div>
 }
 
@@ -74,6 +78,15 @@ view Tab(section: Str, children: view()) {
   <a href="/{section}" aria-current={if @is_current { "page" }}>
     children()
   </a>
+}
+
+// Each language is named in its own words, for someone who can't read the other.
+pub view LanguageLink() {
+  if locale.language() == "fr" {
+    <a class="language" href="?lang=en" lang="en"><Icon name={icons.languages}/>"English"</a>
+  } else {
+    <a class="language" href="?lang=fr" lang="fr"><Icon name={icons.languages}/>"Français"</a>
+  }
 }
 
 // An input and its label. If what's typed is refused, Stet puts the reason after the label, inside

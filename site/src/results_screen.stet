@@ -27,7 +27,7 @@ table Say                     | text: Literal? {
   how                         | `How the advice is worked out`
   first_that_fits             | `A song gets the first of these that fits.`
   rule_unfamiliar             | `Give it time, if fewer than half of those answering know it.`
-  rule_disliked               | `Drop it, if more people dislike it than like it, and than are tired of it.`
+  rule_disliked               | `Drop it, if “Dislike it” outnumbers each of the other two opinions.`
   rule_worn_out(percent: Int) | `Rest it, if at least {percent}% of those who know it are tired of it.`
   rule_loved(percent: Int)    | `Play it heavily, if at least {percent}% of those who know it like it.`
   rule_divided                | `Otherwise the panel is divided, so give it time.`

@@ -3,6 +3,7 @@ import icons { Icon }
 import messages
 import ../../share/answers { Answer }
 import ./answer_labels { AnswerIcon }
+import ./layout { LanguageLink }
 import ./sign_in { SignInForm }
 
 table Say  | text: Literal? {
@@ -38,6 +39,6 @@ pub view Welcome() {
         }
       </ul>
     </div>
-    <div class="door"><SignInForm/></div>
+    <div class="door"><SignInForm/><LanguageLink/></div>
   </main>
 }
