@@ -25,7 +25,9 @@
 .chips { display: inline-flex; flex-wrap: wrap; gap: .3rem }
 .chip svg { width: 1.1em; height: 1.1em }
 /* A bar on the dark studio color. */
-progress.lit { --primary: var(--on-air); background: #ffffff2e }
+progress.lit { background: #ffffff2e }
+progress.lit::-webkit-progress-value { background: var(--on-air) }
+progress.lit::-moz-progress-bar { background: var(--on-air) }
 progress.lit::-webkit-progress-bar { background: none }
 
 .song-link { text-decoration: none }
@@ -43,8 +45,10 @@ h2 { font-family: var(--font-heading); font-size: 1.45rem }
 
 .language { display: inline-flex; align-items: center; justify-self: center; gap: .4rem; color: var(--muted-foreground); font-size: .875rem }
 .language svg { width: 1rem; height: 1rem }
+.stats { margin-bottom: 2rem }
 .settings { max-width: 32rem }
 .sign-in { width: 100%; max-width: 24rem; margin-inline: auto }
+.sign-in button { width: 100%; min-height: 2.5rem }
 .signed-out { visibility: hidden }
 .sign-in-again { width: 26rem; border: 0; background: none; box-shadow: none }
 .sign-in-again[open] { display: grid; gap: 1rem }

@@ -36,6 +36,7 @@ test "a programmer makes a line-up, opens the week, moves its deadline and close
     tab.click("Close now")
     tab.click("Close and count")
     expect admin.send(Server.planning.overview()).open_week is none
+    expect tab.is_visible("Advice from week 1")
   })
 }
 

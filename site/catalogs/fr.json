@@ -56,7 +56,7 @@
   "site/src/answering_screen.Say.not_yet: The first songs are on their way": "Les premiers titres arrivent",
   "site/src/answering_screen.Say.not_yet_detail: They'll be here as soon as the station opens its first week.": "Ils seront ici dès que la radio ouvrira sa première semaine.",
   "site/src/answering_screen.Say.progress: {done} of {total} answered": "Réponses : {done} sur {total}",
-  "site/src/answering_screen.Say.question: Do you know these songs?": "Connaissez-vous ces titres ?",
+  "site/src/answering_screen.Say.question: Do you know these songs?": "Connaissez‑vous ces titres ?",
   "site/src/answering_screen.Say.skipped: Not answered": "Sans réponse",
   "site/src/answering_screen.Say.thanks: That's all of them. Thank you! You can change your mind until the week closes.": "C’est tout, merci ! Vous pouvez changer d’avis jusqu’à la clôture.",
   "site/src/answering_screen.Say.this_week: This week": "Cette semaine",
@@ -104,6 +104,7 @@
   "site/src/library_screen.Say.no_songs: There are no songs yet. Add the first one above.": "Aucun titre pour l’instant. Ajoutez le premier ci-dessus.",
   "site/src/library_screen.Say.songs: Songs": "Titres",
   "site/src/library_screen.Say.weeks: Weeks on the list": "Semaines en test",
+  "site/src/lineup_editor.Say.add_excerpt: Add an excerpt": "Ajouter un extrait",
   "site/src/lineup_editor.Say.from_library: Add from the library": "Ajouter depuis la discothèque",
   "site/src/lineup_editor.Say.never_rated: No answers yet": "Pas encore de réponses",
   "site/src/lineup_editor.Say.new_song: Add a new song": "Ajouter un nouveau titre",

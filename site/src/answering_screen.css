@@ -1,3 +1,5 @@
+h1 { margin-top: .3rem }
+
 .questions { display: grid; gap: .6rem; padding: 0; list-style: none; --record-size: 3rem }
 .questions > li {
   display: grid; grid-template-columns: minmax(0, 1fr) auto 2rem; align-items: center; gap: .75rem;
@@ -31,7 +33,8 @@
   .questions > li { grid-template-columns: minmax(0, 1fr) 2rem }
   .clear { grid-area: 1 / 2 }
   .choices { grid-area: 2 / 1 / 3 / 3; display: grid; grid-template-columns: repeat(3, 1fr) }
-  .choice { padding-inline: .3rem; gap: .3rem; font-size: .85rem }
+  .choice { height: auto; padding: .5rem .2rem; gap: .25rem; border-radius: 1rem; font-size: .875rem }
+  .choice:not(:first-child) { flex-direction: column }
   .choice:first-child, .if-known { grid-column: 1 / -1 }
   .if-known { margin: .2rem 0 0; padding: 0; border: 0; line-height: 1.2; text-align: center }
   .progress { bottom: 4.5rem }

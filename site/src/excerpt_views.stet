@@ -34,7 +34,8 @@ pub view PlayButton(song_id: Str, title: Str) {
   </button>
 }
 
-// The browser's controls are shown too, since some phones won't start a sound by themselves.
+// The browser's controls are shown too, since some phones won't start a sound by themselves. They
+// stay when it ends, or the buttons below would move just as someone reached for one.
 pub view Player(song_id: Str) {
   var has_failed = false
 
@@ -45,7 +46,6 @@ pub view Player(song_id: Str) {
         controls
         autoplay
         on.playing={@has_failed = false}
-        on.ended={stop_playing()}
         on.error={@has_failed = true}
       ></audio>
       if @has_failed {

@@ -55,7 +55,7 @@ pub fn Figures.new(tally: Tally, comparison: Comparison?) -> Figures {
 // These are for a row that has its Figures in a field called `figures`.
 pub fn figure_columns() -> List<data_table.Column> {
   [
-    data_table.column("bar", say(:panel), cell_class: "wide-only", has_data: false),
+    data_table.column("bar", say(:panel), has_data: false),
     data_table.column("figures.answered", say(:answers)),
     data_table.column("figures.known", say(:known)),
     data_table.column("figures.like", answer_label(:like)),

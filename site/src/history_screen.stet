@@ -41,7 +41,7 @@ fn columns() -> List<data_table.Column> {
   [
     data_table.column("name.title", say(:song), cell_class: "wrap", also_shows: ["name.artist"]),
     data_table.column("trail", say(:trail), has_data: false),
-    data_table.column("latest.answer", say(:latest), options: kinds),
+    data_table.column("latest.answer", say(:latest), options: kinds, cell_class: "wide-only"),
     data_table.column("latest.week", say(:week), cell_class: "wide-only"),
   ]
 }
@@ -55,8 +55,7 @@ fn went(trail: SongTrail, from: Answer, to: Answer) -> Bool {
 view HistoryScreen() at "/history" in Shell {
   live trails = await Server.own_history.trails()
   live rows = @trails.map(trail => Row(trail))
-  live table =
-    data_table.table(@rows, row => row.id, columns(), default_sort: "-latest.week,name.title")
+  live table = data_table.table(@rows, row => row.id, columns(), default_sort: "-latest.week")
 
   <title>{say(:my_answers)}</title>
   <header><hgroup><h1>{say(:my_answers)}</h1><p>{say(:about)}</p></hgroup></header>

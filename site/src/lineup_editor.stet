@@ -13,6 +13,7 @@ table Say               | text: Literal? {
   no_songs              | `The line-up is empty. Add the songs that you want to ask about.`
   never_rated           | `No answers yet`
   take_off(title: Text) | `Take {title} off the line-up`
+  add_excerpt           | `Add an excerpt`
   from_library          | `Add from the library`
   search                | `Search by title or artist`
   new_song              | `Add a new song`
@@ -25,25 +26,32 @@ const most_suggestions = 30
 pub view LineupList(songs: List<LibrarySong>) {
   if songs.is_empty() { <p class="empty">{say(:no_songs)}</p> }
   <ul class="list lineup" tabindex="-1">
-    for song in songs {
-      <li>
-        <div><a class="song-link" href="/songs/{song.id}"><SongLabel name={song.name}/></a></div>
-        if song.is_fading { <FadingMark/> }
-        if song.advice is some(advice) {
-          <AdviceChip advice={advice}/>
-        } else {
-          <small class="muted">{say(:never_rated)}</small>
-        }
-        <button
-          class="ghost icon small"
-          aria-label={say(:take_off(song.name.title))}
-          on.click={await Server.lineup.set_listed(song.id, false)}
-        >
-          <Icon name={icons.x}/>
-        </button>
-      </li>
-    }
+    for song in songs { <LineupRow song={song}/> }
   </ul>
+}
+
+view LineupRow(song: LibrarySong) {
+  <li>
+    <a class="song-link" href="/songs/{song.id}"><SongLabel name={song.name}/></a>
+    <span class="chips">
+      if not song.has_excerpt {
+        <a class="button ghost small" href="/songs/{song.id}">{say(:add_excerpt)}</a>
+      }
+      if song.is_fading { <FadingMark/> }
+      if song.advice is some(advice) {
+        <AdviceChip advice={advice}/>
+      } else {
+        <small class="muted">{say(:never_rated)}</small>
+      }
+    </span>
+    <button
+      class="ghost icon small"
+      aria-label={say(:take_off(song.name.title))}
+      on.click={await Server.lineup.set_listed(song.id, false)}
+    >
+      <Icon name={icons.x}/>
+    </button>
+  </li>
 }
 
 pub view LineupAdders(unlisted: List<LibrarySong>) {

@@ -3,6 +3,7 @@ import calls
 import editing { Draft }
 import locale
 import messages
+import router
 import time
 import widgets/dialog
 import widgets/toasts
@@ -93,18 +94,20 @@ view DeadlineField(today: time.Date, ...Field) {
   />
 }
 
+// This isn't in the card, which goes as soon as the week has closed.
+action close(number: Int) {
+  skip if running
+
+  (question, detail) = (say(:ask_to_close(number)), say(:closing_detail))
+  if await dialog.confirm(question, detail: detail, accept: say(:close_it)) {
+    await Server.weeks.close_now(number)
+    router.push("/results")
+  }
+}
+
 view OpenWeekCard(week: OpenWeek, panel_size: Int, today: time.Date) {
   live number = week.dates.number
   var draft = Draft.of(week.dates.last_day)
-
-  action close() {
-    skip if running
-
-    (question, detail) = (say(:ask_to_close(@number)), say(:closing_detail))
-    if await dialog.confirm(question, detail: detail, accept: say(:close_it)) {
-      await Server.weeks.close_now(@number)
-    }
-  }
 
   <div class="studio dark">
     <div class="stack">
@@ -135,7 +138,7 @@ view OpenWeekCard(week: OpenWeek, panel_size: Int, today: time.Date) {
     >
       <DeadlineField today={today} value={edit @draft}/>
       <button>{say(:move_deadline)}</button>
-      <button type="button" on.click={close()}>{say(:close_now)}</button>
+      <button type="button" on.click={close(@number)}>{say(:close_now)}</button>
     </form>
   </div>
 }

@@ -1,10 +1,11 @@
-.verdicts { display: grid; grid-template-columns: repeat(4, minmax(0, 1fr)); gap: .9rem }
+.verdicts { display: grid; grid-template-columns: repeat(4, minmax(0, 1fr)); align-items: start; gap: .9rem }
 .verdict { display: grid; align-content: start; gap: .5rem; padding: .6rem; border-radius: calc(var(--radius) * 1.4); background: var(--tone-wash) }
-.verdict h2 { display: flex; align-items: center; gap: .45rem; padding: .35rem .4rem; color: var(--tone-text); font-size: 1.15rem }
+.verdict h2 { display: flex; align-items: center; gap: .45rem; margin: 0; padding: .35rem .4rem; color: var(--tone-text); font-size: 1.15rem }
 .verdict .count { margin-inline-start: auto; font-family: var(--font-sans); font-size: 1rem }
 .verdict > p { padding: 0 .4rem .4rem; font-size: .875rem }
 
 .entry { position: relative; display: grid; gap: .4rem; padding: .75rem; border-radius: var(--radius); background: var(--card) }
+.entry > * { margin: 0 }
 .entry:hover { box-shadow: 0 0 0 2px var(--tone) }
 .entry a { text-decoration: none }
 .entry a::after { content: ""; position: absolute; inset: 0 }

@@ -6,7 +6,8 @@
   display: grid; align-content: center; gap: 1.25rem; padding: clamp(1.5rem, 6vw, 5rem); color: white;
   background: repeating-radial-gradient(circle at 100% 100%, #ffffff0d 0 1px, transparent 1.5px 14px), #251a4d;
 }
-.pitch h1 { max-width: 12em; font-size: clamp(2.2rem, 4.6vw, 3.8rem); line-height: 1.05 }
+.pitch > * { margin: 0 }
+.pitch h1 { margin: 0; max-width: 12em; font-size: clamp(2.2rem, 4.6vw, 3.8rem); line-height: 1.05 }
 .pitch > p { max-width: 28em; color: #d5cff0; font-size: 1.15rem }
 .pitch .kicker { display: flex; align-items: center; gap: .6rem; color: var(--on-air); font-weight: 600 }
 .pitch ul { display: grid; gap: .7rem; margin: .5rem 0 0; padding: 0; list-style: none; font-size: 1.05rem }
