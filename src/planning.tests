@@ -40,6 +40,20 @@ test "a programmer makes a line-up, opens the week, moves its deadline and close
   })
 }
 
+test "a programmer is stopped once from opening a line-up that a colleague has just changed" {
+  play(() => {
+    (admin, (pia, _)) = (signed_in("admin"), invited("pia", :programmer))
+    _ = line_up(admin, ["Minuit"])
+    tab = admin.open_tab("/planning")
+    _ = line_up(pia, ["Aube"])
+    wait(3s)
+    tab.click("Open week 1")
+    expect tab.has_text(css("body"), "has changed since")
+    tab.click("Open week 1")
+    expect tab.is_visible("2 songs on the list")
+  })
+}
+
 test "the turnout follows the panel, which doesn't include programmers or those who have left" {
   play(() => {
     (admin, panel, _, (_, leaver)) =

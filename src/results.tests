@@ -109,6 +109,21 @@ test "when answers race with the close, just those that were accepted are counte
   })
 }
 
+test "a week is counted once and in full, even if the server crashes or its disk fails" {
+  play(() => {
+    (admin, panel) = (signed_in("admin"), panel_of(2))
+    ids = line_up(admin, ["Minuit", "Aube"])
+    open_week(admin)
+    give_answers(panel, 1, ids[0], "LT")
+    give_answers(panel, 1, ids[1], "?D")
+    same_call = admin.with_header("idempotency-key", "closing")
+    _ = simulate(() => same_call.post_call(Server.weeks.close_now(1)))
+    same_call.send(Server.weeks.close_now(1))
+    expect results_of(admin, 1).map(song => song.tally)
+      == [Tally { like: 1, tired: 1 }, Tally { unknown: 1, dislike: 1 }]
+  })
+}
+
 // ## Through the page
 
 // Each row of the screen's table, with its cells joined by bars.

@@ -1,3 +1,4 @@
+import tasks
 import server/scenarios { TestClient, kill, start, wait }
 import ./account { joined, signed_in }
 import ./lineup
@@ -90,6 +91,18 @@ test "a screen that's out of date can't open a changed line-up, or close the nex
     open_week(admin)
     expect admin.send(Server.weeks.close_now(1)) fails e and e.message.contains("already closed")
     expect open_dates(admin)?.number == 2
+  })
+}
+
+test "when three programmers open the week at once, it opens once" {
+  play(() => {
+    simulate(only: [], () => {
+      desks = List.filled_by(3, _ => signed_in("admin"))
+      opening = Server.weeks.open(Seen.of(line_up(desks[0], ["Minuit"])), march(7))
+      replies = tasks.map_index(desks.size, i => desks[i].post_call(opening))
+      expect replies.map(reply => reply.status()).sorted() == [200, 400, 400]
+      expect open_dates(desks[0])?.number == 1
+    })
   })
 }
 
