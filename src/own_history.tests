@@ -25,6 +25,16 @@ test "a listener sees how their own answers have changed, and nobody else's" {
   })
 }
 
+test "a song that a listener came back to isn't counted as one that they wore out" {
+  play(() => {
+    (admin, panel) = (signed_in("admin"), panel_of(1))
+    ids = line_up(admin, ["Minuit", "Aube"])
+    run_week(admin, panel, ids, ["T", "?"])
+    run_week(admin, panel, ids, ["L", "L"])
+    expect panel[0].open_tab("/history").texts(css(".stats dd")) == ["2", "1", "0"]
+  })
+}
+
 test "a newcomer's history is empty" {
   play(() => {
     expect joined("ann")

@@ -166,7 +166,11 @@ test "each song is under its advice, with the reason and the figures" with test_
       "Skipped Les Ondes |  | 0 | – | – | – | – | – | Give it time",
     ]
     expect tab.count(css(`.bar[aria-label="Dislike it: 4, Don't know it: 6"]`)) == 1
+    expect tab.texts(css(".unsure")) == ["0%", "0%", "100%"]
+    parts = tab.bounding_boxes(css(`.bar[aria-label^="Dislike it: 4"] > span`))
+    expect (parts[0].width * 10.0 / (parts[0].width + parts[1].width)).round() == 4.0
 
+    expect not tab.is_visible("Week 3")
     tab.click("Week 1")
     expect tab.texts(css(".verdict.tone-like strong")) == ["Hit", "Old"]
   })

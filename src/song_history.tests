@@ -30,6 +30,11 @@ test "a song's screen follows its listeners from not knowing it, through liking 
     expect has_ribbon(tab, "Don't know it → Like it: 3 listeners")
     expect has_ribbon(tab, "Like it → Tired of it: 2 listeners")
 
+    // A listener is 54 high, below a margin of 28. These two are the last of week 2's five, and
+    // the third and fourth of week 4's.
+    expect tab.attribute(css(".ribbon.tiring"), "d")
+      == "M 519 190 C 720 190 720 136 921 136 V 244 C 720 244 720 298 519 298 Z"
+
     expect tab.is_visible("The same listeners, from week 2 to week 4")
     expect tab.is_visible("4 listeners answered in both weeks.")
     expect tab.texts(css(".shifts .chip")) == ["Like it"]
