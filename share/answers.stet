@@ -24,6 +24,12 @@ pub fn Tally.of(answers: [Answer]) -> Tally {
   tally
 }
 
+// The advice reads the fields, while `Tally.of` is proved by way of `count`, so they have to agree.
+pub proof fn counts_are_the_fields(tally: Tally) {
+  claim tally.count(:unknown) == tally.unknown and tally.count(:like) == tally.like
+  claim tally.count(:tired) == tally.tired and tally.count(:dislike) == tally.dislike
+}
+
 pub fn Tally.count(self, answer: Answer) -> Size {
   match answer {
     :unknown => @unknown

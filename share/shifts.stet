@@ -37,6 +37,12 @@ pub proof fn follows_the_same_listeners(
     == later.keys().count(id => earlier.get(id) == first and later[id] == second)
 
   prove Shifts.between(earlier, later).from(first) == follow(first, earlier, later)
+  proof follow_counts(earlier, later, first, second)
+}
+
+proof fn follow_counts(earlier: Answers, later: Answers, first: Answer, second: Answer) {
+  claim follow(first, earlier, later).count(second)
+    == later.keys().count(id => earlier.get(id) == first and later[id] == second)
 }
 
 pub fn Shifts.from(self, earlier: Answer) -> Tally {
