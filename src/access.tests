@@ -4,14 +4,14 @@ import server/request_search
 import server/scenarios { TestClient, anonymous }
 import server/two_worlds
 import ./account { joined, signed_in }
+import ./answering
 import ./excerpts { add_excerpt }
 import ./main { play }
 import ./people { invited }
+import ./reset
 import ./results { run_week }
 import ./songs { add_song }
 import ./weeks { line_up, march, open_week }
-import ./answering
-import ./reset
 
 // This fails if a user can see or change what's another's, or use what's only for staff. It finds
 // each export by itself, so only what the app is meant to share is listed here.

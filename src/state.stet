@@ -1,5 +1,7 @@
-// What the server saves, and the rules that it follows. Rows are held in memory, and each change is
-// synced to a log on disk before the reply is sent.
+// What the server saves. Rows are held in memory, and each change is synced to a log on disk before
+// the reply is sent. rules.stet says how they may change.
+part rules
+
 import unicode
 import server/backend_uploads { SavedFile }
 import server/members
@@ -23,7 +25,7 @@ pub type Artist = Text
 pub data Song { title: Title, artist: Artist, excerpt: SavedFile? = none }
 
 // A song that was entered twice would have its history split, so spellings that only differ in case
-// or spacing count as one.
+// count as one.
 pub fn Song.name_key(self) -> (Text, Text) { (unicode.name_key(@artist), unicode.name_key(@title)) }
 
 pub data SongIndexes { name: store.Index<(Text, Text)> }
@@ -105,111 +107,4 @@ pub const store_options: saved_state.Options = saved_state.Options {
     // So that an admin who leaves can be removed by another.
     top_role: Role.admin.rank(),
   },
-}
-
-pub State is saved_state.Stored {
-  keeps_members = true
-  keeps_jobs = true
-  keeps_files = true
-  staff_role = Role.programmer.rank()  // The lowest rank for an export that takes `Staff`.
-
-  // This runs after every change, whichever mutation, job or sign-up made it. If a rule is broken,
-  // nothing is saved. Each `proved require` has `stet prove` show that no change can break one.
-  fn rules(before: State, after: State, edit tx: saved_state.Tx) {
-    State { names, songs, lineup, weeks, ballots, results, reminders } = after
-    is_programmer = tx.role >= Role.programmer.rank()
-
-    only_own_name = names.all_changes(before.names, (member_id, _, _) => member_id == tx.user_id)
-    tx.guard_rule("only a programmer can set someone else's name", only_own_name or is_programmer)
-
-    only_own_reminder = reminders.all_changes(before.reminders, (id, _, _) => id == tx.user_id)
-    tx.guard_rule("nobody can ask for someone else's reminders", only_own_reminder)
-
-    same_songs = songs.all_changes(before.songs, (_, _, _) => false)
-      and lineup.all_changes(before.lineup, (_, _, _) => false)
-    kept_songs =
-      tx.keeps_rule("only a programmer can change the songs", same_songs or is_programmer)
-    proved require kept_songs
-
-    // The server itself closes a week whose deadline has passed.
-    only_expiry = weeks.all_changes(before.weeks, (_, old_week, new_week) => {
-      old_week is some(week)
-        and tx.now >= week.closes_at
-        and new_week == Week { ..week, is_closed: true }
-    })
-
-    tx.guard_rule("only a programmer can open or change a week", only_expiry or is_programmer)
-
-    one_at_a_time = weeks.all_changes(before.weeks, (number, old_week, _) => {
-      old_week is not none or number == 1 or weeks.get(number - 1)?.is_closed == true
-    })
-
-    kept_one_at_a_time = tx.keeps_rule("a week opens after the last has closed", one_at_a_time)
-    proved require kept_one_at_a_time
-
-    same_lists = weeks.all_changes(before.weeks, (_, old_week, new_week) => {
-      old_week is none or new_week?.songs == old_week?.songs
-    })
-
-    kept_lists = tx.keeps_rule("a week's list never changes", same_lists)
-    proved require kept_lists
-
-    stays_closed = weeks.all_changes(before.weeks, (_, old_week, new_week) => {
-      week = old_week else return true
-      week.is_open_at(tx.now) or new_week == Week { ..week, is_closed: true }
-    })
-
-    kept_closed = tx.keeps_rule("a closed week never reopens", stays_closed)
-    proved require kept_closed
-
-    only_own = ballots.all_changes(before.ballots, (key, _, ballot) => {
-      not is_programmer and key.1 == tx.user_id and (ballot is none or ballot?.owner == tx.user_id)
-    })
-
-    kept_own = tx.keeps_rule("only a listener answers, and only for themselves", only_own)
-    proved require kept_own
-
-    in_time = ballots.all_changes(before.ballots, (key, _, _) => {
-      weeks.get(key.0) is some(week) and week.is_open_at(tx.now)
-    })
-
-    kept_locked = tx.keeps_rule("answers lock when the week closes", in_time)
-    proved require kept_locked
-
-    only_listed = ballots.all_changes(before.ballots, (key, _, ballot) => {
-      stored = ballot else return true
-      weeks.get(key.0) is some(week)
-        and stored.read(private_rows.read_as(stored.owner)) is some(given)
-        and given.answers.all((song_id, _) => week.songs.has(song_id))
-    })
-
-    tx.guard_rule("an answer is for a song on that week's list", only_listed)
-
-    same_results = results.all_old_rows(before.results, _ => false)
-    kept_results = tx.keeps_rule("a week's totals never change", same_results)
-    proved require kept_results
-
-    counted_at_close = results.all_changes(before.results, (key, _, _) => {
-      before.weeks.get(key.1)?.is_closed == false and weeks.get(key.1)?.is_closed == true
-    })
-
-    tx.guard_rule("a week is only counted as it closes", counted_at_close)
-  }
-
-  // These are tested after every change too, and on all the rows when a new release starts.
-  fn invariants(before: State, after: State, edit checks: saved_state.Checks) {
-    State { songs, lineup, weeks, .. } = after
-
-    songs_exist = weeks.all_new_values(
-      before.weeks,
-      week => week.songs,
-      ids => ids.all(id => songs.has(id)),
-    )
-      and lineup.all_changes(before.lineup, (id, _, entry) => entry is none or songs.has(id))
-      and songs.all_changes(before.songs, (id, _, song) => {
-        song is not none or (after.times_asked(id) == 0 and not lineup.has(id))
-      })
-
-    checks.guard_rule("every song on a list is in the library", songs_exist)
-  }
 }
