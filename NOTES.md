@@ -4,7 +4,7 @@
 The brief leaves these open. Each says what the app does until the owner decides otherwise.
 
 - **May the programmer see who said what?** No. They get totals, once a week has closed. Totals can still give someone away, as when only one person answers, or everyone agrees.
-- **Where do the other three kinds of advice begin?** The brief only fixes "more time". README.md has the thresholds that were chosen, and they're all in share/advice.stet.
+- **Where do the other three kinds of advice begin?** The brief only fixes "more time". README.md has the thresholds that were chosen, and they're in share/advice.stet.
 - **Who is on the panel?** Anyone who joins with an email address that's theirs. One person with two addresses gets two voices, so a station that fears that should invite its listeners instead (share/joining.stet).
 - **Are the answers of a disabled account counted?** Yes. Otherwise a programmer could read one person's answers by disabling everyone else just before the count.
 
@@ -26,3 +26,18 @@ Advice:
 - A song known to fewer than half of those answering is always given more time.
 - People who don't know a song never count as disliking it. More of them can only turn the advice into "more time".
 - A change from one week to another is only counted among the listeners who answered in both.
+
+## Other rules that a user would notice
+- A week's list has 1 to 40 songs. The line-up carries over to the next week until a programmer changes it, and no week opens by itself.
+- A week closes at midnight in Paris at the end of its last day, which is at most 28 days ahead. That day can be moved until the week closes.
+- Weeks are numbered from 1 as they open, and not by the calendar.
+- While a week is open, programmers see only how many listeners have answered something.
+- Each answer counts as soon as it's given. Someone who skips a song isn't among those answering it.
+- A song's latest advice, and the week that it's compared with, come from the last week in which anyone answered for it.
+- Advice from fewer than 10 answers is marked "Few answers", but is still given.
+- Percentages are rounded down, so that none seems to reach a threshold that it has missed.
+- A song's chart has its last 8 weeks with answers. A listener's history shows their last 10 answers for each song.
+- Two songs can't have the same title and artist, ignoring case. A song's name can always be corrected, but it can't be deleted once it's been on a week's list.
+- An excerpt is a recording of up to 5 MB. A listener can hear it once its song has been on a week's list.
+- A listener who asks for reminders gets one mail when a week opens. Mail is in both French and English.
+- A listener who becomes a programmer can't answer any more, and the answers that they gave still count.
