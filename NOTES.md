@@ -41,3 +41,4 @@ Advice:
 - An excerpt is a recording of up to 5 MB. A listener can hear it once its song has been on a week's list.
 - A listener who asks for reminders gets one mail when a week opens. Mail is in both French and English.
 - A listener who becomes a programmer can't answer any more, and the answers that they gave still count.
+- A closed week downloads as a CSV file of counts, with semicolons where the decimal mark is a comma.

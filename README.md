@@ -34,7 +34,7 @@ A song is also marked as *fading* when at least one in five of the listeners who
 The compiler also checks that only three functions can look inside a ballot: the count at closing, the store's rules, and one that's proved to open only the given user's.
 
 ## What's only tested
-- That nobody can tell what another listener answered from anything that the server sends, apart from what the totals tell a programmer. Whoever has the server's files can read the ballots.
+- That nobody can tell what another listener answered from anything that the server sends, apart from what the totals tell a programmer. That test can't make working calls to upload an excerpt, set a password or move a deadline, none of which reads a ballot. Whoever has the server's files can read the ballots.
 - The other rules in src/rules.stet, which are also checked on every change, such as that only a programmer opens a week.
 - Deadlines in Paris time, the "fading" mark, excerpts, mail, races, crashes and lost replies.
 - Everything on the page, including its figures, reasons and chart. The tests can't play sound, so that was tried by hand in Chromium.
