@@ -27,14 +27,16 @@ const least_labeled_height = 15.0
 fn y_of(fraction: F64) -> F64 { stack_top + fraction * stack_height }
 
 fn center_of(index: Int, count: Int) -> F64 {
-  if count == 1 { return width / 2.0 }
+  if count == 1 { return side_margin }
   side_margin + (width - 2.0 * side_margin) * F64(index) / F64(count - 1)
 }
 
 // `weeks` are those in which the song had answers, from the oldest.
 pub view FlowChart(weeks: List<SongWeek>) {
+  live drawn_width = if weeks.size == 1 { 2.0 * side_margin } else { width }
+
   <div class="flow-chart" tabindex="0" role="img" aria-label={say(:label)}>
-    <svg viewBox="0 0 {width} 330">
+    <svg viewBox="0 0 {@drawn_width} 330" class.single={weeks.size == 1}>
       for i, week in weeks key week.dates.number {
         x = center_of(i, weeks.size)
         if i > 0 and week.comparison is some(comparison) {
