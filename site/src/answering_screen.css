@@ -39,3 +39,8 @@ h1 { margin-top: .3rem }
   .if-known { margin: .2rem 0 0; padding: 0; border: 0; line-height: 1.2; text-align: center }
   .progress { bottom: 4.5rem }
 }
+
+@media (max-width: 34rem) {
+  .questions.locked > li { grid-template-columns: minmax(0, 1fr); justify-items: start; gap: .4rem }
+  .questions.locked > li > :global(:last-child) { margin-inline-start: 3.75rem }
+}
