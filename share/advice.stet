@@ -21,6 +21,16 @@ pub const loved_percent = 60
 pub const enough_answers = 10
 
 pub fn verdict(tally: Tally) -> Verdict {
+  // The three reasons for more time are each given exactly when they're true.
+  spec knowing = tally.like + tally.tired + tally.dislike
+  claim (result == :unanswered) == (knowing + tally.unknown == 0)
+  claim (result == :unfamiliar) == (knowing < tally.unknown)
+  claim (result == :divided)
+    == (knowing >= tally.unknown
+      and tally.dislike <= max(tally.like, tally.tired)
+      and 10 * tally.tired < 3 * knowing
+      and 5 * tally.like < 3 * knowing)
+
   known = i128(tally.known())
   if tally.answered() == 0 { return :unanswered }
   if known * 2 < tally.answered() { return :unfamiliar }
@@ -48,6 +58,13 @@ pub fn advise(tally: Tally) -> Advice {
   verdict(tally).advice
 }
 
+// Each other reason goes with its own advice, so the claims above say just when it's given.
+pub proof fn the_reason_fits_the_advice(tally: Tally) {
+  claim (verdict(tally) == :disliked) == (advise(tally) == :drop)
+  claim (verdict(tally) == :worn_out) == (advise(tally) == :rest)
+  claim (verdict(tally) == :loved) == (advise(tally) == :play_heavily)
+}
+
 // ## Harm that the advice never does
 
 // However many more people don't know a song, the advice stays as it was or becomes "more time".
@@ -71,4 +88,18 @@ pub proof fn a_fan_does_no_harm(before: Tally, after: Tally) {
     == (before.unknown, before.tired, before.dislike)
   require after.like >= before.like
   claim if advise(before) == :play_heavily { advise(after) == :play_heavily }
+}
+
+// The percentages beside a song never contradict the reason for its advice.
+pub proof fn the_figures_agree_with_the_reason(tally: Tally) {
+  claim if tally.percent_known() is some(known) { (known < 50) == (verdict(tally) == :unfamiliar) }
+  claim if tally.percent_of_known(:tired) is some(tired) {
+    (if verdict(tally) == :worn_out { tired >= worn_out_percent })
+      and (if verdict(tally) is :loved | :divided { tired < worn_out_percent })
+  }
+
+  claim if tally.percent_of_known(:like) is some(like) {
+    (if verdict(tally) == :loved { like >= loved_percent })
+      and (if verdict(tally) == :divided { like < loved_percent })
+  }
 }

@@ -39,16 +39,41 @@ pub fn Tally.count(self, answer: Answer) -> Size {
   }
 }
 
-pub fn Tally.known(self) -> Int { Int(@like) + @tired + @dislike }
-pub fn Tally.answered(self) -> Int { @known() + @unknown }
+pub fn Tally.known(self) -> Int {
+  claim result == @like + @tired + @dislike
+
+  Int(@like) + @tired + @dislike
+}
+
+pub fn Tally.answered(self) -> Int {
+  claim result == @unknown + @like + @tired + @dislike
+
+  @known() + @unknown
+}
 
 // The share of those answering who know the song, or none if nobody answered.
-pub fn Tally.percent_known(self) -> Int? { percent(@known(), @answered()) }
+pub fn Tally.percent_known(self) -> Int? {
+  claim is_percent(result, @like + @tired + @dislike, @unknown + @like + @tired + @dislike)
+
+  percent(@known(), @answered())
+}
 
 // The share who hold this opinion among those who know the song, or none if nobody knows it.
-pub fn Tally.percent_of_known(self, opinion: Answer) -> Int? { percent(@count(opinion), @known()) }
+pub fn Tally.percent_of_known(self, opinion: Answer) -> Int? {
+  claim is_percent(result, @count(opinion), @like + @tired + @dislike)
+
+  percent(@count(opinion), @known())
+}
 
 // This rounds down, so that a figure never seems to reach a threshold that it has just missed.
 pub fn percent(part: Int, whole: Int) -> Int? {
+  claim if part >= 0 and whole >= 0 { is_percent(result, part, whole) }
+
   if whole == 0 { none } else { part * 100 / whole }
+}
+
+// The figure is the largest whole percentage that the share reaches. A share of nobody has none.
+pub spec fn is_percent(figure: Int?, part: Int, whole: Int) -> Bool {
+  shown = figure else return whole == 0
+  shown * whole <= 100 * part < (shown + 1) * whole
 }

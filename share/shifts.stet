@@ -60,5 +60,18 @@ pub fn Shifts.listeners(self) -> Int { Answer.all.sum(answer => @from(answer).an
 // A song is fading when at least one in five of its returning fans has grown tired of it. That can
 // show a week or two before the advice turns to resting it.
 pub fn Shifts.is_fading(self) -> Bool {
+  spec other_fans = @from_like.like + @from_like.dislike + @from_like.unknown
+  claim result == (@from_like.tired > 0 and other_fans <= 4 * @from_like.tired)
+
   @from_like.tired > 0 and @from_like.tired * 5 >= @from_like.answered()
+}
+
+// Newcomers and leavers can't make a song seem to fade. Someone has to have liked it and then
+// tired.
+pub proof fn only_a_tired_fan_makes_it_fade(earlier: Answers, later: Answers) {
+  claim if Shifts.between(earlier, later).is_fading() {
+    any listener, answer in later { answer == :tired and earlier.get(listener) == :like }
+  }
+
+  follows_the_same_listeners(earlier, later, :like, :tired)
 }
