@@ -13,7 +13,15 @@ type Ballots = Map<Text, Ballot>
 // Runs until the server stops. It may be late, as after a restart, so a week's deadline is also
 // checked wherever it matters.
 pub fn close_weeks_when_due() {
-  jobs.when_due(database, db => db.weeks.times(it => it.closes), close)
+  jobs.when_due(database, db => db.weeks.times(it => it.closes), close_at_deadline)
+}
+
+// No programmer has asked for this, so it mustn't close a week early. If it panics, as it may when
+// the clock is set back, it's tried again.
+fn close_at_deadline(edit db: State, edit tx: Tx, number: Int) {
+  week = db.weeks.get(number) else panic("a week is never removed")
+  if tx.now < week.closes_at { panic("the week isn't due yet") }
+  close(edit db, edit tx, number)
 }
 
 pub fn close(edit db: State, edit tx: Tx, number: Int) {

@@ -16,10 +16,13 @@ pub State is saved_state.Stored {
     // ## People
 
     only_own_name = names.all_changes(before.names, (member_id, _, _) => member_id == tx.user_id)
-    tx.guard_rule("only a programmer can set someone else's name", only_own_name or is_programmer)
+    kept_names =
+      tx.keeps_rule("only a programmer can set someone else's name", only_own_name or is_programmer)
+    proved require kept_names
 
     only_own_reminder = reminders.all_changes(before.reminders, (id, _, _) => id == tx.user_id)
-    tx.guard_rule("nobody can ask for someone else's reminders", only_own_reminder)
+    kept_reminders = tx.keeps_rule("nobody can ask for someone else's reminders", only_own_reminder)
+    proved require kept_reminders
 
     // ## Songs
 
@@ -38,7 +41,9 @@ pub State is saved_state.Stored {
         and new_week == Week { ..week, is_closed: true }
     })
 
-    tx.guard_rule("only a programmer can open or change a week", only_expiry or is_programmer)
+    kept_weeks =
+      tx.keeps_rule("only a programmer can open or change a week", only_expiry or is_programmer)
+    proved require kept_weeks
 
     one_at_a_time = weeks.all_changes(before.weeks, (number, old_week, _) => {
       old_week is not none or number == 1 or weeks.get(number - 1)?.is_closed == true
@@ -78,6 +83,7 @@ pub State is saved_state.Stored {
     kept_locked = tx.keeps_rule("answers lock when the week closes", in_time)
     proved require kept_locked
 
+    // This is proved as a part of `is_consistent`, since it depends on the ballot's other answers.
     only_listed = ballots.all_changes(before.ballots, (key, _, ballot) => {
       stored = ballot else return true
       weeks.get(key.0) is some(week)
@@ -97,13 +103,22 @@ pub State is saved_state.Stored {
       before.weeks.get(key.1)?.is_closed == false and weeks.get(key.1)?.is_closed == true
     })
 
-    tx.guard_rule("a week is only counted as it closes", counted_at_close)
+    kept_counted = tx.keeps_rule("a week is only counted as it closes", counted_at_close)
+    proved require kept_counted
+
+    // ## Rows that agree
+
+    // Only the tests that break a rule on purpose skip the proof.
+    if not tx.skips_proof {
+      proved require if before.is_consistent() { after.is_consistent() }
+    }
   }
 
   // These are tested after every change too, and on all the rows when a new release starts.
   fn invariants(before: State, after: State, edit checks: saved_state.Checks) {
     State { songs, lineup, weeks, .. } = after
 
+    // This too is proved as a part of `is_consistent`.
     songs_exist = weeks.all_new_values(
       before.weeks,
       week => week.songs,

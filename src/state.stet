@@ -1,5 +1,6 @@
 // What the server saves. Rows are held in memory, and each change is synced to a log on disk before
 // the reply is sent. rules.stet says how they may change.
+part consistency
 part rules
 
 import unicode
@@ -48,6 +49,8 @@ pub data WeekIndexes { closes: store.Due, song: store.Index<Text> }
 
 pub WeekIndexes is store.Indexes<Int, Week> {
   fn add_keys(edit self, _number: Int, week: Week) {
+    claim every id in week.songs { @song.has(id) }
+
     if not week.is_closed { @closes.add(week.closes_at) }
     for song_id in week.songs { @song.add(song_id) }
   }
