@@ -19,10 +19,11 @@ export mutation add_new_song(_: Staff, edit db: State, edit tx: Tx, name: SongNa
 
 fn add(edit db: State, song_id: Str) {
   if db.lineup.has(song_id) { return }
-  if db.lineup.size() >= max_songs_a_week {
-    fail calls.invalid(`The line-up is full at {count} songs. Take one off first.`)
-      .with_value("count", "{max_songs_a_week}")
-  }
-
+  if db.lineup.size() >= max_songs_a_week { fail too_full() }
   db.lineup.insert(song_id, ())
+}
+
+pub fn too_full() -> calls.CallError {
+  calls.invalid(`The line-up is full at {count} songs. Take one off first.`)
+    .with_value("count", "{max_songs_a_week}")
 }

@@ -32,7 +32,23 @@ pub State is saved_state.Stored {
       tx.keeps_rule("only a programmer can change the songs", same_songs or is_programmer)
     proved require kept_songs
 
+    has_room = lineup.size() <= max(max_songs_a_week, before.lineup.size())
+    kept_room = tx.keeps_rule("the line-up never outgrows a week's list", has_room)
+    proved require kept_room
+
     // ## Weeks
+
+    // A song that was listed twice would be asked about twice, and its week could never be counted.
+    fair_lists = weeks.all_new_values(
+      before.weeks,
+      week => week.songs,
+      ids => {
+        1 <= ids.size <= max_songs_a_week and Set.of(ids).size == ids.size
+      },
+    )
+
+    kept_fair_lists = tx.keeps_rule("a week's list has 1 to 40 different songs", fair_lists)
+    proved require kept_fair_lists
 
     // The server itself closes a week whose deadline has passed.
     only_expiry = weeks.all_changes(before.weeks, (_, old_week, new_week) => {

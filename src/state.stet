@@ -10,6 +10,7 @@ import server/private_rows { Private }
 import server/saved_state
 import server/store
 import ../share/answers { Answer, Tally }
+import ../share/limits { max_songs_a_week }
 import ../share/shifts { Comparison }
 import ./roles { Role }
 

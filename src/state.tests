@@ -74,6 +74,30 @@ test "a week opens after the last has closed" {
   })
 }
 
+// Puts that many songs in the library, and returns their ids.
+fn add_songs(edit db: State, count: Int) -> List<Text> {
+  ids = List.filled_by(count, number => "song {number}")
+  for id in ids { db.songs.put(id, Song { ..midnight, title: "Minuit {id}" }) }
+  ids
+}
+
+fn open_third_week(edit db: State, songs: [Text]) {
+  db.weeks.put(2, closed_week)
+  db.weeks.put(3, Week { ..open_week, songs })
+}
+
+test "the line-up never outgrows a week's list" {
+  count = each(40, 41)
+  expect is_allowed("pia", db => for id in add_songs(edit db, count) { db.lineup.put(id, ()) })
+    == (count == 40)
+}
+
+test "a week's list has 1 to 40 different songs" {
+  expect is_allowed("pia", db => open_third_week(edit db, add_songs(edit db, each(1, 40))))
+  expect not is_allowed("pia", db => open_third_week(edit db, add_songs(edit db, each(0, 41))))
+  expect not is_allowed("pia", db => open_third_week(edit db, ["minuit", "minuit"]))
+}
+
 test "a week's list never changes" {
   expect not is_allowed("pia", db => db.weeks.put(2, Week { ..open_week, songs: [] }))
   expect not is_allowed("pia", db => db.weeks.remove(2))

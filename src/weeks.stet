@@ -2,8 +2,9 @@
 import calls { Edit, Seen }
 import time
 import server/backend { Staff, Tx }
-import ../share/limits { max_days_ahead }
+import ../share/limits { max_days_ahead, max_songs_a_week }
 import ./closing
+import ./lineup
 import ./paris
 import ./reminders
 import ./state { State, Week }
@@ -34,6 +35,9 @@ export mutation open(
   songs = db.lineup.all().keys()
   seen_songs.check_unchanged(songs)
   if songs.is_empty() { fail calls.invalid("Put at least one song in the line-up.") }
+
+  // The line-up may have been saved by a release that had a higher limit.
+  if songs.size > max_songs_a_week { fail lineup.too_full() }
 
   closes_at = deadline(last_day, tx.now)
   db.weeks.insert(latest + 1, Week { songs, opened_at: tx.now, closes_at })
