@@ -3,6 +3,7 @@
 import server/jobs
 import server/private_rows
 import server/saved_state { Tx }
+import server/store
 import ../share/answers { Answer, Tally }
 import ../share/shifts { Comparison, Shifts }
 import ./state { Ballot, database, Result, State, Week }
@@ -29,12 +30,42 @@ pub fn close(edit db: State, edit tx: Tx, number: Int) {
   if week.is_closed { return }
 
   results = count(db, number, week.songs)
-  for song_id, result in results { db.results.insert((song_id, number), result) }
+  save_results(edit db.results, number, results)
   db.weeks.put(number, Week { ..week, closes_at: min(week.closes_at, tx.now), is_closed: true })
+}
+
+fn save_results(
+  edit saved: store.Table<(Text, Int), Result>,
+  number: Int,
+  results: Map<Text, Result>,
+) {
+  claim saved.has_same_origin(old saved)
+  claim every key: (Text, Int) {
+    if key.1 == number and results.get(key.0) is some(counted) {
+      saved.row(key) == counted and (old saved).row(key) is none
+    } else {
+      identical(saved.row(key), (old saved).row(key))
+    }
+  }
+
+  for song_id, counted in results {
+    invariant saved.has_same_origin(old saved)
+    invariant every key: (Text, Int) {
+      if key.1 == number and results.get(key.0) is some(done) and not _rest.has(key.0) {
+        saved.row(key) == done and (old saved).row(key) is none
+      } else {
+        identical(saved.row(key), (old saved).row(key))
+      }
+    }
+
+    saved.insert((song_id, number), counted)
+  }
 }
 
 // Gives each song's result, by its id.
 fn count(db: State, number: Int, song_ids: [Text]) -> Map<Text, Result> {
+  claim every song_id: Text { result.has(song_id) == song_ids.has(song_id) }
+
   ballots = read_ballots(db, number)
 
   // Most songs are compared with the same week, so each earlier week is read only once.

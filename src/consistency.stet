@@ -3,10 +3,22 @@
 part of state
 
 pub spec fn State.is_consistent(self) -> Bool {
-  @lists_are_in_the_library() and @ballots_fit_their_weeks()
+  @weeks_are_in_order()
+    and @lists_are_in_the_library()
+    and @ballots_fit_their_weeks()
+    and @closed_weeks_have_their_results()
 }
 
 pub proof fn a_new_server_is_consistent() { claim State {}.is_consistent() }
+
+// Weeks are numbered from 1 with no gaps, and only the latest can be open.
+spec fn State.weeks_are_in_order(self) -> Bool {
+  latest = @weeks.count_in(:all)
+  every number: Int {
+    (@weeks.row(number) is not none) == (1 <= number <= latest)
+      and (number == latest or @weeks.row(number)?.is_closed != false)
+  }
+}
 
 spec fn State.lists_are_in_the_library(self) -> Bool {
   (every id: Text {
@@ -28,5 +40,13 @@ spec fn State.ballots_fit_their_weeks(self) -> Bool {
         and stored.read(private_rows.read_as(stored.owner)) is some(ballot)
         and every song_id, _ in ballot.answers { week.songs.has(song_id) }
     }
+  }
+}
+
+// There's a result for each song of each closed week, and for nothing else.
+spec fn State.closed_weeks_have_their_results(self) -> Bool {
+  every key: (Text, Int) {
+    (@results.row(key) is not none)
+      == (@weeks.row(key.1) is some(week) and week.is_closed and week.songs.has(key.0))
   }
 }

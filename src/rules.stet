@@ -132,7 +132,7 @@ pub State is saved_state.Stored {
 
   // These are tested after every change too, and on all the rows when a new release starts.
   fn invariants(before: State, after: State, edit checks: saved_state.Checks) {
-    State { songs, lineup, weeks, .. } = after
+    State { songs, lineup, weeks, results, .. } = after
 
     // This too is proved as a part of `is_consistent`.
     songs_exist = weeks.all_new_values(
@@ -146,5 +146,20 @@ pub State is saved_state.Stored {
       })
 
     checks.guard_rule("every song on a list is in the library", songs_exist)
+
+    all_counted = weeks.all_changes(before.weeks, (number, _, new_week) => {
+      week = new_week else return true
+      not week.is_closed or week.songs.all(id => results.has((id, number)))
+    })
+
+    kept_all_counted = checks.keeps_rule("each song of a closed week has a result", all_counted)
+    proved require kept_all_counted
+
+    only_asked = results.all_changes(before.results, (key, _, _) => {
+      weeks.get(key.1) is some(week) and week.is_closed and week.songs.has(key.0)
+    })
+
+    kept_only_asked = checks.keeps_rule("a result is for a song of a closed week", only_asked)
+    proved require kept_only_asked
   }
 }

@@ -7,6 +7,7 @@ const start = Moment.epoch()
 const deadline = start + 168h
 const open_week = Week { songs: ["minuit"], opened_at: start, closes_at: deadline }
 const closed_week = Week { ..open_week, is_closed: true }
+const one_fan = Result { tally: Tally { like: 1 } }
 
 // Week 1 has closed, and week 2 is open.
 fn sample_state() -> State {
@@ -15,7 +16,7 @@ fn sample_state() -> State {
   sample.weeks.insert(1, closed_week)
   sample.weeks.insert(2, open_week)
   for week in 1..=2 { sample.ballots.insert((week, "ann"), ballot("ann", :like)) }
-  sample.results.insert(("minuit", 1), Result { tally: Tally { like: 1 } })
+  sample.results.insert(("minuit", 1), one_fan)
   sample
 }
 
@@ -25,51 +26,68 @@ fn ballot(owner: Str, answer: Answer, song_id: Str = "minuit") -> Private<Ballot
   Private(owner, given)
 }
 
-// Returns whether the rules let this user make the edit. Pia is the programmer.
-fn is_allowed(user_id: Str, now: Moment = start, make_edit: fn(edit State)) -> Bool {
+// Returns the first rule that this user's edit breaks. Pia is the programmer.
+fn broken_rule(user_id: Str, now: Moment = start, make_edit: fn(edit State)) -> Text? {
   role = if user_id == "pia" { Role.programmer } else { Role.listener }
   before = sample_state()
   var after = copy before, tx = saved_state.fake_tx(user_id, now, role.rank())
   make_edit(edit after)
   saved_state.run_rules(before, after, edit tx)
-  tx.broken_rule is none
+  tx.broken_rule.map(error => "{error.text()}")
+}
+
+fn is_allowed(user_id: Str, now: Moment = start, make_edit: fn(edit State)) -> Bool {
+  broken_rule(user_id, now, make_edit) is none
+}
+
+// A bad edit often breaks two rules, and the second would hide a mistake in the first.
+fn breaks(rule: Str, user_id: Str, now: Moment = start, make_edit: fn(edit State)) -> Bool {
+  broken_rule(user_id, now, make_edit) == rule
+}
+
+fn close_second_week(edit db: State) {
+  db.results.put(("minuit", 2), one_fan)
+  db.weeks.put(2, closed_week)
 }
 
 test "only a programmer can set someone else's name" {
+  rule = "only a programmer can set someone else's name"
   expect is_allowed(each("ann", "pia"), db => db.names.put("ann", "Ann"))
-  expect not is_allowed("bo", db => db.names.put("ann", "Ann"))
+  expect breaks(rule, "bo", db => db.names.put("ann", "Ann"))
 }
 
 test "nobody can ask for someone else's reminders" {
+  rule = "nobody can ask for someone else's reminders"
   expect is_allowed("ann", db => db.reminders.put("ann", ()))
-  expect not is_allowed(each("bo", "pia"), db => db.reminders.put("ann", ()))
+  expect breaks(rule, each("bo", "pia"), db => db.reminders.put("ann", ()))
 }
 
 test "only a programmer can change the songs" {
+  rule = "only a programmer can change the songs"
   renamed = Song { ..midnight, title: "Midi" }
   expect is_allowed("pia", db => db.songs.put("minuit", renamed))
-  expect not is_allowed("ann", db => db.songs.put(each("minuit", "midi"), renamed))
+  expect breaks(rule, "ann", db => db.songs.put(each("minuit", "midi"), renamed))
 }
 
 test "only a programmer can change the line-up" {
+  rule = "only a programmer can change the songs"
   expect is_allowed("pia", db => db.lineup.put("minuit", ()))
-  expect not is_allowed("ann", db => db.lineup.put("minuit", ()))
+  expect breaks(rule, "ann", db => db.lineup.put("minuit", ()))
 }
 
 test "only a programmer can close a week early, or move its deadline" {
-  expect is_allowed("pia", db => db.weeks.put(2, closed_week))
-  expect is_allowed("", deadline, db => db.weeks.put(2, closed_week))
-  expect not is_allowed(each("", "ann"), db => db.weeks.put(2, closed_week))
-  expect not is_allowed("ann", db => db.weeks.put(2, Week {
-    ..open_week,
-    closes_at: deadline + 1h,
-  }))
+  rule = "only a programmer can open or change a week"
+  expect is_allowed("pia", close_second_week)
+  expect is_allowed("", deadline, close_second_week)
+  expect breaks(rule, each("", "ann"), close_second_week)
+  expect breaks(rule, "ann", db => db.weeks.put(2, Week { ..open_week, closes_at: deadline + 1h }))
 }
 
 test "a week opens after the last has closed" {
-  expect not is_allowed("pia", db => db.weeks.put(each(3, 4), open_week))
+  rule = "a week opens after the last has closed"
+  expect breaks(rule, "pia", db => db.weeks.put(each(3, 4), open_week))
   expect is_allowed("pia", db => {
-    db.weeks.put(2, closed_week)
+    close_second_week(edit db)
     db.weeks.put(3, open_week)
   })
 }
@@ -82,64 +100,89 @@ fn add_songs(edit db: State, count: Int) -> List<Text> {
 }
 
 fn open_third_week(edit db: State, songs: [Text]) {
-  db.weeks.put(2, closed_week)
+  close_second_week(edit db)
   db.weeks.put(3, Week { ..open_week, songs })
 }
 
 test "the line-up never outgrows a week's list" {
-  count = each(40, 41)
-  expect is_allowed("pia", db => for id in add_songs(edit db, count) { db.lineup.put(id, ()) })
-    == (count == 40)
+  rule = "the line-up never outgrows a week's list"
+  expect is_allowed("pia", db => for id in add_songs(edit db, 40) { db.lineup.put(id, ()) })
+  expect breaks(rule, "pia", db => for id in add_songs(edit db, 41) { db.lineup.put(id, ()) })
 }
 
 test "a week's list has 1 to 40 different songs" {
+  rule = "a week's list has 1 to 40 different songs"
   expect is_allowed("pia", db => open_third_week(edit db, add_songs(edit db, each(1, 40))))
-  expect not is_allowed("pia", db => open_third_week(edit db, add_songs(edit db, each(0, 41))))
-  expect not is_allowed("pia", db => open_third_week(edit db, ["minuit", "minuit"]))
+  expect breaks(rule, "pia", db => open_third_week(edit db, add_songs(edit db, each(0, 41))))
+  expect breaks(rule, "pia", db => open_third_week(edit db, ["minuit", "minuit"]))
 }
 
 test "a week's list never changes" {
+  rule = "a week's list never changes"
+  expect breaks(rule, "pia", db => db.weeks.put(2, Week { ..open_week, songs: ["midi"] }))
+  expect breaks(rule, "pia", db => db.weeks.remove(2))
   expect not is_allowed("pia", db => db.weeks.put(2, Week { ..open_week, songs: [] }))
-  expect not is_allowed("pia", db => db.weeks.remove(2))
 }
 
 test "a closed week never reopens, even one that hasn't been counted yet" {
+  rule = "a closed week never reopens"
   extended = Week { ..open_week, closes_at: deadline + 1h }
-  expect not is_allowed("pia", db => db.weeks.put(1, open_week))
+  expect breaks(rule, "pia", db => db.weeks.put(1, open_week))
   expect is_allowed("pia", deadline - 1ms, db => db.weeks.put(2, extended))
-  expect not is_allowed("pia", deadline, db => db.weeks.put(2, extended))
+  expect breaks(rule, "pia", deadline, db => db.weeks.put(2, extended))
 }
 
 test "every song on a list is in the library" {
-  expect not is_allowed("pia", db => db.songs.remove("minuit"))
-  expect not is_allowed("pia", db => db.lineup.put("midi", ()))
+  rule = "every song on a list is in the library"
+  expect breaks(rule, "pia", db => db.songs.remove("minuit"))
+  expect breaks(rule, "pia", db => db.lineup.put("midi", ()))
 }
 
 test "only a listener answers, and only for themselves" {
+  rule = "only a listener answers, and only for themselves"
   expect is_allowed("ann", db => db.ballots.put((2, "ann"), ballot("ann", :tired)))
-  expect not is_allowed("bo", db => db.ballots.put((2, "ann"), ballot(each("ann", "bo"), :tired)))
-  expect not is_allowed("bo", db => db.ballots.put((2, "bo"), ballot("ann", :tired)))
-  expect not is_allowed(each("bo", "pia", ""), db => db.ballots.remove((2, "ann")))
-  expect not is_allowed("pia", db => db.ballots.put((2, "pia"), ballot("pia", :like)))
+  expect breaks(rule, "bo", db => db.ballots.put((2, "ann"), ballot(each("ann", "bo"), :tired)))
+  expect breaks(rule, "bo", db => db.ballots.put((2, "bo"), ballot("ann", :tired)))
+  expect breaks(rule, each("bo", "pia", ""), db => db.ballots.remove((2, "ann")))
+  expect breaks(rule, "pia", db => db.ballots.put((2, "pia"), ballot("pia", :like)))
 }
 
 test "answers lock when the week closes" {
+  rule = "answers lock when the week closes"
   expect is_allowed("ann", deadline - 1ms, db => db.ballots.put((2, "ann"), ballot("ann", :tired)))
-  expect not is_allowed("ann", deadline, db => db.ballots.put((2, "ann"), ballot("ann", :tired)))
-  expect not is_allowed("ann", db => db.ballots.put((each(1, 3), "ann"), ballot("ann", :tired)))
-  expect not is_allowed("ann", db => db.ballots.remove((1, "ann")))
+  expect breaks(rule, "ann", deadline, db => db.ballots.put((2, "ann"), ballot("ann", :tired)))
+  expect breaks(rule, "ann", db => db.ballots.put((each(1, 3), "ann"), ballot("ann", :tired)))
+  expect breaks(rule, "ann", db => db.ballots.remove((1, "ann")))
 }
 
 test "an answer is for a song on that week's list" {
-  expect not is_allowed("ann", db => db.ballots.put((2, "ann"), ballot("ann", :like, "midi")))
+  rule = "an answer is for a song on that week's list"
+  expect breaks(rule, "ann", db => db.ballots.put((2, "ann"), ballot("ann", :like, "midi")))
 }
 
-test "a week is only counted as it closes, and its totals never change" {
-  result = Result { tally: Tally { like: 9 } }
-  expect not is_allowed("pia", db => db.results.put(("minuit", each(1, 2)), result))
-  expect not is_allowed("pia", db => db.results.remove(("minuit", 1)))
-  expect is_allowed("pia", db => {
-    db.results.put(("minuit", 2), result)
-    db.weeks.put(2, closed_week)
+test "a week's totals never change" {
+  rule = "a week's totals never change"
+  expect breaks(rule, "pia", db => db.results.put(("minuit", 1), Result {
+    tally: Tally { like: 9 },
+  }))
+
+  expect breaks(rule, "pia", db => db.results.remove(("minuit", 1)))
+}
+
+test "a week is only counted as it closes" {
+  rule = "a week is only counted as it closes"
+  expect breaks(rule, "pia", db => db.results.put(("minuit", 2), one_fan))
+  expect breaks(rule, "pia", db => db.results.put(("midi", 1), one_fan))
+}
+
+test "a closed week has a result for each of its songs, and for no other" {
+  expect breaks(
+    "each song of a closed week has a result",
+    "pia",
+    db => db.weeks.put(2, closed_week),
+  )
+  expect breaks("a result is for a song of a closed week", "pia", db => {
+    close_second_week(edit db)
+    db.results.put(("midi", 2), one_fan)
   })
 }
