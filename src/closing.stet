@@ -1,5 +1,7 @@
 // Closing a week, at its deadline or before. This is the only time that the panel's ballots are
 // read together, and only totals come out of it.
+part closing_proofs
+
 import server/jobs
 import server/private_rows
 import server/saved_state { Tx }
@@ -65,17 +67,28 @@ fn save_results(
 // Gives each song's result, by its id.
 fn count(db: State, number: Int, song_ids: [Text]) -> Map<Text, Result> {
   claim every song_id: Text { result.has(song_id) == song_ids.has(song_id) }
+  claim if is_after_every_result(db, number) {
+    every song_id, counted in result { db.is_true_result(song_id, number, counted) }
+  }
 
   ballots = read_ballots(db, number)
 
   // Most songs are compared with the same week, so each earlier week is read only once.
   var earlier_ballots = Map<Int, Ballots>(), results = Map<Text, Result>()
   for song_id in song_ids {
+    invariant every week, earlier in earlier_ballots { are_ballots_of(db, week, earlier) }
+    invariant if is_after_every_result(db, number) {
+      every id, counted in results { db.is_true_result(id, number, counted) }
+    }
+
     answers = answers_for(song_id, ballots)
     var result = Result { tally: Tally.of(answers.values()) }
+    proof tally_is_true(db, song_id, number, answers, result.tally)
     if db.latest_result(song_id) is some((week, _)) {
       if not earlier_ballots.has(week) { earlier_ballots[week] = read_ballots(db, week) }
-      shifts = Shifts.between(answers_for(song_id, earlier_ballots[week]), answers)
+      earlier_answers = answers_for(song_id, earlier_ballots[week])
+      shifts = Shifts.between(earlier_answers, answers)
+      proof shifts_are_true(db, song_id, week, number, earlier_answers, answers)
       result.comparison = Comparison { week, shifts }
     }
 
@@ -86,11 +99,19 @@ fn count(db: State, number: Int, song_ids: [Text]) -> Map<Text, Result> {
 }
 
 fn read_ballots(db: State, week: Int) -> Ballots {
+  claim are_ballots_of(db, week, result)
+
   var ballots = Ballots()
   for row in db.ballots.all().under(week) {
+    invariant every listener: Text {
+      if _rest.rows_left().get((week, listener)) is none {
+        identical(ballots.get(listener), db.ballot(week, listener))
+      }
+    }
+
     stored = row.value()
     ballot = stored.read(private_rows.read_as(stored.owner)) else panic("its owner can read it")
-    ballots[stored.owner] = ballot
+    ballots[row.key().1] = ballot
   }
 
   ballots
@@ -98,6 +119,10 @@ fn read_ballots(db: State, week: Int) -> Ballots {
 
 // Gives the answers by listener. Someone who skipped the song isn't among those answering it.
 fn answers_for(song_id: Str, ballots: Ballots) -> Map<Text, Answer> {
+  claim every listener: Text {
+    result.get(listener) == ballots.get(listener)?.answers.get(song_id)
+  }
+
   var answers = Map<Text, Answer>()
   for listener, ballot in ballots {
     if ballot.answers.get(song_id) is some(answer) { answers[listener] = answer }

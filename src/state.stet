@@ -2,6 +2,7 @@
 // the reply is sent. rules.stet says how they may change.
 part consistency
 part rules
+part true_results
 
 import unicode
 import server/backend_uploads { SavedFile }
@@ -11,7 +12,7 @@ import server/saved_state
 import server/store
 import ../share/answers { Answer, Tally }
 import ../share/limits { max_songs_a_week }
-import ../share/shifts { Comparison }
+import ../share/shifts { Comparison, Shifts }
 import ./roles { Role }
 
 // A form shows the message that follows each `where`.
@@ -89,6 +90,14 @@ pub fn State.turnout(self, week: Int) -> Int { @ballots.count_under(week) }
 
 // The last closed week in which anyone answered for this song, and what they said.
 pub fn State.latest_result(self, song_id: Str) -> (Int, Result)? {
+  claim if result is some((week, saved)) {
+    @results.row((song_id, week)) == saved and @was_answered(song_id, week)
+  }
+
+  claim every week: Int {
+    if @was_answered(song_id, week) { result is some((latest, _)) and week <= latest }
+  }
+
   for row in @results.all().under(song_id).reversed() {
     if row.value().tally.answered() > 0 { return (row.key().1, row.value()) }
   }

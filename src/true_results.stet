@@ -1,0 +1,78 @@
+// What a song's result has to be, given the ballots. This is written from the rules in NOTES.md,
+// and shares nothing with closing.stet, which is proved against it. None of it ever runs.
+part of state
+
+pub spec fn State.is_true_result(self, song_id: Text, week: Int, saved: Result) -> Bool {
+  @is_true_tally(song_id, week, saved.tally)
+    and @is_last_answered_before(song_id, week, saved.comparison?.week)
+    and if saved.comparison is some(comparison) {
+      @are_true_shifts(song_id, comparison.week, week, comparison.shifts)
+    }
+}
+
+// Each total is the number of listeners who gave just that answer.
+pub spec fn State.is_true_tally(self, song_id: Text, week: Int, tally: Tally) -> Bool {
+  every answer: Answer {
+    tally.count(answer) == @voters(week).count(id => @said(week, id, song_id) == answer)
+  }
+}
+
+// Each shift is the number of listeners who gave the first answer then, and the second now.
+pub spec fn State.are_true_shifts(
+  self,
+  song_id: Text,
+  then: Int,
+  now: Int,
+  shifts: Shifts,
+) -> Bool {
+  every first: Answer {
+    every second: Answer {
+      shifts.from(first).count(second) == @voters(now)
+        .count(id => @said(then, id, song_id) == first and @said(now, id, song_id) == second)
+    }
+  }
+}
+
+// `last` is the last week before `week` in which anyone answered for the song, or none if there's
+// no such week.
+pub spec fn State.is_last_answered_before(self, song_id: Text, week: Int, last: Int?) -> Bool {
+  (if last is some(found) { found < week and @was_answered(song_id, found) }) and every other: Int {
+    if other < week and @was_answered(song_id, other) { last is some(found) and other <= found }
+  }
+}
+
+pub spec fn State.was_answered(self, song_id: Text, week: Int) -> Bool {
+  @results.row((song_id, week)) is some(saved)
+    and saved.tally.unknown + saved.tally.like + saved.tally.tired + saved.tally.dislike > 0
+}
+
+// A listener's answer for a song in a week.
+pub spec fn State.said(self, week: Int, listener: Text, song_id: Text) -> Answer? {
+  @ballot(week, listener)?.answers.get(song_id)
+}
+
+pub spec fn State.ballot(self, week: Int, listener: Text) -> Ballot? {
+  stored = try @ballots.row((week, listener))
+  try stored.read(private_rows.read_as(stored.owner))
+}
+
+// Everyone who has a ballot in that week, once each.
+pub spec fn State.voters(self, week: Int) -> [Text] {
+  opaque
+
+  claim result.all_distinct(id => id)
+  claim every id: Text { result.has(id) == (@ballots.row((week, id)) is not none) }
+
+  @ballots.entries().filter(entry => entry.0.0 == week).map(entry => entry.0.1)
+}
+
+// Two lists with no repeats have the same count, if they agree about the items that are counted.
+pub proof fn same_count(some_ids: [Text], other_ids: [Text], is_counted: fn(Text) -> Bool) {
+  require some_ids.all_distinct(id => id), other_ids.all_distinct(id => id)
+  require every id in some_ids { not is_counted(id) or other_ids.has(id) }
+  require every id in other_ids { not is_counted(id) or some_ids.has(id) }
+  claim some_ids.count(is_counted) == other_ids.count(is_counted)
+
+  pigeonhole(some_ids.filter(is_counted), id => id, other_ids.filter(is_counted))
+  pigeonhole(other_ids.filter(is_counted), id => id, some_ids.filter(is_counted))
+}
