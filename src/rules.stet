@@ -127,6 +127,17 @@ pub State is saved_state.Stored {
     // Only the tests that break a rule on purpose skip the proof.
     if not tx.skips_proof {
       proved require if before.is_consistent() { after.is_consistent() }
+
+      // Every saved total and shift is the count of the ballots. This isn't also checked as the
+      // server runs, which would count each week twice.
+      prove if before.is_consistent() { counts_truly(before, after) }
+      proof if before.is_consistent() and before.results_are_true() {
+        results_stay_true(before, after)
+      }
+
+      proved require if before.is_consistent() and before.results_are_true() {
+        after.results_are_true()
+      }
     }
   }
 

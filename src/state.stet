@@ -3,6 +3,7 @@
 part consistency
 part rules
 part true_results
+part true_results_proofs
 
 import unicode
 import server/backend_uploads { SavedFile }

@@ -2,6 +2,15 @@
 // and shares nothing with closing.stet, which is proved against it. None of it ever runs.
 part of state
 
+// rules.stet has `stet prove` show that no change can make this false.
+pub spec fn State.results_are_true(self) -> Bool {
+  every key: (Text, Int) {
+    if @results.row(key) is some(saved) { @is_true_result(key.0, key.1, saved) }
+  }
+}
+
+pub proof fn a_new_server_has_true_results() { claim State {}.results_are_true() }
+
 pub spec fn State.is_true_result(self, song_id: Text, week: Int, saved: Result) -> Bool {
   @is_true_tally(song_id, week, saved.tally)
     and @is_last_answered_before(song_id, week, saved.comparison?.week)
@@ -64,15 +73,4 @@ pub spec fn State.voters(self, week: Int) -> [Text] {
   claim every id: Text { result.has(id) == (@ballots.row((week, id)) is not none) }
 
   @ballots.entries().filter(entry => entry.0.0 == week).map(entry => entry.0.1)
-}
-
-// Two lists with no repeats have the same count, if they agree about the items that are counted.
-pub proof fn same_count(some_ids: [Text], other_ids: [Text], is_counted: fn(Text) -> Bool) {
-  require some_ids.all_distinct(id => id), other_ids.all_distinct(id => id)
-  require every id in some_ids { not is_counted(id) or other_ids.has(id) }
-  require every id in other_ids { not is_counted(id) or some_ids.has(id) }
-  claim some_ids.count(is_counted) == other_ids.count(is_counted)
-
-  pigeonhole(some_ids.filter(is_counted), id => id, other_ids.filter(is_counted))
-  pigeonhole(other_ids.filter(is_counted), id => id, some_ids.filter(is_counted))
 }
