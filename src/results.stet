@@ -13,8 +13,40 @@ pub data Report { dates: WeekDates, turnout: Int, songs: List<SongResult>, last_
 
 // With no `number` this gives the last week that closed, or none if there isn't one yet.
 export query report(_: Staff, db: State, number: Int?) -> Report? {
+  // Any closed week can be asked for, and an open one can't.
+  claim if number is some(asked) {
+    succeeds == (db.weeks.row(asked)?.is_closed == true)
+      and (fails or result?.dates.number == asked)
+  }
+
+  claim if number is none and db.is_consistent() {
+    succeeds and every other: Int {
+      if db.weeks.row(other)?.is_closed == true {
+        result is some(last) and other <= last.dates.number
+      }
+    }
+  }
+
+  claim if succeeds and result is some(shown) { is_true_report(db, shown) }
+
   if number is none and last_closed(db) == 0 { return none }
   report_for(db, number else last_closed(db))
+}
+
+// It has each song of a closed week, with the result that was saved for that song in that week.
+spec fn is_true_report(db: State, shown: Report) -> Bool {
+  number = shown.dates.number
+  db.weeks.row(number) is some(week)
+    and week.is_closed
+    and shown.turnout == db.ballots.count_in(:under(number))
+    and shown.songs.map(song => song.id) == week.songs
+    and every song in shown.songs {
+      db.results.row((song.id, number)) is some(saved)
+        and saved.tally == song.tally
+        and saved.comparison == song.comparison
+        and db.songs.row(song.id) is some(listed)
+        and (listed.title, listed.artist) == (song.name.title, song.name.artist)
+    }
 }
 
 fn report_for(db: State, number: Int) -> Report {

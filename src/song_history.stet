@@ -13,9 +13,30 @@ pub data SongWeek { dates: WeekDates, tally: Tally, comparison: Comparison? }
 pub data SongHistory { song: LibrarySong, weeks: List<SongWeek> }
 
 export query get(staff: Staff, db: State, id: Text) -> SongHistory {
+  // It has the song's saved results, and no others, from the oldest.
+  claim succeeds == (db.songs.row(id) is not none)
+  claim if succeeds {
+    (every shown in result.weeks {
+      db.results.row((id, shown.dates.number)) is some(saved)
+        and saved.tally == shown.tally
+        and saved.comparison == shown.comparison
+    })
+      and (every number: Int {
+        db.results.row((id, number)) is none
+          or any shown in result.weeks { shown.dates.number == number }
+      })
+      and every i in 1..result.weeks.size {
+        result.weeks[i - 1].dates.number < result.weeks[i].dates.number
+      }
+  }
+
   song = songs.describe(db, id, access.song(db, staff, id))
-  song_weeks = db.results.all().under(id).map(row => {
-    (number, result) = (row.key().1, row.value())
+  rows = db.results.all().under(id).to_list()
+  prove every row in rows { row.0.0 == id }
+  prove every i in 1..rows.size { rows[i - 1].0 < rows[i].0 }
+  prove every i in 1..rows.size { rows[i - 1].0.1 < rows[i].0.1 }
+  song_weeks = rows.map(((key, result)) => {
+    number = key.1
     week = db.weeks.get(number) else panic("a week is never removed")
     SongWeek {
       dates: weeks.dates_of(number, week),
@@ -24,5 +45,6 @@ export query get(staff: Staff, db: State, id: Text) -> SongHistory {
     }
   })
 
+  prove every i in 0..rows.size { song_weeks[i].dates.number == rows[i].0.1 }
   SongHistory { song, weeks: song_weeks }
 }

@@ -22,6 +22,14 @@ pub data LibrarySong {
 pub fn name_of(song: Song) -> SongName { SongName { title: song.title, artist: song.artist } }
 
 pub fn describe(db: State, id: Str, song: Song) -> LibrarySong {
+  claim if db.latest_result(id) is some((_, saved)) {
+    result.advice == advice.advise(saved.tally)
+      and result.is_fading
+        == (saved.comparison is some(comparison) and comparison.shifts.is_fading())
+  } else {
+    result.advice is none and not result.is_fading
+  }
+
   latest = db.latest_result(id).map(((_, result)) => result)
   LibrarySong {
     id,

@@ -11,6 +11,7 @@ import server/members
 import server/private_rows { Private }
 import server/saved_state
 import server/store
+import ../share/advice
 import ../share/answers { Answer, Tally }
 import ../share/limits { max_songs_a_week }
 import ../share/shifts { Comparison, Shifts }

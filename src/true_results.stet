@@ -74,3 +74,39 @@ pub spec fn State.voters(self, week: Int) -> [Text] {
 
   @ballots.entries().filter(entry => entry.0.0 == week).map(entry => entry.0.1)
 }
+
+// ## The brief's two rules, in terms of the ballots
+
+pub proof fn a_song_that_few_know_gets_more_time(db: State, song_id: Text, week: Int) {
+  require db.results_are_true()
+
+  spec answering = db.voters(week).count(id => db.said(week, id, song_id) is not none)
+  spec knowing =
+    db.voters(week).count(id => db.said(week, id, song_id) is some(:like | :tired | :dislike))
+  claim if db.results.row((song_id, week)) is some(saved) and 2 * knowing < answering {
+    advice.advise(saved.tally) == :more_time
+  }
+
+  voters = db.voters(week)
+  unknowing = voters.count(id => db.said(week, id, song_id) == :unknown)
+  liking = voters.count(id => db.said(week, id, song_id) == :like)
+  tired = voters.count(id => db.said(week, id, song_id) == :tired)
+  disliking = voters.count(id => db.said(week, id, song_id) == :dislike)
+  prove knowing == liking + tired + disliking
+  prove answering == knowing + unknowing
+  if db.results.row((song_id, week)) is some(saved) {
+    prove saved.tally.count(:unknown) == unknowing and saved.tally.count(:like) == liking
+    prove saved.tally.count(:tired) == tired and saved.tally.count(:dislike) == disliking
+  }
+}
+
+// Only those who said that they dislike a song count as disliking it, or can get it dropped.
+pub proof fn only_dislike_counts_as_dislike(db: State, song_id: Text, week: Int) {
+  require db.results_are_true()
+
+  spec disliking = db.voters(week).count(id => db.said(week, id, song_id) == :dislike)
+  spec liking = db.voters(week).count(id => db.said(week, id, song_id) == :like)
+  claim if db.results.row((song_id, week)) is some(saved) {
+    saved.tally.dislike == disliking and (advice.advise(saved.tally) != :drop or disliking > liking)
+  }
+}
