@@ -3,7 +3,7 @@ import server/backend { User }
 import ../share/answers { Answer }
 import ./access
 import ./songs { SongName }
-import ./state { State }
+import ./state { Ballot, State }
 
 pub data PastAnswer { key week: Int, answer: Answer }
 
@@ -11,12 +11,19 @@ pub data PastAnswer { key week: Int, answer: Answer }
 pub data SongTrail { key id: Text, name: SongName, answers: List<PastAnswer> }
 
 export query trails(user: User, db: State) -> List<SongTrail> {
+  ballots = List.filled_by(db.latest_week(), index => access.own_ballot(db, user, index + 1))
+  answers_by_song(ballots)
+    .map((id, answers) => SongTrail { id, name: songs.name_of(db.listed_song(id)), answers })
+}
+
+// `ballots` has one for each week, from the first.
+fn answers_by_song(ballots: [Ballot]) -> Map<Text, List<PastAnswer>> {
   var by_song = Map<Text, List<PastAnswer>>()
-  for week in 1..=db.latest_week() {
-    for song_id, answer in access.own_ballot(db, user, week).answers {
-      by_song.get_or_insert(song_id, []).push(PastAnswer { week, answer })
+  for index, ballot in ballots {
+    for song_id, answer in ballot.answers {
+      by_song.get_or_insert(song_id, []).push(PastAnswer { week: index + 1, answer })
     }
   }
 
-  by_song.map((id, answers) => SongTrail { id, name: songs.name_of(db.listed_song(id)), answers })
+  by_song
 }
