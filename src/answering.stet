@@ -5,8 +5,9 @@ import server/backend { Tx, User }
 import server/private_rows { Private }
 import ../share/answers { Answer }
 import ./access
+import ./roles { Role }
 import ./songs { SongName }
-import ./state { State }
+import ./state { BallotKey, State }
 import ./weeks { WeekDates }
 
 pub data Question { key song_id: Text, name: SongName, has_excerpt: Bool, answer: Answer? }
@@ -15,6 +16,16 @@ pub data Questionnaire { dates: WeekDates, is_closed: Bool, questions: List<Ques
 
 // Gives none until the first week opens.
 export query latest(user: User, db: State) -> Questionnaire? {
+  // It asks about each of the latest week's songs, and shows the user's own answer to each.
+  spec last = db.weeks.count_in(:all)
+  claim succeeds and (result is none) == (db.weeks.row(last) is none)
+  claim if succeeds and result is some(shown) and db.weeks.row(last) is some(week) {
+    is_permutation(shown.questions.map(question => question.song_id), week.songs)
+      and every question in shown.questions {
+        question.answer == db.said(last, user.id, question.song_id)
+      }
+  }
+
   number = db.latest_week()
   week = try db.weeks.get(number)
   ballot = access.own_ballot(db, user, number)
@@ -43,6 +54,26 @@ export mutation set(
   number: Int,
   answer: Answer?,
 ) {
+  // A listener's answer for a listed song is always accepted while the week is open.
+  claim succeeds
+    == (old tx.role < Role.programmer.rank()
+      and (old db).weeks.row(number) is some(week)
+      and not week.is_closed
+      and old tx.now < week.closes_at
+      and week.songs.has(song_id))
+
+  // It's saved just as it was given, and no other answer changes. The server passes the same person
+  // as `user` and in `tx`.
+  claim if succeeds and user.id == old tx.user_id {
+    every key: BallotKey {
+      every song: Text {
+        is_this_one = key.0 == number and key.1 == user.id and song == song_id
+        db.said(key.0, key.1, song)
+          == if is_this_one { answer } else { (old db).said(key.0, key.1, song) }
+      }
+    }
+  }
+
   access.check_on_panel(tx)
   week = db.weeks.get(number) else fail calls.not_found("There is no such week.")
   if not week.is_open_at(tx.now) {
