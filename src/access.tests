@@ -1,13 +1,15 @@
 import calls { Edit, Seen }
 import server/access_test { Customer }
 import server/request_search
-import server/scenarios { TestClient, anonymous }
+import server/scenarios { Reply, TestClient, anonymous, checkpoint }
 import server/two_worlds
-import ./account { joined, signed_in }
+import ../share/answers { Answer }
+import ./account { joined, mailed_code, signed_in }
 import ./answering
-import ./excerpts { add_excerpt }
+import ./excerpts { add_excerpt, hook }
 import ./main { play }
 import ./people { invited }
+import ./planning
 import ./reset
 import ./results { run_week }
 import ./songs { add_song }
@@ -107,12 +109,61 @@ test "a listener can't tell what the totals were" with scenarios {
   })
 }
 
+// The test above ends with no week open, so it can't see totals that leak into the next week's
+// order of songs or its refusals.
+test "a listener can't tell what the totals were from the next week" with scenarios {
+  set_time_limit(5m)
+  two_worlds.run(play, worlds => {
+    (admin, ann, bo) = (signed_in("admin"), joined("ann"), joined("bo"))
+    ids = line_up(admin, ["Minuit", "Aube", "Midi", "Soir"])
+    open_week(admin)
+    _ = worlds.secretly_either(
+      owner: ann,
+      outsiders: [bo, anonymous()],
+      () => answer_all(ann, ids, :like),
+      () => answer_all(ann, ids, :dislike),
+    )
+    admin.send(Server.weeks.close_now(1))
+    open_week(admin)
+    bo.send(Server.answering.set(ids[0], 2, :tired))
+    make_remaining_calls([bo, anonymous()])
+  })
+}
+
+fn answer_all(listener: TestClient, song_ids: [Text], answer: Answer) -> Reply {
+  for id in song_ids[1..] { listener.send(Server.answering.set(id, 1, answer)) }
+  listener.post_call(Server.answering.set(song_ids[0], 1, answer))
+}
+
+test "nobody else can tell which listener has taken part" with scenarios {
+  set_time_limit(5m)
+  two_worlds.run(play, worlds => {
+    (admin, ann, bo, cy) = (signed_in("admin"), joined("ann"), joined("bo"), joined("cy"))
+    song = line_up(admin, ["Minuit"])[0]
+    open_week(admin)
+    _ = worlds.secretly_either(
+      owner: ann,
+      outsiders: [admin, cy, anonymous()],
+      () => ann.post_call(Server.answering.set(song, 1, :like)),
+      () => bo.post_call(Server.answering.set(song, 1, :like)),
+    )
+    make_remaining_calls([admin, cy, anonymous()])
+  })
+}
+
 // two_worlds makes every other call by itself, but can't make up the arguments of these.
 fn make_remaining_calls(outsiders: [TestClient]) {
-  for outsider in outsiders {
+  admin = signed_in("admin")
+  song = add_song(admin, "Refrain")
+  open = admin.send(Server.planning.overview()).open_week?.dates.number else 1
+  for i, outsider in outsiders {
     _ = outsider.post_call(Server.weeks.open(Seen.of([]), march(7)))
-    _ = outsider.post_call(Server.weeks.set_last_day(2, Edit.of(march(7), march(8))))
-    _ = outsider.post_call(Server.reset.set_password("a-guess", "a-password"))
+    _ = outsider.post_call(Server.weeks.set_last_day(open, Edit.of(march(7), march(8))))
+    _ = outsider.post_call(Server.excerpts.set(song, hook()))
+
+    since = checkpoint()
+    admin.send(Server.people.invite("Guest", "guest{i}@example.com", :listener))
+    outsider.send(Server.reset.set_password(mailed_code("guest{i}", since), "a-password"))
   }
 }
 

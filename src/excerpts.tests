@@ -19,14 +19,12 @@ fn silence() -> List<u8> {
   wav
 }
 
-pub fn add_excerpt(programmer: TestClient, song_id: Str) {
-  sound: calls.Upload<max_excerpt_bytes> = calls.Upload {
-    client_file_name: "hook.wav",
-    client_content_type: "audio/wav",
-    bytes: silence(),
-  }
+pub fn hook() -> calls.Upload<max_excerpt_bytes> {
+  calls.Upload { client_file_name: "hook.wav", client_content_type: "audio/wav", bytes: silence() }
+}
 
-  programmer.send(Server.excerpts.set(song_id, sound))
+pub fn add_excerpt(programmer: TestClient, song_id: Str) {
+  programmer.send(Server.excerpts.set(song_id, hook()))
 }
 
 test "a listener can only hear a song once it has been put to the panel" {
