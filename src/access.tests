@@ -12,8 +12,9 @@ import ./people { invited }
 import ./planning
 import ./reset
 import ./results { run_week }
-import ./songs { add_song }
+import ./songs { SongName, add_song }
 import ./weeks { line_up, march, open_week }
+import ./lineup
 
 // This fails if a user can see or change what's another's, or use what's only for staff. It finds
 // each export by itself, so only what the app is meant to share is listed here.
@@ -148,6 +149,24 @@ test "nobody else can tell which listener has taken part" with scenarios {
       () => bo.post_call(Server.answering.set(song, 1, :like)),
     )
     make_remaining_calls([admin, cy, anonymous()])
+  })
+}
+
+test "a listener can't tell that a song is in the line-up until its week opens" with scenarios {
+  set_time_limit(5m)
+  two_worlds.run(play, worlds => {
+    (admin, ann) = (signed_in("admin"), joined("ann"))
+    _ = line_up(admin, ["Minuit"])
+    open_week(admin)
+    _ = worlds.secretly(
+      owner: admin,
+      outsiders: [ann, anonymous()],
+      () => admin.post_call(Server.lineup.add_new_song(SongName {
+        title: "Inédit",
+        artist: "Zoé",
+      })),
+    )
+    make_remaining_calls([ann, anonymous()])
   })
 }
 

@@ -35,6 +35,15 @@ test "a song that a listener came back to isn't counted as one that they wore ou
   })
 }
 
+test "a listener's history shows their last ten answers for a song" {
+  play(() => {
+    (admin, panel) = (signed_in("admin"), panel_of(1))
+    ids = line_up(admin, ["Minuit"])
+    for _ in 1..=11 { run_week(admin, panel, ids, ["L"]) }
+    expect panel[0].open_tab("/history").texts(css(".step")) == List.filled_by(10, i => "{i + 2}")
+  })
+}
+
 test "a newcomer's history is empty" {
   play(() => {
     expect joined("ann")

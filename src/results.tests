@@ -5,6 +5,7 @@ import ../share/answers { Answer, Tally }
 import ./account { joined, signed_in }
 import ./answering { answer_of }
 import ./main { play }
+import ./people { invited }
 import ./weeks { line_up, march, open_week }
 import ./planning
 
@@ -88,6 +89,21 @@ test "the same listeners are followed from the last week in which the song had a
     expect midnight.shifts.from_unknown == Tally { like: 1 }
     expect dawn.week == 2 and dawn.shifts.listeners() == 1
     expect dawn.shifts.from_like == Tally { dislike: 1 }
+  })
+}
+
+test "answers still count once their listener is disabled, or has become a programmer" {
+  play(() => {
+    (admin, (ann, ann_id), (bo, bo_id)) = (signed_in("admin"), invited("ann"), invited("bo"))
+    song = line_up(admin, ["Minuit"])[0]
+    open_week(admin)
+    give_answers([ann, copy bo], 1, song, "LT")
+    admin.send(Server.people.set_disabled(ann_id, true))
+    admin.send(Server.people.set_role(bo_id, :programmer))
+    expect bo.send(Server.answering.set(song, 1, none)) fails e and e.kind is :forbidden
+
+    bo.send(Server.weeks.close_now(1))
+    expect results_of(admin, 1)[0].tally == Tally { like: 1, tired: 1 }
   })
 }
 
@@ -201,5 +217,16 @@ test "a week downloads as a spreadsheet, in which a title can't run as a formula
       "Title,Artist,Advice,Don't know it,Like it,Tired of it,Dislike it,Returning fans,Fans now tired",
       "'=1+1,Les Ondes,Rest it,1,2,3,0,4,3",
     ]
+  })
+}
+
+test "the spreadsheet has semicolons in French" with test_tabs {
+  play(() => {
+    (admin, panel) = (signed_in("admin"), panel_of(1))
+    run_week(admin, panel, line_up(admin, ["Minuit"]), ["T"])
+    tab = admin.open_tab("/results")
+    tab.click("Français")
+    tab.click("Télécharger")
+    expect tab.downloads()[0].text().lines()[1].ends_with(";0;0;1;0;0;0")
   })
 }
