@@ -45,6 +45,12 @@ proof fn follow_counts(earlier: Answers, later: Answers, first: Answer, second: 
     == later.keys().count(id => earlier.get(id) == first and later[id] == second)
 }
 
+// The fading mark and the page read the fields, while the shifts are proved by way of `from`.
+pub proof fn from_gives_the_fields(shifts: Shifts) {
+  claim shifts.from(:unknown) == shifts.from_unknown and shifts.from(:like) == shifts.from_like
+  claim shifts.from(:tired) == shifts.from_tired and shifts.from(:dislike) == shifts.from_dislike
+}
+
 pub fn Shifts.from(self, earlier: Answer) -> Tally {
   match earlier {
     :unknown => @from_unknown

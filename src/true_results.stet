@@ -1,5 +1,5 @@
 // What a song's result has to be, given the ballots. This is written from the rules in NOTES.md,
-// and shares nothing with closing.stet, which is proved against it. None of it ever runs.
+// and closing.stet is proved against it, so don't merge the two. None of it ever runs.
 part of state
 
 // rules.stet has `stet prove` show that no change can make this false.
