@@ -3,24 +3,27 @@
 ## Open questions
 The brief leaves these open. Each says what the app does until the owner decides otherwise.
 
-- **May the programmer see who said what?** No. They get totals, once a week has closed. Totals can still give someone away, as when only one person answers, or everyone agrees.
+- **May the programmer see who said what?** No. They get totals and shifts, once a week has closed.
+- **Should those counts be held back where they could give someone away?** They aren't, and the harm isn't limited to a small week. A programmer who disables everyone but one listener, and closes a week after she answers, learns from the shifts what she said in the full week before. Disabling only her does the same by subtraction, if all the others come back. README.md has each case, under "Where secrecy stops". Hiding small groups would stop the first, but not subtraction, or a programmer who adds accounts of their own, and it would leave a small panel with no chart.
+- **Should listeners be told that?** Their screen says "The station sees the panel's totals, and not who said what", which is true of what's shown, but not of what can be worked out.
 - **Where do the other three kinds of advice begin?** The brief only fixes "more time". README.md has the thresholds that were chosen, and they're in share/advice.stet.
 - **Who is on the panel?** Anyone who joins with an email address that's theirs. One person with two addresses gets two voices, so a station that fears that should invite its listeners instead (share/joining.stet).
-- **Are the answers of a disabled account counted?** Yes. Otherwise a programmer could read one person's answers by disabling everyone else just before the count.
+- **Are the answers of a disabled account counted?** Yes. Otherwise a programmer could read one person's answers by disabling everyone else just before the count. Disabling them before a week opens still has that effect, as above.
 
 ## Rules that always hold
 Who may do what:
 - A **visitor** can join or sign in, and sees nothing else.
 - A **listener** answers the open week's songs, and sees their own answers. They never see anyone else's, nor any total or advice, nor a song that hasn't been put to the panel.
-- A **programmer** keeps the songs, opens and closes weeks, reads the totals and the advice, and invites or disables listeners. They don't answer, and are never shown who gave an answer.
+- A **programmer** keeps the songs, opens and closes weeks, reads the totals and the advice, and invites or disables listeners. They don't answer, and are never shown who gave an answer, though the counts can let them work it out (see above).
 - An **admin** is a programmer who also gives out roles.
 
 Answers:
 - Nobody can give, change or take back an answer for someone else.
 - A listener has at most one answer for a song in a week, and only for a song on that week's list.
 - Answers lock when the week closes, whether its deadline passes or a programmer closes it early.
+- A week is counted as it closes, and each of its songs then has totals and shifts that are exactly those of its ballots.
 - A closed week never reopens, and its totals never change.
-- A week's list doesn't change once it has opened, and only one week is open at a time.
+- A week's list has 1 to 40 different songs. It doesn't change once it has opened, and only one week is open at a time.
 
 Advice:
 - A song known to fewer than half of those answering is always given more time.
@@ -28,7 +31,7 @@ Advice:
 - A change from one week to another is only counted among the listeners who answered in both.
 
 ## Other rules that a user would notice
-- A week's list has 1 to 40 songs. The line-up carries over to the next week until a programmer changes it, and no week opens by itself.
+- The line-up holds up to 40 songs. It carries over to the next week until a programmer changes it, and no week opens by itself.
 - A week closes at midnight in Paris at the end of its last day, which is at most 28 days ahead. That day can be moved until the week closes.
 - Weeks are numbered from 1 as they open, and not by the calendar.
 - While a week is open, programmers see only how many listeners have answered something.

@@ -21,29 +21,63 @@ A song gets the first of these that fits.
 
 A song is also marked as *fading* when at least one in five of the listeners who liked it last time, and answered again, is now tired of it.
 
-## What's proved
-- For any totals, the advice is just what that table says. More people not knowing a song can only leave its advice alone or turn it into "give it time". A song is never dropped if half of those who know it like it, or half are tired of it.
-- Given a song's answers, each total counts just its own kind, so "don't know" is never added to "dislike". Given two weeks' answers, each shift counts just the listeners who gave the one answer and then the other. Gathering those answers from the ballots is only tested.
-- No change to the data, including any that's added later, can do one of these:
-  - give, change or remove an answer for someone else, or as a programmer
-  - touch an answer once its week has closed or its deadline has passed
-  - reopen a closed week, change a week's list, or open a week before the one before it has closed
-  - change or remove totals that have been saved
-  - change the songs or the line-up for anyone but a programmer
+## Where secrecy stops
+A listener is sent nothing about anyone else's answers. A programmer is sent each week's turnout and, once it has closed, each song's totals and *shifts*. The shifts say how many listeners went from each answer to each other since the song's last week with answers. None of that names anyone, but **a programmer who knows who took part can work out one listener's answers, even in a week that the whole panel answered:**
 
-The compiler also checks that only three functions can look inside a ballot: the count at closing, the store's rules, and one that's proved to open only the given user's.
+- **In a small week.** If she alone answers a song, or everyone agrees, the totals are her answer.
+- **In the week before it.** If she alone answered a song in both weeks, the shifts show what she said the time before, however many others answered then. That holds for each song that she answers, even one that was last asked about months ago.
+- **In the week after it.** If she alone answered last time, the shifts show what she says now, among however many others.
+- **By subtraction, with no small week at all.** If everyone but her comes back, the earlier totals less the shifts leave her earlier answer. The same goes for a week's only newcomer.
+
+A programmer can bring these about, by disabling listeners, by closing a week as soon as its turnout reaches one, or by padding it with accounts of their own. Nothing prevents that, and no group is too small to be shown. So what's promised is that programmers get only those counts, and not that the counts hide everyone. src/privacy.tests plays out the last three cases. Whoever has the server's files can read the ballots too.
+
+## What's proved
+**The advice**
+- For any totals, the advice is just what the table above says, and so is the choice of reason. "Nobody answered", "too few know it" and "no clear view" are each given exactly when they're true.
+- More people not knowing a song can only leave its advice alone or turn it into "give it time". A song is never dropped if half of those who know it like it, or half are tired of it.
+- A percentage is the true share, rounded down, and is never on the wrong side of 50%, 30% or 60% for the reason that's given. A song is fading just when the rule above says so.
+
+**From the ballots to the programmer**
+- Each song of a closed week has a saved result. Each of its totals is the number of ballots with that answer. Each shift is the number of listeners who gave the one answer and then the other, since the song's last week with answers.
+- So a song that fewer than half of its ballots know gets more time, and only a ballot that says "dislike" counts as disliking it.
+- A week's report and a song's history have just those saved results, and an open week has no report. A song's latest advice is worked out from its last result with answers.
+- A listener's answer for a listed song is accepted while the week is open, and at no other time. It's saved as it was given, changes no other answer, and is the one that's sent back with that week's question.
+
+**Secrecy**
+- A listener's questions, history, account and reminder setting, whether they may hear an excerpt, and whether an answer is refused and why, would all be the same whatever the other ballots and the totals were.
+- A programmer's planning, reports, song histories and library depend on the ballots only through the saved results and each week's turnout.
+- The compiler also checks that only three functions can look inside a ballot: the count at closing, the store's rules, and one that's proved to open only the given user's.
+
+**No change to the data, including any that's added later, can:**
+- give, change or remove an answer for someone else, or as a programmer
+- save an answer for a song that isn't on that week's list
+- touch an answer once its week has closed or its deadline has passed
+- open or change a week for anyone but a programmer, apart from closing it once its deadline has passed
+- reopen a closed week, change a week's list, or open a week before the one before it has closed
+- give a week no songs, more than 40 or the same one twice, or grow the line-up past 40
+- count a week except as it closes, save a result that isn't the count of its ballots, or change or remove one
+- change the songs or the line-up for anyone but a programmer, or remove a song that's on a list
+- set someone else's reminders or, for anyone but a programmer, their name
+
+### Where the proofs stop
+- They take Stet's word for its store and for who is signed in. They say nothing of a call that panics, or of the page, beyond the functions in share/ that it calls.
+- The secrecy proofs, in src/privacy.stet, cover only the calls that are listed above, so a new one needs its own. They don't cover timing, such as when the turnout goes up, or code that copies an answer or a total into another table.
+- Four things are proved of a server that started empty and has only run proved code: that results match the ballots, that every closed week has them, that answers are for listed songs, and that listed songs exist. In data from an older release, a start checks only the second and the last.
+- Every rule in that list is also checked on each change as the server runs, except that results match the ballots.
 
 ## What's only tested
-- That nobody can tell what another listener answered from anything that the server sends, apart from what the totals tell a programmer. That test can't make working calls to upload an excerpt, set a password or move a deadline, none of which reads a ballot. Whoever has the server's files can read the ballots.
-- The other rules in src/rules.stet, which are also checked on every change, such as that only a programmer opens a week.
-- Deadlines in Paris time, the "fading" mark, excerpts, mail, races, crashes and lost replies.
-- Everything on the page, including its figures, reasons and chart. The tests can't play sound, so that was tried by hand in Chromium.
+- That no route at all, including one that's added later, tells an outsider what a listener answered, who took part, or, for a listener, the totals or the next line-up. Those tests compare two runs in which a programmer's counts are the same, so they say nothing of what the counts give away.
+- That listeners are refused the programmers' calls, and that only admins give roles.
+- That a listener's history has all of their answers, and that the library puts each song's advice beside that song.
+- That a week is closed and counted when its deadline comes, and that the deadline is midnight in Paris.
+- Accounts, excerpts, mail, races, crashes and lost replies.
+- Everything on the page, including the wording of the reasons, which figure goes where, the chart and the download. The tests can't play sound, so that was tried by hand in Chromium.
 
 `stet prove --thorough` checks the proofs, and `stet test --thorough --scripts` runs the tests, which need Chromium and Python.
 
 ## The code
 - share/ has the advice and the counting, as plain functions.
-- src/ is the server. Start at state.stet, which has the data, rules.stet, which says how it may change, and access.stet, which says who may see what.
+- src/ is the server. Start at state.stet, which has the data, rules.stet, which says how it may change, and access.stet, which says who may see what. consistency.stet, true_results.stet and privacy.stet state what's proved about the rows and the replies, and never run.
 - site/ is the page, which starts in site/src/app.stet. Its French is in site/catalogs/fr.json, and `stet build` lists any words that are missing there.
 
 The page uses Stet's look, data tables, dialogs, menus, combobox, toasts, tooltips and uploads. It leaves out extra/sortable, since each listener gets the songs in an order of their own, and widgets/tabs, since each section has its own address. Stet has no part for charts, so the chart is drawn here.
