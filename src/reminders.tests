@@ -1,9 +1,9 @@
 import test_tabs
-import server/scenarios { checkpoint, last_as_reply, wait }
+import server/scenarios { TestClient, checkpoint, kill, last_as_reply, set_peer, start, wait }
 import ./account { joined, signed_in }
 import ./main { play }
 import ./people { invited }
-import ./weeks { line_up, open_week }
+import ./weeks { line_up, march, open_week }
 
 with scenarios
 
@@ -40,6 +40,51 @@ test "no reminder goes to someone who didn't ask, has left, or has become a prog
     since = checkpoint()
     open_week(admin)
     wait(1m)
+    expect since.outgoing_calls("MAIL").is_empty()
+  })
+}
+
+// ## When mail is held up
+
+// The queue tries a mail again within ten minutes.
+const time_to_retry = 12m
+
+// Lines up a song, has a listener ask for reminders, and returns the programmer.
+fn station_with_subscriber() -> TestClient {
+  admin = signed_in("admin")
+  _ = line_up(admin, ["Minuit"])
+  joined("ann").send(Server.reminders.set_wanted(true))
+  admin
+}
+
+test "reminders that were held up don't all arrive in a later week" {
+  play(() => {
+    admin = station_with_subscriber()
+    set_peer("smtp", :down)
+    for week in 1..=3 {
+      open_week(admin)
+      admin.send(Server.weeks.close_now(week))
+    }
+
+    open_week(admin)
+    since = checkpoint()
+    set_peer("smtp", :ok)
+    wait(time_to_retry)
+    expect since.outgoing_calls("MAIL").size == 1
+  })
+}
+
+test "no reminder goes out for a week whose deadline passed while the server was down" {
+  play(() => {
+    admin = station_with_subscriber()
+    set_peer("smtp", :down)
+    open_week(admin, march(1))
+    kill()
+    wait(15h)
+    since = checkpoint()
+    set_peer("smtp", :ok)
+    start([])
+    wait(time_to_retry)
     expect since.outgoing_calls("MAIL").is_empty()
   })
 }
