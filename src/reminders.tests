@@ -79,12 +79,55 @@ test "no reminder goes out for a week whose deadline passed while the server was
     admin = station_with_subscriber()
     set_peer("smtp", :down)
     open_week(admin, march(1))
-    kill()
-    wait(15h)
     since = checkpoint()
-    set_peer("smtp", :ok)
-    start([])
-    wait(time_to_retry)
+    be_off_for(15h)
     expect since.outgoing_calls("MAIL").is_empty()
   })
+}
+
+// How the relay does during a week, and how that week ends.
+data WeekStory { relay: Relay, ending: Ending }
+
+type Relay = works | recovers | stays_down
+type Ending = closed_early | expired_while_off
+
+fn any_week() -> WeekStory {
+  WeekStory {
+    relay: each(Relay.works, :recovers, :stays_down),
+    ending: each(Ending.closed_early, :expired_while_off),
+  }
+}
+
+test "whatever holds mail up, a listener gets one reminder for an open week, and no other" {
+  set_time_limit(5m)
+  play(() => {
+    (admin, season) = (station_with_subscriber(), [any_week(), any_week()])
+    for index, week in season {
+      opened = checkpoint()
+      set_peer("smtp", if week.relay is :works { :ok } else { :down })
+      open_week(admin, march(1 + season[..index].count(it => it.ending is :expired_while_off)))
+      wait(1m)
+      if week.relay is :recovers { set_peer("smtp", :ok) }
+      wait(time_to_retry)
+      expect opened.outgoing_calls("MAIL").size == if week.relay is :stays_down { 0 } else { 1 }
+
+      ended = checkpoint()
+      if week.ending is :closed_early {
+        admin.send(Server.weeks.close_now(index + 1))
+      } else {
+        be_off_for(24h)
+      }
+
+      expect ended.outgoing_calls("MAIL").is_empty()
+    }
+  })
+}
+
+// The relay is working when the server comes back.
+fn be_off_for(time: Duration) {
+  kill()
+  wait(time)
+  set_peer("smtp", :ok)
+  start([])
+  wait(time_to_retry)
 }
