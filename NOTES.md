@@ -42,6 +42,6 @@ Advice:
 - A song's chart has its last 8 weeks with answers. A listener's history shows their last 10 answers for each song.
 - Two songs can't have the same title and artist, ignoring case. A song's name can always be corrected, but it can't be deleted once it's been on a week's list.
 - An excerpt is a recording of up to 5 MB. A listener can hear it once its song has been on a week's list.
-- A listener who asks for reminders gets one mail when a week opens. Mail is in both French and English.
+- A listener who asks for reminders gets one mail when a week opens. If it's held up until that week is over, it isn't sent. Mail is in both French and English.
 - A listener who becomes a programmer can't answer any more, and the answers that they gave still count.
 - A closed week downloads as a CSV file of counts, with semicolons where the decimal mark is a comma.

@@ -20,9 +20,13 @@ data Reminders {}
 
 Reminders is jobs.Queue { name = "reminders" }
 
-// Call this in the change that opens a week.
+// The whole mailing has one owner in the queue.
+const mailing = "panel"
+
+// Call this in the change that opens a week. It drops any mail that's left from the last one.
 pub fn queue_all(db: State, edit tx: Tx) {
-  for listener_id in db.reminders.all().keys() { Reminders {}.add(edit tx, "panel", listener_id) }
+  Reminders {}.remove_for(edit tx, mailing)
+  for listener_id in db.reminders.all().keys() { Reminders {}.add(edit tx, mailing, listener_id) }
 }
 
 // Runs until the server stops. account_mail.stet logs what's wrong with the settings.
@@ -36,7 +40,7 @@ fn send(mailer: Mailer, site_url: Href, listener_id: Str) {
   db = database.state()
   member = database.members().get(listener_id) else return
   week = db.weeks.get(db.latest_week()) else return
-  if week.is_closed or not db.reminders.has(listener_id) { return }
+  if not week.is_open_at(Clock.now()) or not db.reminders.has(listener_id) { return }
   if member.disabled or roles.with_rank(member.role) is not :listener { return }
 
   address = smtp.Address.parse_international(member.name)
