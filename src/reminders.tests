@@ -85,6 +85,19 @@ test "no reminder goes out for a week whose deadline passed while the server was
   })
 }
 
+// A mailbox shows only one of the mails that have the same Message-ID.
+test "a reminder that's sent again after a crash is the same mail" {
+  set_time_limit(5m)
+  play(() => {
+    (admin, since) = (station_with_subscriber(), checkpoint())
+    set_peer("smtp", :slow(2s))
+    open_week(admin)
+    simulate(only: [:crash], () => wait(1m))
+    wait(time_to_retry)
+    expect Set.of(since.outgoing_calls("MAIL").map(sent => sent.header("message-id"))).size == 1
+  })
+}
+
 // How the relay does during a week, and how that week ends.
 data WeekStory { relay: Relay, ending: Ending }
 
