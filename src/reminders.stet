@@ -32,12 +32,12 @@ pub fn queue_all(db: State, edit tx: Tx) {
 // Runs until the server stops. account_mail.stet logs what's wrong with the settings.
 pub fn send_queued() {
   (mailer, site_url) = (mail_settings.mailer(), mail_settings.site_url()) catch _ { return }
-  Reminders {}.run_calls(database, :one_peer, job => send(mailer, site_url, job.value))
+  Reminders {}.run_calls(database, :one_peer, job => send(mailer, site_url, job))
 }
 
 // A mail may be held up for days, so this checks that there's still a reason to send it.
-fn send(mailer: Mailer, site_url: Href, listener_id: Str) {
-  db = database.state()
+fn send(mailer: Mailer, site_url: Href, job: jobs.Job<Text>) {
+  (db, listener_id) = (database.state(), job.value)
   member = database.members().get(listener_id) else return
   week = db.weeks.get(db.latest_week()) else return
   if not week.is_open_at(Clock.now()) or not db.reminders.has(listener_id) { return }
@@ -52,7 +52,10 @@ fn send(mailer: Mailer, site_url: Href, listener_id: Str) {
     text: reminder_text(site_url),
   }
 
-  with mail.Transport = mailer.relay { jobs.require_sent(mail.try_send("", message)) }
+  // Every try sends the same mail, so with the job's key a mailbox can hide a repeat.
+  with mail.Transport = mailer.relay {
+    jobs.require_sent(mail.try_send(job.idempotency_key, message))
+  }
 }
 
 fn reminder_text(site_url: Href) -> Text {
