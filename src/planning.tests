@@ -81,3 +81,11 @@ test "the line-up shows each song's latest advice" {
     expect tab.is_visible("No answers yet")
   })
 }
+
+test "the line-up warns that one listener's dislike is thin advice" {
+  play(() => {
+    admin = signed_in("admin")
+    run_week(admin, panel_of(1), line_up(admin, ["Minuit"]), ["D"])
+    expect admin.open_tab("/planning").texts(css(".lineup .chip")) == ["Few answers", "Drop it"]
+  })
+}
