@@ -192,6 +192,25 @@ test "each song is under its advice, with the reason and the figures" with test_
   })
 }
 
+test "every screen that advises on a song marks the advice just when it has under ten answers"
+    with test_tabs {
+  set_time_limit(5m)
+  play(() => {
+    (admin, panel, count) = (signed_in("admin"), panel_of(10), each(0, 1, 9, 10))
+    ids = line_up(admin, ["Minuit"])
+
+    // In the second case the mark has to follow the latest answers, and not the earlier ones.
+    if count > 0 and each(false, true) { run_week(admin, panel, ids, ["L".repeat(11 - count)]) }
+
+    run_week(admin, panel, ids, ["D".repeat(count)])
+    tab = admin.open_tab("/")
+    for address in ["/results", "/songs/{ids[0]}", "/songs", "/planning"] {
+      tab.visit(address)
+      expect (address, tab.is_visible("Few answers")) == (address, 0 < count < 10)
+    }
+  })
+}
+
 test "the results screen is empty until a week closes, and refuses a listener" with test_tabs {
   play(() => {
     admin = signed_in("admin")
