@@ -37,7 +37,7 @@ Advice:
 - While a week is open, programmers see only how many listeners have answered something.
 - Each answer counts as soon as it's given. Someone who skips a song isn't among those answering it.
 - A song's latest advice, and the week that it's compared with, come from the last week in which anyone answered for it.
-- Advice from fewer than 10 answers is marked "Few answers", but is still given.
+- Advice from fewer than 10 answers is marked "Few answers", but is still given. The chart, the tables of figures and the download show the counts instead.
 - Percentages are rounded down, so that none seems to reach a threshold that it has missed.
 - A song's chart has its last 8 weeks with answers. A listener's history shows their last 10 answers for each song.
 - Two songs can't have the same title and artist, ignoring case. A song's name can always be corrected, but it can't be deleted once it's been on a week's list.

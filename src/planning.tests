@@ -77,7 +77,8 @@ test "the line-up shows each song's latest advice" {
     run_week(admin, panel, ids, ["LL", "DD"])
     run_week(admin, panel, ids, ["LT"])
     tab = admin.open_tab("/planning")
-    expect tab.texts(css(".lineup .chip")) == ["Fading", "Rest it", "Drop it"]
+    expect tab.texts(css(".lineup .chip"))
+      == ["Fading", "Few answers", "Rest it", "Few answers", "Drop it"]
     expect tab.is_visible("No answers yet")
   })
 }

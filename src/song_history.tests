@@ -49,7 +49,7 @@ test "a song's screen follows its listeners from not knowing it, through liking 
     expect not tab.is_visible("Delete")
 
     tab.click("Songs")
-    expect table_rows(tab) == ["Minuit Les Ondes | Rest it Fading | 4 | "]
+    expect table_rows(tab) == ["Minuit Les Ondes | Rest it Fading Few answers | 4 | "]
   })
 }
 

@@ -3,18 +3,20 @@ import calls { Edit, Seen }
 import unicode
 import server/backend { Staff, Tx }
 import ../share/advice { Advice }
+import ../share/answers { Tally }
 import ./access
 import ./state { Artist, Song, State, Title }
 
 pub data SongName { title: Title, artist: Artist }
 
-// `advice` and `is_fading` are from the last week in which the song had answers.
+// `tally`, `advice` and `is_fading` are from the last week in which the song had answers.
 pub data LibrarySong {
   key id: Text,
   name: SongName,
   has_excerpt: Bool,
   is_in_lineup: Bool,
   times_asked: Int,
+  tally: Tally,
   advice: Advice?,
   is_fading: Bool,
 }
@@ -23,11 +25,12 @@ pub fn name_of(song: Song) -> SongName { SongName { title: song.title, artist: s
 
 pub fn describe(db: State, id: Str, song: Song) -> LibrarySong {
   claim if db.latest_result(id) is some((_, saved)) {
-    result.advice == advice.advise(saved.tally)
+    result.tally == saved.tally
+      and result.advice == advice.advise(saved.tally)
       and result.is_fading
         == (saved.comparison is some(comparison) and comparison.shifts.is_fading())
   } else {
-    result.advice is none and not result.is_fading
+    result.tally == Tally {} and result.advice is none and not result.is_fading
   }
 
   latest = db.latest_result(id).map(((_, result)) => result)
@@ -37,6 +40,7 @@ pub fn describe(db: State, id: Str, song: Song) -> LibrarySong {
     has_excerpt: song.excerpt is not none,
     is_in_lineup: db.lineup.has(id),
     times_asked: db.times_asked(id),
+    tally: latest?.tally else Tally {},
     advice: latest.map(result => advice.advise(result.tally)),
     is_fading: latest?.comparison?.shifts.is_fading() else false,
   }

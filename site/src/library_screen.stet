@@ -8,6 +8,7 @@ import ./advice_labels { AdviceChip, FadingMark, advice_label }
 import ./layout { Shell }
 import ./song_forms { LineupSwitch, NewSongForm }
 import ./song_label { SongLabel }
+import ./tally_views { FewAnswersMark }
 
 table Say                 | text: Literal? {
   songs                   | `Songs`
@@ -60,6 +61,7 @@ view SongCell(song: LibrarySong, field: Str) {
     "song.advice" => <span class="chips">
       if song.advice is some(given) { <AdviceChip advice={given}/> } else { "–" }
       if song.is_fading { <FadingMark/> }
+      <FewAnswersMark tally={song.tally}/>
     </span>
     "song.times_asked" => "{song.times_asked}"
     else => <LineupSwitch song={song} aria-label={say(:lineup_has(song.name.title))}/>

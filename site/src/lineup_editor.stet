@@ -8,6 +8,7 @@ import ../../src/songs { LibrarySong }
 import ./advice_labels { AdviceChip, FadingMark }
 import ./song_forms { NewSongForm }
 import ./song_label { SongLabel }
+import ./tally_views { FewAnswersMark }
 
 table Say               | text: Literal? {
   no_songs              | `The line-up is empty. Add the songs that you want to ask about.`
@@ -38,6 +39,7 @@ view LineupRow(song: LibrarySong) {
         <a class="button ghost small" href="/songs/{song.id}">{say(:add_excerpt)}</a>
       }
       if song.is_fading { <FadingMark/> }
+      <FewAnswersMark tally={song.tally}/>
       if song.advice is some(advice) {
         <AdviceChip advice={advice}/>
       } else {
