@@ -249,3 +249,16 @@ test "the spreadsheet has semicolons in French" with test_tabs {
     expect tab.downloads()[0].text().lines()[1].ends_with(";0;0;1;0;0;0")
   })
 }
+
+test "changing the language stays on the week that's showing" with test_tabs {
+  play(() => {
+    admin = signed_in("admin")
+    ids = line_up(admin, ["Minuit"])
+    for _ in 1..=2 { run_week(admin, [], ids, []) }
+    tab = admin.open_tab("/results?week=1")
+    tab.click("Français")
+    expect tab.texts(css("h1")) == ["Conseils de la semaine 1"]
+    tab.click("English")
+    expect tab.texts(css("h1")) == ["Advice from week 1"]
+  })
+}
