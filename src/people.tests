@@ -62,3 +62,13 @@ test "an admin can disable another, even the first, but not themselves" with sce
     expect ann.send(Server.people.set_disabled(ann_id, true)) fails e and e.kind is :forbidden
   })
 }
+
+// ## Refusals in French
+
+test "a French listener who follows a programmer's link is refused in French"
+    with scenarios, test_tabs {
+  play(() => {
+    tab = invited("ann").0.open_tab("/results?lang=fr")
+    expect tab.texts(test_tabs.css("h1")) == ["Vous n’avez pas le droit de faire cela."]
+  })
+}
