@@ -1,3 +1,5 @@
+import calls
+import json
 import test_tabs
 import server/scenarios { TestClient, anonymous, checkpoint, wait }
 import ./account { mailed_code, signed_in }
@@ -70,5 +72,46 @@ test "a French listener who follows a programmer's link is refused in French"
   play(() => {
     tab = invited("ann").0.open_tab("/results?lang=fr")
     expect tab.texts(test_tabs.css("h1")) == ["Vous n’avez pas le droit de faire cela."]
+  })
+}
+
+const french_catalog: Str = embed "../site/catalogs/fr.json"
+
+// Returns the call's refusal, if the French catalog doesn't have it.
+fn untranslated(call: fn() fails calls.CallError) -> Text? {
+  french = json.decode<Map<Text, Text>>(french_catalog)
+  call() catch refusal {
+    if not french.has("text: {refusal.message}") { return copy refusal.message }
+  }
+
+  none
+}
+
+// `stet build` lists this app's own refusals, but not all of those that the library makes for it.
+test "whoever is refused a change to any kind of account is told why in French" with scenarios {
+  set_time_limit(5m)
+  play(() => {
+    admin = signed_in("admin")
+    ((ann, _), (pia, _), (_, left_id)) =
+      (invited("ann"), invited("pia", :programmer), invited("left"))
+    admin.send(Server.people.set_disabled(left_id, true))
+    for role in Role.all {
+      admin.send(Server.people.invite("New", "new-{role.name}@example.com", role))
+    }
+
+    accounts =
+      admin.send(Server.people.list()).map(it => (copy it.id, copy it.email)) + [("gone", "gone")]
+    (caller, (id, email)) = (each(ann, pia, admin), accounts[each(0..accounts.size)])
+    missing = [
+      untranslated(() => _ = caller.send(Server.people.list())),
+      untranslated(() => caller.send(Server.account.sign_in(email, "a-wrong-one"))),
+      untranslated(() => caller.send(Server.people.invite("Again", email, :listener))),
+      untranslated(() => caller.send(Server.people.set_role(id, :programmer))),
+      untranslated(() => caller.send(Server.people.set_disabled(id, true))),
+      untranslated(() => anonymous().send(Server.account.sign_in(email, "a-password"))),
+      untranslated(() => caller.send(Server.people.set_disabled(id, false))),
+      untranslated(() => caller.send(Server.people.withdraw(id))),
+    ]
+    expect missing.filter_map(message => message) == []
   })
 }
