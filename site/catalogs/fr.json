@@ -264,6 +264,7 @@
   "text: Something went wrong.": "Une erreur s’est produite.",
   "text: Suggestions": "Suggestions",
   "text: That account has been disabled.": "Ce compte a été désactivé.",
+  "text: That account may be in use, so it can't be withdrawn.": "Ce compte est peut-être déjà utilisé, et son invitation ne peut donc pas être annulée.",
   "text: That account needs a code to sign in, and this page can't take one.": "Ce compte demande un code de connexion, que cette page ne peut pas recevoir.",
   "text: That changed just as you pressed it, so nothing was done. Please check it and press again.": "Ceci a changé au moment de votre appui, et rien n’a été fait. Vérifiez, puis appuyez de nouveau.",
   "text: That code is wrong or has expired.": "Ce code est incorrect ou a expiré.",
@@ -307,6 +308,7 @@
   "text: There have been too many tries. Please wait a while, and try again.": "Trop d’essais. Patientez un moment, puis réessayez.",
   "text: There is no such week.": "Cette semaine n’existe pas.",
   "text: There's nothing at this address.": "Il n’y a rien à cette adresse.",
+  "text: There's nothing here.": "Il n’y a rien ici.",
   "text: This browser is too old for this page, so parts of it may not work.": "Ce navigateur est trop ancien pour cette page, qui risque de mal fonctionner.",
   "text: This changed to “{text}” while you were editing.": "Ceci est devenu « {text} » pendant votre saisie.",
   "text: This changed while you were editing.": "Ceci a changé pendant votre saisie.",
@@ -331,6 +333,7 @@
   "text: What you had typed here has been put back.": "Ce que vous aviez saisi ici a été rétabli.",
   "text: You aren't allowed to do that.": "Vous n’avez pas le droit de faire cela.",
   "text: You don't have enough storage left for that.": "Il ne vous reste pas assez d’espace pour cela.",
+  "text: You don't have permission to do that.": "Vous n’avez pas le droit de faire cela.",
   "text: You need an invitation to join.": "Il faut une invitation pour rejoindre le panel.",
   "text: You sign in with your organization's account, so you can't add another way to sign in.": "Vous utilisez le compte de votre organisation, et ne pouvez pas ajouter d’autre moyen de connexion.",
   "text: You're signed in now. Please try again.": "Votre session est ouverte. Veuillez réessayer.",
