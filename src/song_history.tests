@@ -80,3 +80,17 @@ test "a programmer corrects a song, puts it in the line-up, and deletes it" {
     expect tab.is_visible("There are no songs yet. Add the first one above.")
   })
 }
+
+test "the shifts of an earlier week can be read without a mouse" {
+  play(() => {
+    (admin, panel) = (signed_in("admin"), panel_of(3))
+    ids = line_up(admin, ["Minuit"])
+    for letters in ["???", "LLD", "TLD"] { run_week(admin, panel, ids, [letters]) }
+    tab = admin.open_tab("/songs/{ids[0]}")
+    expect has_ribbon(tab, "Don't know it → Like it: 2 listeners")
+    tab.type("Weeks to compare", "Week 1 → Week 2")
+    expect tab.is_visible("The same listeners, from week 1 to week 2")
+    expect tab.texts(css(".shifts .chip")) == ["Don't know it"]
+    expect tab.texts(css(".shifts small")) == ["Like it: 2 · Dislike it: 1"]
+  })
+}
