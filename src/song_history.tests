@@ -1,3 +1,4 @@
+import random
 import test_tabs { BrowserTab, css }
 import server/scenarios
 import ./account { signed_in }
@@ -92,5 +93,44 @@ test "the shifts of an earlier week can be read without a mouse" {
     expect tab.is_visible("The same listeners, from week 1 to week 2")
     expect tab.texts(css(".shifts .chip")) == ["Don't know it"]
     expect tab.texts(css(".shifts small")) == ["Like it: 2 · Dislike it: 1"]
+  })
+}
+
+// What the cards under the chart say, in the words of the ribbons' tooltips.
+fn shifts_in_words(tab: BrowserTab) -> List<Text> {
+  var found = List<Text>()
+  for i, earlier in tab.texts(css(".shifts .chip")) {
+    for part in tab.texts(css(".shifts small"))[i].split_text(" · ") {
+      found.push(
+        "{earlier} → {part} {if part.ends_with(": 1") { "listener" } else { "listeners" }}"
+      )
+    }
+  }
+
+  found
+}
+
+test "every ribbon's count is also written out under the chart" {
+  set_time_limit(5m)
+  play(() => {
+    (admin, panel) = (signed_in("admin"), panel_of(6))
+    ids = line_up(admin, ["Minuit"])
+    var rng = random.new(each(1, 2, 3))
+    for week in 1..=6 {
+      letters = panel.map(_ => Text(["?", "L", "T", "D", "-"][rng.below(5)])).join("")
+      run_week(admin, panel, ids, [if week == 3 { "-" } else { letters }])
+    }
+
+    tab = admin.open_tab("/songs/{ids[0]}")
+    var written = List<Text>()
+    for choice in tab.texts(css("header select option")) {
+      tab.type("Weeks to compare", choice)
+      written.append(shifts_in_words(tab))
+    }
+
+    expect written.size == tab.count(css(".ribbon"))
+    for tip in written {
+      expect tab.count(css(`.ribbon[data-tip="` + tip + `"]`)) == written.count(it => it == tip)
+    }
   })
 }
