@@ -83,9 +83,13 @@ view Tab(section: Str, children: view()) {
 // Each language is named in its own words, for someone who can't read the other.
 pub view LanguageLink() {
   if locale.language() == "fr" {
-    <a class="language" href={router.with_current_query("?lang=en")} lang="en"><Icon name={icons.languages}/>"English"</a>
+    <a class="language" href={router.with_current_query("?lang=en")} lang="en">
+      <Icon name={icons.languages}/>"English"
+    </a>
   } else {
-    <a class="language" href={router.with_current_query("?lang=fr")} lang="fr"><Icon name={icons.languages}/>"Français"</a>
+    <a class="language" href={router.with_current_query("?lang=fr")} lang="fr">
+      <Icon name={icons.languages}/>"Français"
+    </a>
   }
 }
 
