@@ -39,7 +39,7 @@ Advice:
 - A song's latest advice, and the week that it's compared with, come from the last week in which anyone answered for it.
 - Advice from fewer than 10 answers is marked "Few answers", but is still given. The chart, the tables of figures and the download show the counts instead.
 - Percentages are rounded down, so that none seems to reach a threshold that it has missed.
-- A song's chart has its last 8 weeks with answers. A listener's history shows their last 10 answers for each song.
+- A song's chart has its last 8 weeks with answers, and the shifts of any week can be written out under it. A listener's history shows their last 10 answers for each song.
 - Two songs can't have the same title and artist, ignoring case. A song's name can always be corrected, but it can't be deleted once it's been on a week's list.
 - An excerpt is a recording of up to 5 MB. A listener can hear it once its song has been on a week's list.
 - A listener who asks for reminders gets one mail when a week opens. If it's held up until that week is over, it isn't sent. Mail is in both French and English.

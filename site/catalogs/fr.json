@@ -205,6 +205,7 @@
   "site/src/song_story.Say.part: {answer}: {count}": "{answer} : {count}",
   "site/src/song_story.Say.same_listeners: The same listeners, from week {from} to week {to}": "Les mêmes auditeurs, de la semaine {from} à la semaine {to}",
   "site/src/song_story.Say.week: Week": "Semaine",
+  "site/src/song_story.Say.weeks_to_compare: Weeks to compare": "Semaines à comparer",
   "site/src/tally_views.Say.disliked: Disliked by {count} of the {of} who know it.": "Rejeté par {count} sur {of} qui le connaissent.",
   "site/src/tally_views.Say.divided: No clear view: liked by {count} of the {of} who know it.": "Avis partagés : aimé par {count} sur {of} qui le connaissent.",
   "site/src/tally_views.Say.few_answers: Few answers": "Peu de réponses",

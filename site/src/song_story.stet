@@ -16,6 +16,7 @@ table Say                               | text: Literal? {
   about_chart
     | `Each ribbon follows the same listeners from one answer to their next. The bright amber ones are fans who have grown tired.`
   same_listeners(from: Int, to: Int)    | `The same listeners, from week {from} to week {to}`
+  weeks_to_compare                      | `Weeks to compare`
   in_both(count: Int)                   | `{count, plural, =0 {Nobody} one {# listener} other {# listeners}} answered in both weeks.`
   group(count: Int, from: Int, to: Int) | `{count} said so in week {from}. In week {to}:`
   part(answer: Text, count: Int)        | `{answer}: {count}`
@@ -30,15 +31,13 @@ const most_weeks_drawn = 8
 pub view SongStory(weeks: List<SongWeek>) {
   live answered = weeks.filter(week => week.tally.answered() > 0)
 
-  if @answered.last() is some(latest) {
+  if not @answered.is_empty() {
     <section>
       <header><h2>{say(:life)}</h2><Legend/></header>
       <FlowChart weeks={@answered[max(0, @answered.size - most_weeks_drawn)..]}/>
       <p><small class="muted">{say(:about_chart)}</small></p>
     </section>
-    if latest.comparison is some(comparison) {
-      <SameListeners comparison={comparison} week={latest.dates.number}/>
-    }
+    <SameListeners steps={steps_between(@answered)}/>
   }
   <section>
     <h2>{say(:every_week)}</h2>
@@ -47,12 +46,37 @@ pub view SongStory(weeks: List<SongWeek>) {
   </section>
 }
 
-view SameListeners(comparison: Comparison, week: Int) {
+// The shifts that led to one week.
+data Step { key week: Int, comparison: Comparison }
+
+fn steps_between(weeks: [SongWeek]) -> List<Step> {
+  weeks.filter_map(week => Step { week: week.dates.number, comparison: try week.comparison })
+}
+
+// The chart's ribbons in words, since only a pointer can reach their tooltips.
+view SameListeners(steps: List<Step>) {
+  var chosen: Int? = none
+
+  latest = steps.last() else return
+  shown = steps.first_where(step => step.week == @chosen) else latest
+  (week, comparison) = (shown.week, shown.comparison)
+
   <section>
-    <hgroup>
-      <h2>{say(:same_listeners(comparison.week, week))}</h2>
-      <p>{say(:in_both(comparison.shifts.listeners()))}</p>
-    </hgroup>
+    <header>
+      <hgroup>
+        <h2>{say(:same_listeners(comparison.week, week))}</h2>
+        <p>{say(:in_both(comparison.shifts.listeners()))}</p>
+      </hgroup>
+      if steps.size > 1 {
+        <select aria-label={say(:weeks_to_compare)} value={week} on.change={@chosen = value}>
+          for step in steps.reversed() {
+            <option value={step.week}>
+              "{week_name(step.comparison.week)} → {week_name(step.week)}"
+            </option>
+          }
+        </select>
+      }
+    </header>
     <div class="shifts">
       for earlier in stack_order key earlier {
         now = comparison.shifts.from(earlier)
