@@ -90,3 +90,18 @@ test "the line-up warns that one listener's dislike is thin advice" {
     expect admin.open_tab("/planning").texts(css(".lineup .chip")) == ["Few answers", "Drop it"]
   })
 }
+
+test "at any width, a song's marks in the line-up leave room for its name" {
+  play(() => {
+    (admin, panel) = (signed_in("admin"), panel_of(2))
+    ids = line_up(admin, ["Minuit sur la plage"])
+    for letters in ["LL", "T?"] { run_week(admin, panel, ids, [letters]) }
+    tab = admin.open_tab("/planning?lang=fr")
+    for width in [360, 560, 800, 1000, 1400] {
+      tab.resize(width, 900)
+      (name, marks) =
+        (tab.bounding_box(css(".lineup strong")), tab.bounding_box(css(".lineup .chips")))
+      expect marks.x >= name.x + name.width or marks.y >= name.y + name.height
+    }
+  })
+}
