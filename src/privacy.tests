@@ -1,6 +1,7 @@
 // Where the promise of secrecy stops. A programmer is sent totals and shifts, and these scenes
 // show how those can give one listener away, even in a week that the whole panel answered. If you
 // close one of these gaps, change its scene, and what README.md and NOTES.md say of it.
+import test_tabs { css }
 import server/scenarios { TestClient }
 import ../share/answers { Tally }
 import ../share/shifts { Shifts }
@@ -8,7 +9,7 @@ import ./account { signed_in }
 import ./main { play }
 import ./people { invited }
 import ./results { SongResult, run_week }
-import ./weeks { line_up }
+import ./weeks { line_up, open_week }
 
 with scenarios
 
@@ -72,5 +73,14 @@ test "if everyone else comes back, the one who doesn't is given away by subtract
     shifts = shifts_of(station.run("-LTD?L"))
     expect Answer.all.filter(answer => earlier.count(answer) > shifts.from(answer).answered())
       == [hers]
+  })
+}
+
+test "a listener is told, as she answers, that the counts may give her away" with test_tabs {
+  play(() => {
+    station = Station()
+    open_week(station.programmer)
+    (language, warning) = each(("en", "work out your answers"), ("fr", "en déduire vos réponses"))
+    expect station.panel[0].open_tab("/?lang={language}").has_text(css("hgroup"), warning)
   })
 }
