@@ -5,7 +5,7 @@ The brief leaves these open. Each says what the app does until the owner decides
 
 - **May the programmer see who said what?** No. They get totals and shifts, once a week has closed.
 - **Should those counts be held back where they could give someone away?** They aren't, and the harm isn't limited to a small week. A programmer who disables everyone but one listener, and closes a week after she answers, learns from the shifts what she said in the full week before. Disabling only her does the same by subtraction, if all the others come back. README.md has each case, under "Where secrecy stops". Hiding small groups would stop the first, but not subtraction, or a programmer who adds accounts of their own, and it would leave a small panel with no chart.
-- **Should listeners be told that?** Their screen says "The station sees the panel's totals, and not who said what", which is true of what's shown, but not of what can be worked out.
+- **Should listeners be told that?** They are. Their screen says "The station sees counts, with no names, though it could sometimes work out your answers from them".
 - **Where do the other three kinds of advice begin?** The brief only fixes "more time". README.md has the thresholds that were chosen, and they're in share/advice.stet.
 - **Who is on the panel?** Anyone who joins with an email address that's theirs. One person with two addresses gets two voices, so a station that fears that should invite its listeners instead (share/joining.stet).
 - **Are the answers of a disabled account counted?** Yes. Otherwise a programmer could read one person's answers by disabling everyone else just before the count. Disabling them before a week opens still has that effect, as above.

@@ -51,7 +51,7 @@
   "site/src/answering_screen.Say.clear: Clear my answer": "Effacer ma réponse",
   "site/src/answering_screen.Say.closed: This week has closed": "Cette semaine est close",
   "site/src/answering_screen.Say.closed_detail: Your answers are locked. The next songs will be here when the next week opens.": "Vos réponses sont verrouillées. Les prochains titres seront ici à l’ouverture de la semaine suivante.",
-  "site/src/answering_screen.Say.how: Each answer is saved as you give it. The station sees the panel's totals, and not who said what.": "Chaque réponse est enregistrée aussitôt. La radio voit les totaux du panel, pas qui a répondu quoi.",
+  "site/src/answering_screen.Say.how: Each answer is saved as you give it. The station sees counts, with no names, though it could sometimes work out your answers from them.": "Chaque réponse est enregistrée aussitôt. La radio voit des chiffres, sans aucun nom, mais pourrait parfois en déduire vos réponses.",
   "site/src/answering_screen.Say.known: If you know it": "Si vous connaissez",
   "site/src/answering_screen.Say.not_yet: The first songs are on their way": "Les premiers titres arrivent",
   "site/src/answering_screen.Say.not_yet_detail: They'll be here as soon as the station opens its first week.": "Ils seront ici dès que la radio ouvrira sa première semaine.",

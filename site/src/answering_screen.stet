@@ -19,7 +19,7 @@ table Say                           | text: Literal? {
   question                          | `Do you know these songs?`
   progress(done: Int, total: Int)   | `{done} of {total} answered`
   how
-    | `Each answer is saved as you give it. The station sees the panel's totals, and not who said what.`
+    | `Each answer is saved as you give it. The station sees counts, with no names, though it could sometimes work out your answers from them.`
   thanks                            | `That's all of them. Thank you! You can change your mind until the week closes.`
   known                             | `If you know it`
   choice(answer: Text, title: Text) | `{answer}: {title}`
