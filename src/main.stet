@@ -18,10 +18,15 @@ import ./people
 import ./privacy
 import ./routes
 import ./state { database }
+import ./weeks
 
-// Nothing else can look inside a ballot. `own` only opens the caller's, and the others return
+// Nothing else can look inside a ballot. `own` only opens the caller's, and the rules return
 // nothing.
 claim never uses private_rows.read_as except [access.own, closing.close, state.State.rules]
+
+// Closing a copy of the data would count an open week, or one listener alone, so only the two real
+// ways to close a week may do it.
+claim never uses closing.close except [weeks.close_now, closing.close_weeks_when_due]
 
 fn main() {
   system.private_file_modes()  // so that this machine's other users can't read what it saves
