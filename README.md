@@ -41,7 +41,7 @@ A programmer can bring these about, by disabling listeners, by closing a week as
 - Each song of a closed week has a saved result. Each of its totals is the number of ballots with that answer. Each shift is the number of listeners who gave the one answer and then the other, since the song's last week with answers.
 - So a song that fewer than half of its ballots know gets more time, and only a ballot that says "dislike" counts as disliking it.
 - A week's report and a song's history have just those saved results, and an open week has no report. A song's latest advice is worked out from its last result with answers.
-- A listener's answer for a listed song is accepted while the week is open, and at no other time. It's saved as it was given, changes no other answer, and is the one that's sent back with that week's question.
+- A listener's answer for a listed song is accepted while the week is open, and at no other time. It's saved as it was given, changes no other answer, and is the one that's sent back with that week's question. Each question has its own song's name.
 
 **Secrecy**
 - A listener's questions, history, account and reminder setting, whether they may hear an excerpt, and whether an answer is refused and why, would all be the same whatever the other ballots and the totals were.

@@ -26,6 +26,16 @@ export query latest(user: User, db: State) -> Questionnaire? {
       }
   }
 
+  // An answer is given to a name and saved under an id, so those have to be the same song's.
+  claim if succeeds and result is some(shown) {
+    shown.dates.number == last
+      and db.weeks.row(last)?.is_closed == shown.is_closed
+      and every question in shown.questions {
+        db.songs.row(question.song_id) is some(song)
+          and (song.title, song.artist) == (question.name.title, question.name.artist)
+      }
+  }
+
   number = db.latest_week()
   week = try db.weeks.get(number)
   ballot = access.own_ballot(db, user, number)
