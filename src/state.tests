@@ -145,6 +145,7 @@ test "only a listener answers, and only for themselves" {
   expect breaks(rule, "bo", db => db.ballots.put((2, "bo"), ballot("ann", :tired)))
   expect breaks(rule, each("bo", "pia", ""), db => db.ballots.remove((2, "ann")))
   expect breaks(rule, "pia", db => db.ballots.put((2, "pia"), ballot("pia", :like)))
+  expect breaks(rule, "", db => db.ballots.put((2, ""), ballot("", :like)))
 }
 
 test "answers lock when the week closes" {
