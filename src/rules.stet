@@ -85,8 +85,10 @@ pub State is saved_state.Stored {
 
     // ## Answers
 
+    // A change that's made by a visitor or a job has no user's id.
+    is_listener = tx.user_id != "" and not is_programmer
     only_own = ballots.all_changes(before.ballots, (key, _, ballot) => {
-      not is_programmer and key.1 == tx.user_id and (ballot is none or ballot?.owner == tx.user_id)
+      is_listener and key.1 == tx.user_id and (ballot is none or ballot?.owner == tx.user_id)
     })
 
     kept_own = tx.keeps_rule("only a listener answers, and only for themselves", only_own)
