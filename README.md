@@ -49,7 +49,7 @@ A programmer can bring these about, by disabling listeners, by closing a week as
 - The compiler also checks that only three functions can look inside a ballot: the count at closing, the store's rules, and one that's proved to open only the given user's. The count can only be reached through "Close now" and the deadline's job.
 
 **No change to the data, including any that's added later, can:**
-- give, change or remove an answer for someone else, or as a programmer
+- give, change or remove an answer for someone else, or as a programmer or a visitor
 - save an answer for a song that isn't on that week's list
 - touch an answer once its week has closed or its deadline has passed
 - open or change a week for anyone but a programmer, apart from closing it once its deadline has passed

@@ -17,8 +17,9 @@ pub fn song_to_play(db: State, user: User, id: Str) -> Song {
 }
 
 // Programmers have seen the results, and act on them, so their own answers would skew the advice.
+// A visitor has a listener's rank, but no id.
 pub fn check_on_panel(tx: Tx) {
-  if tx.role >= Role.programmer.rank() {
+  if tx.user_id == "" or tx.role >= Role.programmer.rank() {
     fail calls.forbidden("Only listeners answer. Programmers read the results.")
   }
 }

@@ -66,7 +66,8 @@ export mutation set(
 ) {
   // A listener's answer for a listed song is always accepted while the week is open.
   claim succeeds
-    == (old tx.role < Role.programmer.rank()
+    == (old tx.user_id != ""
+      and old tx.role < Role.programmer.rank()
       and (old db).weeks.row(number) is some(week)
       and not week.is_closed
       and old tx.now < week.closes_at
