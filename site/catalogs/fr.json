@@ -269,6 +269,7 @@
   "text: That account needs a code to sign in, and this page can't take one.": "Ce compte demande un code de connexion, que cette page ne peut pas recevoir.",
   "text: That changed just as you pressed it, so nothing was done. Please check it and press again.": "Ceci a changé au moment de votre appui, et rien n’a été fait. Vérifiez, puis appuyez de nouveau.",
   "text: That code is wrong or has expired.": "Ce code est incorrect ou a expiré.",
+  "text: That could be two numbers. Write {whole} or {decimal}.": "Ce nombre peut se lire de deux façons. Écrivez {whole} ou {decimal}.",
   "text: That day has already passed in Paris.": "Ce jour est déjà passé à Paris.",
   "text: That didn't get through, and wasn't saved. Please try again.": "L’envoi a échoué, et rien n’a été enregistré. Veuillez réessayer.",
   "text: That didn't go through, because this has changed since you saw it. Please check it and try again.": "Rien n’a été fait, car ceci a changé depuis que vous l’avez vu. Vérifiez, puis réessayez.",
