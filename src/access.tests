@@ -71,6 +71,7 @@ test "while a week is open, nobody else can tell what a listener has answered" w
 // The totals are the same in both worlds, and only who gave which answer differs.
 test "once a week has closed, nobody else can tell who said what" with scenarios {
   set_time_limit(5m)
+  has_next_week = each(false, true)
   two_worlds.run(play, worlds => {
     (admin, panel, cy) = (signed_in("admin"), [joined("ann"), joined("bo")], joined("cy"))
     ids = line_up(admin, ["Minuit"])
@@ -89,6 +90,7 @@ test "once a week has closed, nobody else can tell who said what" with scenarios
       },
     )
     admin.send(Server.weeks.close_now(2))
+    if has_next_week { open_week(admin) }
     make_remaining_calls([admin, cy, anonymous()])
   })
 }
@@ -212,6 +214,10 @@ fn set_up_users(name: Str) -> Customer {
     (invited("clerk-{name}", :programmer), invited("left-{name}", :programmer))
 
   add_excerpt(leaver, add_song(leaver, "Song of {name}"))
+  slip = SongName { title: "Slip of {name}", artist: "Les Ondes" }
+  admin.send(Server.songs.delete(admin.send(Server.songs.add(slip)), Seen.of(slip)))
+  admin.send(Server.people.set_role(invited("promoted-{name}").1, :programmer))
+
   song = (admin.send(Server.answering.latest()) else panic("a week is open")).questions[0]
   user.send(Server.answering.set(song.song_id, 2, :like))
   _ = user.stream("/excerpts/{song.song_id}")

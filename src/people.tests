@@ -65,6 +65,20 @@ test "an admin can disable another, even the first, but not themselves" with sce
   })
 }
 
+test "a withdrawn invitation can't be used, and one that was accepted can't be withdrawn"
+    with scenarios {
+  play(() => {
+    ((pia, _), (_, bo_id), since) = (invited("pia", :programmer), invited("bo"), checkpoint())
+    pia.send(Server.people.invite("Ann", "ann@example.com", :listener))
+    accepting = Server.reset.set_password(mailed_code("ann", since), "a-password")
+    pia.send(Server.people.withdraw(id_of(pia, "ann")))
+    expect anonymous().send(accepting) fails e and e.kind is :invalid
+    expect pia.send(Server.people.withdraw(bo_id)) fails e and e.code == "in_use"
+    expect pia.send(Server.people.list()).map(person => person.name).sorted()
+      == ["Admin", "bo", "pia"]
+  })
+}
+
 // ## Refusals in French
 
 test "a French listener who follows a programmer's link is refused in French"
