@@ -6,6 +6,10 @@ The brief leaves these open. Each says what the app does until the owner decides
 - **May the programmer see who said what?** No. They get totals and shifts, once a week has closed.
 - **Should those counts be held back where they could give someone away?** They aren't, and the harm isn't limited to a small week. A programmer who disables everyone but one listener, and closes a week after she answers, learns from the shifts what she said in the full week before. Disabling only her does the same by subtraction, if all the others come back. README.md has each case, under "Where secrecy stops". Hiding small groups would stop the first, but not subtraction, or a programmer who adds accounts of their own, and it would leave a small panel with no chart.
 - **Should listeners be told that?** They are. Their screen says "The station sees counts, with no names, though it could sometimes work out your answers from them".
+- **May a song be renamed once it has answers?** Yes, to correct it, and its excerpt can be replaced. But nothing stops a programmer from making it a different song, even during a week, and the locked answers then show under the new name. The alternative is to freeze both once it's been on a list, typos included.
+- **Is someone who skips a song among "those answering"?** No. So a song that most people skip because they don't know it is judged by the few who do. The alternative is to count everyone who took part that week.
+- **Are "L'amour" and "L’amour" the same song?** No, and nor are names that differ in their inner spaces, so a song that's typed twice has its history split. Counting them as one would first need a way to merge any such pairs that are already saved.
+- **Can a listener have their account and answers erased?** No, only disabled. Erasing them would break the rules that answers lock and that totals match the ballots, unless the ballots were kept with no name.
 - **Where do the other three kinds of advice begin?** The brief only fixes "more time". README.md has the thresholds that were chosen, and they're in share/advice.stet.
 - **Who is on the panel?** Anyone who joins with an email address that's theirs. One person with two addresses gets two voices, so a station that fears that should invite its listeners instead (share/joining.stet).
 - **Are the answers of a disabled account counted?** Yes. Otherwise a programmer could read one person's answers by disabling everyone else just before the count. Disabling them before a week opens still has that effect, as above.

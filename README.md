@@ -29,7 +29,7 @@ A listener is sent nothing about anyone else's answers. A programmer is sent eac
 - **In the week after it.** If she alone answered last time, the shifts show what she says now, among however many others.
 - **By subtraction, with no small week at all.** If everyone but her comes back, the earlier totals less the shifts leave her earlier answer. The same goes for a week's only newcomer.
 
-A programmer can bring these about, by disabling listeners, by closing a week as soon as its turnout reaches one, or by padding it with accounts of their own. Nothing prevents that, and no group is too small to be shown. So what's promised is that programmers get only those counts, and not that the counts hide everyone. src/privacy.tests plays out the last three cases. Whoever has the server's files can read the ballots too.
+A programmer can bring these about, by disabling listeners, by closing a week as soon as its turnout reaches one, or by padding it with accounts of their own. Nothing prevents that, and no group is too small to be shown. So what's promised is that programmers get only those counts, and not that the counts hide everyone. src/privacy.tests plays out the last three cases. Whoever has the server's files can read the ballots too, and its log shows which account answered and when, though not what.
 
 ## What's proved
 **The advice**
