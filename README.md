@@ -6,7 +6,7 @@ A radio station's listener panel, in French and English. Each week the programme
 
 Open http://127.0.0.1:8081, sign in, add some songs and open the first week. To answer as a listener, create an account in a private window. The mail with its code is printed in the terminal. This needs Node 22.15 or later.
 
-Listeners join by themselves, unless share/joining.stet says otherwise. Programmers can invite and disable them. Admins also give roles, and can demote or disable each other. NOTES.md has the rules, and the questions that the brief left open.
+Listeners join by themselves, unless share/joining.stet says otherwise. Programmers can invite and disable them. Admins also give roles, and can demote or disable each other. NOTES.md has the rules.
 
 ## The advice
 A song gets the first of these that fits.
