@@ -1,13 +1,24 @@
 import test_tabs { css }
 import server/scenarios { TestClient }
 import ./account { joined, signed_in }
+import ./answering
 import ./main { play }
+import ./own_history
+import ./results { panel_of, run_week }
+import ./weeks { line_up }
+import ./lineup
 
 with scenarios
 
 // Returns the song's id.
 pub fn add_song(programmer: TestClient, title: Str, artist: Str = "Les Ondes") -> Text {
   programmer.send(Server.songs.add(SongName { title, artist }))
+}
+
+pub fn rename_song(programmer: TestClient, id: Str, title: Str, artist: Str = "Les Ondes") {
+  song = programmer.send(Server.songs.library()).first_where(it => it.id == id)
+    else panic("that song isn't in the library")
+  _ = programmer.send(Server.songs.rename(id, Edit.of(song.name, SongName { title, artist })))
 }
 
 test "a programmer adds a song, but can't add it again in another spelling" with test_tabs {
@@ -44,5 +55,34 @@ test "a listener can't read the library or add to it" {
     ann = joined("ann")
     expect ann.send(Server.songs.library()) fails e and e.kind is :forbidden
     expect add_song(ann, "Minuit") fails e and e.kind is :forbidden
+  })
+}
+
+// ## Renaming a song that has been asked about
+
+test "a closed week keeps the name that it asked about" with test_tabs {
+  play(() => {
+    (admin, panel) = (signed_in("admin"), panel_of(1))
+    song = add_song(admin, "L'amour fou", "Zaz")
+    admin.send(Server.lineup.set_listed(song, true))
+    run_week(admin, panel, [song], ["D"])
+    rename_song(admin, song, "Minuit", "Autre")
+
+    phone = panel[0].open_tab("/")
+    for address in ["/history", "/"] {
+      phone.visit(address)
+      expect phone.texts(css(".song")) == ["L'amour fou Zaz"]
+      expect not phone.screen().contains("Minuit")
+    }
+
+    tab = admin.open_tab("/results")
+    expect tab.texts(css(".song")) == ["L'amour fou Zaz", "L'amour fou Zaz"]
+    tab.click("Download")
+    expect tab.downloads()[0].text().replace(`"`, "").lines()[1]
+      == "L'amour fou,Zaz,Drop it,0,0,0,1,0,0"
+    for address in ["/songs", "/planning"] {
+      tab.visit(address)
+      expect tab.texts(css(".song")) == ["Minuit Autre"]
+    }
   })
 }
