@@ -12,7 +12,8 @@ import ./people { invited }
 import ./planning
 import ./reset
 import ./results { run_week }
-import ./songs { SongName, add_song }
+import ./songs { add_song }
+import ./state { SongName }
 import ./weeks { line_up, march, open_week }
 import ./lineup
 
@@ -167,6 +168,27 @@ test "a listener can't tell that a song is in the line-up until its week opens" 
         title: "Inédit",
         artist: "Zoé",
       })),
+    )
+    make_remaining_calls([ann, anonymous()])
+  })
+}
+
+test "a listener can't tell that a song has been renamed until the next week opens" with scenarios {
+  set_time_limit(5m)
+  two_worlds.run(play, worlds => {
+    (admin, ann) = (signed_in("admin"), joined("ann"))
+    ids = line_up(admin, ["Minuit"])
+    run_week(admin, [copy ann], ids, ["D"])
+    open_week(admin)
+    change = Edit.of(
+      SongName { title: "Minuit", artist: "Les Ondes" },
+      SongName { title: "Inédit", artist: "Zoé" },
+    )
+
+    _ = worlds.secretly(
+      owner: admin,
+      outsiders: [ann, anonymous()],
+      () => admin.post_call(Server.songs.rename(ids[0], change)),
     )
     make_remaining_calls([ann, anonymous()])
   })

@@ -6,8 +6,7 @@ import server/private_rows { Private }
 import ../share/answers { Answer }
 import ./access
 import ./roles { Role }
-import ./songs { SongName }
-import ./state { BallotKey, State }
+import ./state { BallotKey, SongName, State }
 import ./weeks { WeekDates }
 
 pub data Question { key song_id: Text, name: SongName, has_excerpt: Bool, answer: Answer? }
@@ -31,8 +30,7 @@ export query latest(user: User, db: State) -> Questionnaire? {
     shown.dates.number == last
       and db.weeks.row(last)?.is_closed == shown.is_closed
       and every question in shown.questions {
-        db.songs.row(question.song_id) is some(song)
-          and (song.title, song.artist) == (question.name.title, question.name.artist)
+        db.songs.row(question.song_id) is some(song) and question.name == song.name_in(last)
       }
   }
 
@@ -43,7 +41,7 @@ export query latest(user: User, db: State) -> Questionnaire? {
     song = db.listed_song(id)
     Question {
       song_id: id,
-      name: songs.name_of(song),
+      name: song.name(),
       has_excerpt: song.excerpt is not none,
       answer: ballot.answers.get(id),
     }

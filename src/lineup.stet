@@ -4,8 +4,8 @@ import calls
 import server/backend { Staff, Tx }
 import ../share/limits { max_songs_a_week }
 import ./access
-import ./songs { SongName }
-import ./state { State }
+import ./songs
+import ./state { SongName, State }
 
 export mutation set_listed(staff: Staff, edit db: State, song_id: Text, is_listed: Bool) {
   _ = access.song(db, staff, song_id)

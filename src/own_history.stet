@@ -2,8 +2,7 @@
 import server/backend { User }
 import ../share/answers { Answer }
 import ./access
-import ./songs { SongName }
-import ./state { Ballot, State }
+import ./state { Ballot, SongName, State }
 
 pub data PastAnswer { key week: Int, answer: Answer }
 
@@ -13,7 +12,7 @@ pub data SongTrail { key id: Text, name: SongName, answers: List<PastAnswer> }
 export query trails(user: User, db: State) -> List<SongTrail> {
   ballots = List.filled_by(db.latest_week(), index => access.own_ballot(db, user, index + 1))
   answers_by_song(ballots)
-    .map((id, answers) => SongTrail { id, name: songs.name_of(db.listed_song(id)), answers })
+    .map((id, answers) => SongTrail { id, name: db.listed_song(id).name(), answers })
 }
 
 // `ballots` has one for each week, from the first.

@@ -3,8 +3,7 @@ import calls
 import server/backend { Staff }
 import ../share/answers { Tally }
 import ../share/shifts { Comparison }
-import ./songs { SongName }
-import ./state { State }
+import ./state { SongName, State }
 import ./weeks { WeekDates }
 
 pub data SongResult { key id: Text, name: SongName, tally: Tally, comparison: Comparison? }
@@ -33,7 +32,7 @@ export query report(_: Staff, db: State, number: Int?) -> Report? {
   report_for(db, number else last_closed(db))
 }
 
-// It has each song of a closed week, with the result that was saved for that song in that week.
+// It has each song of a closed week, with the name and the saved result that it had in that week.
 spec fn is_true_report(db: State, shown: Report) -> Bool {
   number = shown.dates.number
   db.weeks.row(number) is some(week)
@@ -45,7 +44,7 @@ spec fn is_true_report(db: State, shown: Report) -> Bool {
         and saved.tally == song.tally
         and saved.comparison == song.comparison
         and db.songs.row(song.id) is some(listed)
-        and (listed.title, listed.artist) == (song.name.title, song.name.artist)
+        and song.name == listed.name_in(number)
     }
 }
 
@@ -57,7 +56,7 @@ fn report_for(db: State, number: Int) -> Report {
 
   song_results = week.songs.map(id => {
     result = db.results.get((id, number)) else panic("closing a week counts each of its songs")
-    name = songs.name_of(db.listed_song(id))
+    name = db.listed_song(id).name()
     SongResult { id, name, tally: result.tally, comparison: result.comparison }
   })
 

@@ -75,6 +75,14 @@ pub State is saved_state.Stored {
     kept_lists = tx.keeps_rule("a week's list never changes", same_lists)
     proved require kept_lists
 
+    same_names = songs.all_changes(before.songs, (id, old_song, new_song) => {
+      (some(was), some(song)) = (old_song, new_song) else return true
+      before.weeks_asked(id).all(week => song.name_in(week) == was.name_in(week))
+    })
+
+    kept_same_names = tx.keeps_rule("the names on a week's list never change", same_names)
+    proved require kept_same_names
+
     stays_closed = weeks.all_changes(before.weeks, (_, old_week, new_week) => {
       week = old_week else return true
       week.is_open_at(tx.now) or new_week == Week { ..week, is_closed: true }

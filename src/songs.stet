@@ -5,9 +5,7 @@ import server/backend { Staff, Tx }
 import ../share/advice { Advice }
 import ../share/answers { Tally }
 import ./access
-import ./state { Artist, Song, State, Title }
-
-pub data SongName { title: Title, artist: Artist }
+import ./state { Song, SongName, State }
 
 // `tally`, `advice` and `is_fading` are from the last week in which the song had answers.
 pub data LibrarySong {
@@ -20,8 +18,6 @@ pub data LibrarySong {
   advice: Advice?,
   is_fading: Bool,
 }
-
-pub fn name_of(song: Song) -> SongName { SongName { title: song.title, artist: song.artist } }
 
 pub fn describe(db: State, id: Str, song: Song) -> LibrarySong {
   claim if db.latest_result(id) is some((_, saved)) {
@@ -36,7 +32,7 @@ pub fn describe(db: State, id: Str, song: Song) -> LibrarySong {
   latest = db.latest_result(id).map(((_, result)) => result)
   LibrarySong {
     id,
-    name: name_of(song),
+    name: song.name(),
     has_excerpt: song.excerpt is not none,
     is_in_lineup: db.lineup.has(id),
     times_asked: db.times_asked(id),
@@ -63,14 +59,14 @@ pub fn create(edit db: State, edit tx: Tx, name: SongName) -> Text {
 
 export mutation rename(staff: Staff, edit db: State, id: Text, change: Edit<SongName>) -> SongName {
   saved = access.song(db, staff, id)
-  name = change.over(name_of(saved))
+  name = change.over(saved.name())
   renamed = Song { ..saved, title: unicode.trim(name.title), artist: unicode.trim(name.artist) }
   save(edit db, id, renamed)
-  name_of(renamed)
+  renamed.name()
 }
 
 export mutation delete(staff: Staff, edit db: State, id: Text, seen: Seen<SongName>) {
-  seen.check_unchanged(name_of(access.song(db, staff, id)))
+  seen.check_unchanged(access.song(db, staff, id).name())
   if db.times_asked(id) > 0 {
     fail calls.invalid("The panel has been asked about that song, so it stays in the library.")
   }

@@ -1,11 +1,13 @@
+import random
 import test_tabs { css }
 import server/scenarios { TestClient }
 import ./account { joined, signed_in }
 import ./answering
 import ./main { play }
 import ./own_history
-import ./results { panel_of, run_week }
-import ./weeks { line_up }
+import ./planning
+import ./results { give_answers, panel_of, run_week }
+import ./weeks { line_up, open_week }
 import ./lineup
 
 with scenarios
@@ -84,5 +86,48 @@ test "a closed week keeps the name that it asked about" with test_tabs {
       tab.visit(address)
       expect tab.texts(css(".song")) == ["Minuit Autre"]
     }
+  })
+}
+
+// Renames the song up to twice, and returns its name. With so few names, old ones often come back.
+fn rename_at_random(programmer: TestClient, id: Str, edit rng: random.Rng) -> SongName {
+  for _ in 0..rng.below(3) {
+    rename_song(programmer, id, ["Minuit", "Aube"][rng.below(2)], ["Zaz", "Zoé"][rng.below(2)])
+  }
+
+  programmer.send(Server.songs.library())[0].name
+}
+
+test "however a song is renamed, each week has the name that it opened with" {
+  set_time_limit(5m)
+  play(() => {
+    (admin, panel) = (signed_in("admin"), panel_of(1))
+    song = line_up(admin, ["Minuit", "Refrain"])[0]
+    var rng = random.new(each(1..=6)), asked = Map<Int, SongName>(), answered = List<Int>()
+    for week in 1..=8 {
+      (name, is_listed) = (rename_at_random(admin, song, edit rng), rng.below(4) > 0)
+      admin.send(Server.lineup.set_listed(song, is_listed))
+      open_week(admin)
+      _ = rename_at_random(admin, song, edit rng)
+      if is_listed {
+        asked[week] = name
+        questions = panel[0].send(Server.answering.latest())?.questions else []
+        expect questions.first_where(it => it.song_id == song)?.name == name
+        expect admin.send(Server.planning.overview()).open_week?.titles == [name.title, "Refrain"]
+        if rng.below(3) > 0 {
+          give_answers(panel, week, song, "L")
+          answered.push(week)
+        }
+      }
+
+      admin.send(Server.weeks.close_now(week))
+    }
+
+    for week, name in asked {
+      expect admin.send(Server.results.report(week))?.songs[0].name == name
+    }
+
+    trail = panel[0].send(Server.own_history.trails())[0]
+    expect trail.name == answered.last().map(week => asked[week])
   })
 }

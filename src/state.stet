@@ -27,7 +27,14 @@ pub type Title = Text
 pub type Artist = Text
   where not it.is_blank() and it.char_count() <= 120, "Enter an artist of up to 120 characters."
 
+pub data SongName { title: Title, artist: Artist }
+
 pub data Song { title: Title, artist: Artist, excerpt: SavedFile? = none }
+
+pub fn Song.name(self) -> SongName { SongName { title: @title, artist: @artist } }
+
+// What a week that lists the song calls it.
+pub fn Song.name_in(self, _week: Int) -> SongName { @name() }
 
 // A song that was entered twice would have its history split, so spellings that only differ in case
 // count as one.
@@ -109,6 +116,11 @@ pub fn State.latest_result(self, song_id: Str) -> (Int, Result)? {
 
 // How many weeks have had this song on their list.
 pub fn State.times_asked(self, song_id: Str) -> Int { @weeks.count_by(it => it.song, song_id) }
+
+// Their numbers, from the first.
+pub fn State.weeks_asked(self, song_id: Str) -> List<Int> {
+  @weeks.all_with_key(it => it.song, song_id).keys()
+}
 
 pub State is store.Tables
 

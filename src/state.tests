@@ -124,6 +124,12 @@ test "a week's list never changes" {
   expect not is_allowed("pia", db => db.weeks.put(2, Week { ..open_week, songs: [] }))
 }
 
+test "the names on a week's list never change" {
+  rule = "the names on a week's list never change"
+  expect breaks(rule, "pia", db => db.songs.put("minuit", Song { ..midnight, title: "MINUIT" }))
+  expect breaks(rule, "pia", db => db.songs.put("minuit", Song { ..midnight, artist: "Zaz" }))
+}
+
 test "a closed week never reopens, even one that hasn't been counted yet" {
   rule = "a closed week never reopens"
   extended = Week { ..open_week, closes_at: deadline + 1h }

@@ -4,7 +4,8 @@ import ./account { joined, signed_in }
 import ./lineup
 import ./main { play }
 import ./planning
-import ./songs { SongName, add_song }
+import ./songs { add_song }
+import ./state { SongName }
 
 with scenarios
 

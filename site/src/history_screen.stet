@@ -4,7 +4,7 @@ import messages
 import extra/data_table { DataTable, FilterOption }
 import ../../share/answers { Answer }
 import ../../src/own_history { PastAnswer, SongTrail }
-import ../../src/songs { SongName }
+import ../../src/state { SongName }
 import ./answer_labels { AnswerChip, AnswerIcon, answer_label }
 import ./layout { Shell }
 import ./song_label { SongLabel }

@@ -5,7 +5,7 @@ import messages
 import extra/data_table
 import ../../share/advice { Advice, loved_percent, worn_out_percent }
 import ../../src/results { Report, SongResult }
-import ../../src/songs { SongName }
+import ../../src/state { SongName }
 import ./advice_labels { AdviceIcon, FadingMark, advice_label, tone_of }
 import ./figures_table { FigureCell, Figures, FiguresNote, figure_columns }
 import ./layout { Shell }

@@ -3,7 +3,8 @@ import editing { Draft }
 import messages
 import widgets/dialog
 import ../../src/lineup
-import ../../src/songs { LibrarySong, SongName }
+import ../../src/songs { LibrarySong }
+import ../../src/state { SongName }
 import ./layout { Field }
 
 table Say       | text: Literal? {

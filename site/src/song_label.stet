@@ -1,5 +1,5 @@
 // How a song is shown wherever it's listed.
-import ../../src/songs { SongName }
+import ../../src/state { SongName }
 
 pub view SongLabel(name: SongName) {
   <span class="song">
