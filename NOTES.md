@@ -17,6 +17,7 @@ Answers:
 - A week is counted as it closes, and each of its songs then has totals and shifts that are exactly those of its ballots.
 - A closed week never reopens, and its totals never change.
 - A week's list has 1 to 40 different songs. It doesn't change once it has opened, and only one week is open at a time.
+- Once a week has opened, nothing changes the names on its list. Its questions, its report and its download have each title and artist as they were then. A week that was saved before names were kept has those that its songs had at the upgrade.
 
 Advice:
 - A song known to fewer than half of those answering is always given more time.
@@ -37,7 +38,8 @@ Advice:
 - Advice from fewer than 10 answers is marked "Few answers", but is still given. The chart, the tables of figures and the download show the counts instead.
 - Percentages are rounded down, so that none seems to reach a threshold that it has missed.
 - A song's chart has its last 8 weeks with answers, and the shifts of any week can be written out under it. A listener's history shows their last 10 answers for each song.
-- Two songs can't have the same title and artist, ignoring case. A song's name can always be corrected, but it can't be deleted once it's been on a week's list.
+- Two songs can't have the same title and artist, ignoring case.
+- A song can always be renamed, which shows in the library, the line-up and the weeks that open later. Its shifts and its advice carry on. It can't be deleted once it's been on a week's list.
 - An excerpt is a recording of up to 5 MB, and can be replaced at any time. A listener can hear it once its song has been on a week's list.
 - A listener who asks for reminders gets one mail when a week opens. If it's held up until that week is over, it isn't sent. Mail is in both French and English.
 - A listener who becomes a programmer can't answer any more, and the answers that they gave still count.

@@ -41,7 +41,7 @@ export query latest(user: User, db: State) -> Questionnaire? {
     song = db.listed_song(id)
     Question {
       song_id: id,
-      name: song.name(),
+      name: song.name_in(number),
       has_excerpt: song.excerpt is not none,
       answer: ballot.answers.get(id),
     }

@@ -5,6 +5,7 @@ part of state
 pub spec fn State.is_consistent(self) -> Bool {
   @weeks_are_in_order()
     and @lists_are_in_the_library()
+    and @former_names_are_past()
     and @ballots_fit_their_weeks()
     and @closed_weeks_have_their_results()
 }
@@ -29,6 +30,15 @@ spec fn State.lists_are_in_the_library(self) -> Bool {
         every id in week.songs { @songs.row(id) is not none }
       }
     }
+}
+
+// So the next week asks about each song by its present name.
+spec fn State.former_names_are_past(self) -> Bool {
+  every id: Text {
+    if @songs.row(id) is some(song) {
+      every former in song.former_names { former.last_week <= @weeks.count_in(:all) }
+    }
+  }
 }
 
 // A ballot is saved under its owner's id, and only has answers for its week's songs.

@@ -6,13 +6,15 @@ import ./state { Ballot, SongName, State }
 
 pub data PastAnswer { key week: Int, answer: Answer }
 
-// The answers go from the oldest.
+// The answers go from the oldest, and `name` is what the song was called for the last of them.
 pub data SongTrail { key id: Text, name: SongName, answers: List<PastAnswer> }
 
 export query trails(user: User, db: State) -> List<SongTrail> {
   ballots = List.filled_by(db.latest_week(), index => access.own_ballot(db, user, index + 1))
-  answers_by_song(ballots)
-    .map((id, answers) => SongTrail { id, name: db.listed_song(id).name(), answers })
+  answers_by_song(ballots).map((id, answers) => {
+    latest = answers.last() else panic("a trail begins with an answer")
+    SongTrail { id, name: db.listed_song(id).name_in(latest.week), answers }
+  })
 }
 
 // `ballots` has one for each week, from the first.

@@ -23,7 +23,7 @@ fn current_week(db: State) -> OpenWeek? {
   if week.is_closed { return none }
   OpenWeek {
     dates: weeks.dates_of(number, week),
-    titles: week.songs.map(id => Text(db.listed_song(id).title)),
+    titles: week.songs.map(id => Text(db.listed_song(id).name_in(number).title)),
     turnout: db.turnout(number),
   }
 }

@@ -56,7 +56,7 @@ fn report_for(db: State, number: Int) -> Report {
 
   song_results = week.songs.map(id => {
     result = db.results.get((id, number)) else panic("closing a week counts each of its songs")
-    name = db.listed_song(id).name()
+    name = db.listed_song(id).name_in(number)
     SongResult { id, name, tally: result.tally, comparison: result.comparison }
   })
 

@@ -5,7 +5,7 @@ import server/backend { Staff, Tx }
 import ../share/advice { Advice }
 import ../share/answers { Tally }
 import ./access
-import ./state { Song, SongName, State }
+import ./state { FormerName, Song, SongName, State }
 
 // `tally`, `advice` and `is_fading` are from the last week in which the song had answers.
 pub data LibrarySong {
@@ -53,15 +53,25 @@ export mutation add(_: Staff, edit db: State, edit tx: Tx, name: SongName) -> Te
 
 pub fn create(edit db: State, edit tx: Tx, name: SongName) -> Text {
   id = tx.new_id()
-  save(edit db, id, Song { title: unicode.trim(name.title), artist: unicode.trim(name.artist) })
+  song = Song { title: unicode.trim(name.title), artist: unicode.trim(name.artist) }
+  check_name_is_free(db, id, song)
+  db.songs.insert(id, song)
   id
 }
 
 export mutation rename(staff: Staff, edit db: State, id: Text, change: Edit<SongName>) -> SongName {
   saved = access.song(db, staff, id)
   name = change.over(saved.name())
-  renamed = Song { ..saved, title: unicode.trim(name.title), artist: unicode.trim(name.artist) }
-  save(edit db, id, renamed)
+  var renamed = Song { ..saved, title: unicode.trim(name.title), artist: unicode.trim(name.artist) }
+  check_name_is_free(db, id, renamed)
+
+  // The weeks that have listed the song since it was last renamed keep the name that it's losing.
+  if db.weeks_asked(id).max() is some(last_week)
+      and saved.former_names.all(former => former.last_week < last_week) {
+    renamed.former_names.push(FormerName { name: saved.name(), last_week })
+  }
+
+  db.songs.put(id, renamed)
   renamed.name()
 }
 
@@ -75,10 +85,8 @@ export mutation delete(staff: Staff, edit db: State, id: Text, seen: Seen<SongNa
   db.songs.remove(id)
 }
 
-fn save(edit db: State, id: Str, song: Song) {
+fn check_name_is_free(db: State, id: Str, song: Song) {
   if db.songs.find(it => it.name, song.name_key()) is some((other_id, _)) and other_id != id {
     fail calls.invalid("That song is already in the library.", field: "title")
   }
-
-  db.songs.put(id, song)
 }

@@ -29,12 +29,23 @@ pub type Artist = Text
 
 pub data SongName { title: Title, artist: Artist }
 
-pub data Song { title: Title, artist: Artist, excerpt: SavedFile? = none }
+// A name that the panel was asked about, until `last_week`.
+pub data FormerName { name: SongName, last_week: Int }
+
+// The former names go from the oldest.
+pub data Song {
+  title: Title,
+  artist: Artist,
+  excerpt: SavedFile? = none,
+  former_names: List<FormerName> = [],
+}
 
 pub fn Song.name(self) -> SongName { SongName { title: @title, artist: @artist } }
 
-// What a week that lists the song calls it.
-pub fn Song.name_in(self, _week: Int) -> SongName { @name() }
+// For a week that lists the song, this is the name that it had when that week opened.
+pub fn Song.name_in(self, week: Int) -> SongName {
+  @former_names.first_where(former => week <= former.last_week)?.name else @name()
+}
 
 // A song that was entered twice would have its history split, so spellings that only differ in case
 // count as one.

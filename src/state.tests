@@ -45,6 +45,14 @@ fn breaks(rule: Str, user_id: Str, now: Moment = start, make_edit: fn(edit State
   broken_rule(user_id, now, make_edit) == rule
 }
 
+fn renamed_after(last_week: Int) -> Song {
+  Song {
+    ..midnight,
+    title: "Midi",
+    former_names: [FormerName { name: midnight.name(), last_week }],
+  }
+}
+
 fn close_second_week(edit db: State) {
   db.results.put(("minuit", 2), one_fan)
   db.weeks.put(2, closed_week)
@@ -64,7 +72,7 @@ test "nobody can ask for someone else's reminders" {
 
 test "only a programmer can change the songs" {
   rule = "only a programmer can change the songs"
-  renamed = Song { ..midnight, title: "Midi" }
+  renamed = renamed_after(2)
   expect is_allowed("pia", db => db.songs.put("minuit", renamed))
   expect breaks(rule, "ann", db => db.songs.put(each("minuit", "midi"), renamed))
 }
@@ -128,6 +136,14 @@ test "the names on a week's list never change" {
   rule = "the names on a week's list never change"
   expect breaks(rule, "pia", db => db.songs.put("minuit", Song { ..midnight, title: "MINUIT" }))
   expect breaks(rule, "pia", db => db.songs.put("minuit", Song { ..midnight, artist: "Zaz" }))
+  expect breaks(rule, "pia", db => db.songs.put("minuit", renamed_after(1)))
+  expect is_allowed("pia", db => db.songs.put("minuit", renamed_after(2)))
+
+  invented = FormerName { name: SongName { title: "Midi", artist: "Zaz" }, last_week: 1 }
+  expect breaks(rule, "pia", db => db.songs.put("minuit", Song {
+    ..midnight,
+    former_names: [invented],
+  }))
 }
 
 test "a closed week never reopens, even one that hasn't been counted yet" {

@@ -27,6 +27,13 @@ export mutation open(
   seen_songs: Seen<List<Text>>,
   last_day: time.Date,
 ) {
+  // The week starts with its songs' present names, and the store's rules keep them from then on.
+  claim if succeeds and (old db).is_consistent() {
+    every id: Text {
+      if db.songs.row(id) is some(song) { song.name_in(db.weeks.count_in(:all)) == song.name() }
+    }
+  }
+
   latest = db.latest_week()
   if latest > 0 and db.weeks.get(latest)?.is_closed != true {
     fail calls.invalid("A week is already open. Close it before you open the next.")
