@@ -32,6 +32,7 @@ progress.lit::-webkit-progress-bar { background: none }
 
 .song-link { text-decoration: none }
 .song-link:hover strong { text-decoration: underline }
+.asked-as { display: block; color: var(--muted-foreground); font-weight: 400; white-space: normal; overflow-wrap: anywhere }
 .eyebrow { color: var(--primary-text); font-size: .9rem; font-weight: 600 }
 
 h1 { font-size: 2.1rem }

@@ -4,10 +4,11 @@ import ../share/answers { Tally }
 import ../share/shifts { Comparison }
 import ./access
 import ./songs { LibrarySong }
-import ./state { State }
+import ./state { SongName, State }
 import ./weeks { WeekDates }
 
-pub data SongWeek { dates: WeekDates, tally: Tally, comparison: Comparison? }
+// `asked_as` is none if that week had the song's present name.
+pub data SongWeek { dates: WeekDates, asked_as: SongName?, tally: Tally, comparison: Comparison? }
 
 // The weeks go from the oldest.
 pub data SongHistory { song: LibrarySong, weeks: List<SongWeek> }
@@ -30,7 +31,7 @@ export query get(staff: Staff, db: State, id: Text) -> SongHistory {
       }
   }
 
-  song = songs.describe(db, id, access.song(db, staff, id))
+  song = access.song(db, staff, id)
   rows = db.results.all().under(id).to_list()
   prove every row in rows { row.0.0 == id }
   prove every i in 1..rows.size { rows[i - 1].0 < rows[i].0 }
@@ -40,11 +41,12 @@ export query get(staff: Staff, db: State, id: Text) -> SongHistory {
     week = db.weeks.get(number) else panic("a week is never removed")
     SongWeek {
       dates: weeks.dates_of(number, week),
+      asked_as: song.other_name_in(number, song.name()),
       tally: result.tally,
       comparison: result.comparison,
     }
   })
 
   prove every i in 0..rows.size { song_weeks[i].dates.number == rows[i].0.1 }
-  SongHistory { song, weeks: song_weeks }
+  SongHistory { song: songs.describe(db, id, song), weeks: song_weeks }
 }

@@ -6,7 +6,8 @@ import ./answering
 import ./main { play }
 import ./own_history
 import ./planning
-import ./results { give_answers, panel_of, run_week }
+import ./results { give_answers, panel_of, run_week, table_rows }
+import ./song_history
 import ./weeks { line_up, open_week }
 import ./lineup
 
@@ -86,6 +87,61 @@ test "a closed week keeps the name that it asked about" with test_tabs {
       tab.visit(address)
       expect tab.texts(css(".song")) == ["Minuit Autre"]
     }
+
+    tab.visit("/songs/{song}")
+    expect tab.texts(css(".sleeve hgroup")) == ["Minuit Autre"]
+    expect tab.texts(css("tbody td:first-child")) == ["Week 1 asked as “L'amour fou” by Zaz"]
+  })
+}
+
+test "a correction during a week shows from the next, and the history carries on" with test_tabs {
+  play(() => {
+    (admin, panel) = (signed_in("admin"), panel_of(1))
+    ids = line_up(admin, ["Minuti"])
+    open_week(admin)
+    tab = admin.open_tab("/songs/{ids[0]}")
+    tab.click("Correct the name")
+    expect tab.has_text(css("dialog"), "Weeks that have already opened keep the name")
+    tab.type("Title", "Minuit")
+    tab.click("Save")
+
+    phone = panel[0].open_tab("/")
+    phone.click("Like it: Minuti")
+    admin.send(Server.weeks.close_now(1))
+    open_week(admin)
+    phone.reload()
+    phone.click("Tired of it: Minuit")
+    admin.send(Server.weeks.close_now(2))
+
+    tab.reload()
+    expect tab.texts(css("tbody td:first-child"))
+      == ["Week 2", "Week 1 asked as “Minuti” by Les Ondes"]
+    expect tab.texts(css(".shifts .chip, .shifts small")) == ["Like it", "Tired of it: 1"]
+
+    phone.click("My answers")
+    expect table_rows(phone)
+      == ["Minuit Les Ondes | 1 2 Week 1: asked as “Minuti” by Les Ondes | Tired of it | 2"]
+    expect phone.count(css(`.step[aria-label="Week 1: Like it"]`)) == 1
+  })
+}
+
+test "a listener's history gives each other name once, with its weeks" with test_tabs {
+  play(() => {
+    (admin, panel) = (signed_in("admin"), panel_of(1))
+    ids = line_up(admin, ["Minuit"])
+    for artist in ["Zaz", "Zoé", "Zazie", "Zaz", "Zoé"] {
+      rename_song(admin, ids[0], "Minuit", artist)
+      run_week(admin, panel, ids, ["L"])
+    }
+
+    tab = panel[0].open_tab("/history")
+    expect tab.texts(css(".asked-as"))
+      == ["Weeks 1 and 4: asked as “Minuit” by Zaz", "Week 3: asked as “Minuit” by Zazie"]
+    tab.click("Français")
+    expect tab.texts(css(".asked-as")) == [
+      "Semaines 1 et 4 : présenté sous le nom « Minuit », par Zaz",
+      "Semaine 3 : présenté sous le nom « Minuit », par Zazie",
+    ]
   })
 }
 
@@ -129,5 +185,12 @@ test "however a song is renamed, each week has the name that it opened with" {
 
     trail = panel[0].send(Server.own_history.trails())[0]
     expect trail.name == answered.last().map(week => asked[week])
+    expect trail.answers.map(past => past.asked_as else trail.name)
+      == answered.map(week => asked[week])
+    expect trail.answers.all(past => past.asked_as != trail.name)
+
+    history = admin.send(Server.song_history.get(song))
+    expect history.weeks.map(week => week.asked_as else history.song.name) == asked.values()
+    expect history.weeks.all(week => week.asked_as != history.song.name)
   })
 }

@@ -47,6 +47,12 @@ pub fn Song.name_in(self, week: Int) -> SongName {
   @former_names.first_where(former => week <= former.last_week)?.name else @name()
 }
 
+// Gives none if that week had the name that's `shown`.
+pub fn Song.other_name_in(self, week: Int, shown: SongName) -> SongName? {
+  name = @name_in(week)
+  if name == shown { none } else { name }
+}
+
 // A song that was entered twice would have its history split, so spellings that only differ in case
 // count as one.
 pub fn Song.name_key(self) -> (Text, Text) { (unicode.name_key(@artist), unicode.name_key(@title)) }

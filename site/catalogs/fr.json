@@ -81,6 +81,7 @@
   "site/src/flow_chart.Say.ribbon: {from} → {to}: {count, plural, one {# listener} other {# listeners}}": "{from} → {to} : {count, plural, one {# auditeur} other {# auditeurs}}",
   "site/src/history_screen.Say.about: How you've felt about each song. Only you can see this page.": "Votre avis sur chaque titre, au fil du temps. Personne d’autre ne voit cette page.",
   "site/src/history_screen.Say.discovered: New to you, and then liked": "Découverts, puis aimés",
+  "site/src/history_screen.Say.in_weeks: {count, plural, one {Week} other {Weeks}} {weeks}: {note}": "{count, plural, one {Semaine} other {Semaines}} {weeks} : {note}",
   "site/src/history_screen.Say.latest: Latest answer": "Dernière réponse",
   "site/src/history_screen.Say.my_answers: My answers": "Mes réponses",
   "site/src/history_screen.Say.nothing_yet: Your answers will gather here, week by week.": "Vos réponses s’ajouteront ici, semaine après semaine.",
@@ -191,9 +192,10 @@
   "site/src/sign_in.Say.sign_in: Sign in": "Se connecter",
   "site/src/sign_in.Say.welcome: Welcome": "Bienvenue",
   "site/src/song_forms.Say.add: Add song": "Ajouter le titre",
-  "site/src/song_forms.Say.keeps_history: The song keeps its history, so add a different song as a new one.": "Le titre garde son historique. S’il s’agit d’un autre morceau, ajoutez-le à part.",
+  "site/src/song_forms.Say.keeps_history: The new name shows in the library, the line-up and later weeks. Weeks that have already opened keep the name that they had. The song keeps its history, so add a different song as a new one.": "Le nouveau nom apparaîtra dans la discothèque, la sélection et les prochaines semaines. Les semaines passées ou en cours gardent le nom qu’elles avaient. Le titre garde son historique. S’il s’agit d’un autre morceau, ajoutez-le à part.",
   "site/src/song_forms.Say.rename: Correct the name": "Corriger le nom",
   "site/src/song_forms.Say.save: Save": "Enregistrer",
+  "site/src/song_label.Say.asked_as: asked as “{title}” by {artist}": "présenté sous le nom « {title} », par {artist}",
   "site/src/song_screen.Say.ask_to_delete: Delete “{title}” from the library?": "Supprimer « {title} » de la discothèque ?",
   "site/src/song_screen.Say.delete: Delete": "Supprimer",
   "site/src/song_screen.Say.no_history: This song's story begins when a week that has it on its list closes.": "L’histoire de ce titre commence à la clôture de sa première semaine en test.",

@@ -5,3 +5,4 @@
 }
 .step :global(svg) { width: 1.05rem; height: 1.05rem }
 .step small { color: inherit; font-size: .7rem; line-height: 1.1 }
+.asked-as { max-width: 24rem; margin-top: .3rem }

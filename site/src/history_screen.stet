@@ -1,5 +1,6 @@
 // A listener's own answers, song by song.
 import fields
+import locale
 import messages
 import extra/data_table { DataTable, FilterOption }
 import ../../share/answers { Answer }
@@ -7,7 +8,7 @@ import ../../src/own_history { PastAnswer, SongTrail }
 import ../../src/state { SongName }
 import ./answer_labels { AnswerChip, AnswerIcon, answer_label }
 import ./layout { Shell }
-import ./song_label { SongLabel }
+import ./song_label { SongLabel, asked_as }
 
 table Say                       | text: Literal? {
   my_answers                    | `My answers`
@@ -21,6 +22,7 @@ table Say                       | text: Literal? {
   latest                        | `Latest answer`
   week                          | `Week`
   step(week: Int, answer: Text) | `Week {week}: {answer}`
+  in_weeks(count: Int, weeks: Text, note: Text) | `{count, plural, one {Week} other {Weeks}} {weeks}: {note}`
 }
 
 Say is translated
@@ -92,4 +94,15 @@ view Trail(answers: List<PastAnswer>) {
       </span>
     }
   </span>
+  for note in other_names(answers) { <small class="asked-as">{note}</small> }
+}
+
+// A line for each other name that the song was asked under, with its weeks.
+fn other_names(answers: [PastAnswer]) -> List<Text> {
+  var weeks_by_name = Map<SongName, List<Text>>()
+  for past in answers {
+    if past.asked_as is some(name) { weeks_by_name.get_or_insert(name, []).push("{past.week}") }
+  }
+
+  weeks_by_name.map((name, weeks) => say(:in_weeks(weeks.size, locale.list(weeks), asked_as(name))))
 }

@@ -12,7 +12,7 @@ table Say       | text: Literal? {
   artist        | `Artist`
   add           | `Add song`
   rename        | `Correct the name`
-  keeps_history | `The song keeps its history, so add a different song as a new one.`
+  keeps_history | `The new name shows in the library, the line-up and later weeks. Weeks that have already opened keep the name that they had. The song keeps its history, so add a different song as a new one.`
   save          | `Save`
   cancel        | `Cancel`
 }

@@ -1,5 +1,15 @@
 // How a song is shown wherever it's listed.
+import messages
 import ../../src/state { SongName }
+
+table Say                             | text: Literal? {
+  asked_as(title: Text, artist: Text) | `asked as “{title}” by {artist}`
+}
+
+Say is translated
+
+// This follows a week that had another name for the song.
+pub fn asked_as(name: SongName) -> Text { say(:asked_as(name.title, name.artist)) }
 
 pub view SongLabel(name: SongName) {
   <span class="song">

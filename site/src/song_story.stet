@@ -4,10 +4,12 @@ import messages
 import extra/data_table
 import ../../share/shifts { Comparison }
 import ../../src/song_history { SongWeek }
+import ../../src/state { SongName }
 import ./answer_labels { AnswerChip, answer_label }
 import ./figures_table { FigureCell, Figures, FiguresNote, figure_columns }
 import ./flow_chart { FlowChart }
 import ./flow_layout { stack_order }
+import ./song_label { asked_as }
 import ./tally_views { Legend, TallyBar }
 import ./week_labels { week_name }
 
@@ -95,13 +97,14 @@ view SameListeners(steps: List<Step>) {
   </section>
 }
 
-data Row { week: Int, figures: Figures }
+data Row { week: Int, asked_as: SongName?, figures: Figures }
 
 Row is fields.Fields
 
 view WeeksTable(weeks: List<SongWeek>) {
   live rows = weeks.map(week => Row {
     week: week.dates.number,
+    asked_as: week.asked_as,
     figures: Figures(week.tally, week.comparison),
   })
 
@@ -112,6 +115,7 @@ view WeeksTable(weeks: List<SongWeek>) {
     view cell(row, field) {
       if field == "week" {
         <a href="/results?week={row.week}">{week_name(row.week)}</a>
+        if row.asked_as is some(name) { <small class="asked-as">{asked_as(name)}</small> }
       } else {
         <FigureCell figures={row.figures} field={field}/>
       }
