@@ -53,6 +53,33 @@ test "a song can be corrected, but not into another song" {
   })
 }
 
+test "a song can't be entered again with another apostrophe or other spaces" {
+  play(() => {
+    admin = signed_in("admin")
+    (song, other) = (add_song(admin, "L'amour fou", "Zaz"), add_song(admin, "Minuit", "Diam's"))
+    refusal = "That song is already in the library."
+    for title in [
+      "L’amour fou",
+      "LʼAMOUR FOU",
+      "L'amour  fou",
+      "L'amour\u{a0}fou",
+      "L'amour\nfou",
+    ] {
+      adding = Server.lineup.add_new_song(SongName { title, artist: "Zaz" })
+      expect add_song(admin, title, "Zaz") fails e and e.message == refusal
+      expect admin.send(adding) fails e and e.message == refusal
+      expect rename_song(admin, other, title, "Zaz") fails e and e.message == refusal
+    }
+
+    expect add_song(admin, "Minuit", "Diam’s") fails e and e.message == refusal
+
+    for title in ["Lamour fou", "L'amour fou (live)"] { _ = add_song(admin, title, "Zaz") }
+    rename_song(admin, song, "L’amour fou", "Zaz")
+    expect admin.send(Server.songs.library()).map(it => it.name.title)
+      == ["L’amour fou", "Minuit", "Lamour fou", "L'amour fou (live)"]
+  })
+}
+
 test "a listener can't read the library or add to it" {
   play(() => {
     ann = joined("ann")
