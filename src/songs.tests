@@ -1,4 +1,5 @@
 import random
+import sim
 import test_tabs { css }
 import server/scenarios { TestClient }
 import ./account { joined, signed_in }
@@ -86,6 +87,49 @@ test "a listener can't read the library or add to it" {
     expect ann.send(Server.songs.library()) fails e and e.kind is :forbidden
     expect add_song(ann, "Minuit") fails e and e.kind is :forbidden
   })
+}
+
+// ## Which names match
+
+// What a name is made of, as it's read.
+type Piece = omitted | plain_e | acute_e | hyphen | apostrophe | gap
+
+// Unicode's White_Space characters.
+const spaces = " \t\n\u{b}\u{c}\r\u{85}\u{a0}\u{1680}\u{2000}\u{2001}\u{2002}\u{2003}\u{2004}"
+  + "\u{2005}\u{2006}\u{2007}\u{2008}\u{2009}\u{200a}\u{2028}\u{2029}\u{202f}\u{205f}\u{3000}"
+
+fn any_char_of(choices: Str) -> Text { "{sim.one_of(choices.chars.list())}" }
+
+// Gives one of the ways to type the name. An x after each piece keeps two gaps apart.
+fn typed(pieces: [Piece]) -> Text {
+  var text = "x"
+  for piece in pieces {
+    text.add(match piece {
+      :omitted => ""
+      :plain_e => any_char_of("eE")
+      :acute_e => sim.one_of(["é", "É", "e\u{301}"])
+      :hyphen => "-"
+      :apostrophe => any_char_of("'’‘ʼ")
+      :gap => List.filled_by(1 + Sim.below(3), _ => any_char_of(spaces)).join("")
+    })
+
+    text.add("x")
+  }
+
+  text
+}
+
+type Pieces = List<Piece> where it.size <= 4
+
+fn key_as_typed(title: Pieces, artist: Pieces) -> (Text, Text) {
+  Song { title: typed(title), artist: typed(artist) }.name_key()
+}
+
+test "two names match just when they read the same" (title: Pieces, artist: Pieces, other: Pieces) {
+  key = key_as_typed(title, artist)
+  expect key_as_typed(title, artist) == key
+  expect (key_as_typed(other, artist) == key) == (other == title)
+  expect (key_as_typed(title, other) == key) == (other == artist)
 }
 
 // ## Renaming a song that has been asked about
