@@ -10,6 +10,10 @@ Who may do what:
 - A **programmer** keeps the songs, opens and closes weeks, reads the totals and the advice, and invites or disables listeners. They don't answer. They get counts and no names, and while a week is open, only its turnout.
 - An **admin** is a programmer who also gives out roles.
 
+Songs:
+- No new or changed name matches another song's.
+- Data that an earlier release saved still opens, with every song, answer and total as it was.
+
 Answers:
 - Nobody can give, change or take back an answer for someone else.
 - A listener has at most one answer for a song in a week, and only for a song on that week's list.
@@ -38,7 +42,8 @@ Advice:
 - Advice from fewer than 10 answers is marked "Few answers", but is still given. The chart, the tables of figures and the download show the counts instead.
 - Percentages are rounded down, so that none seems to reach a threshold that it has missed.
 - A song's chart has its last 8 weeks with answers, and the shifts of any week can be written out under it. A listener's history shows their last 10 answers for each song.
-- Two songs can't have the same title and artist, ignoring case.
+- Two songs' names match if their titles and their artists do. Case is ignored, ' ’ ‘ and ʼ are one character, and any run of white space is one space. Accents matter, and names are shown as typed.
+- Songs that were saved before they counted as matching stay separate, and work like any others. One can only be renamed to a name that matches no other song, so not just to another case. Saving its name unchanged is accepted, and does nothing.
 - A song can always be renamed, which shows in the library, the line-up and the weeks that open later. Its shifts and its advice carry on. It can't be deleted once it's been on a week's list.
 - A song's page goes by its present name, and a listener's history by the last name under which they answered it. Both say "asked as …" for each week that they show that had another name, however slightly it differs.
 - An excerpt is a recording of up to 5 MB, and can be replaced at any time. A listener can hear it once its song has been on a week's list.

@@ -32,6 +32,15 @@ pub State is saved_state.Stored {
       tx.keeps_rule("only a programmer can change the songs", same_songs or is_programmer)
     proved require kept_songs
 
+    // Songs that already match can still be changed in other ways.
+    no_namesakes = songs.all_changes(before.songs, (id, old_song, new_song) => {
+      song = new_song else return true
+      old_song?.name() == song.name() or not after.has_namesake(id, song)
+    })
+
+    kept_apart = tx.keeps_rule("no new or changed name matches another song's", no_namesakes)
+    proved require kept_apart
+
     has_room = lineup.size() <= max(max_songs_a_week, before.lineup.size())
     kept_room = tx.keeps_rule("the line-up never outgrows a week's list", has_room)
     proved require kept_room

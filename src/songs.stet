@@ -63,6 +63,7 @@ export mutation rename(staff: Staff, edit db: State, id: Text, change: Edit<Song
   saved = access.song(db, staff, id)
   name = change.over(saved.name())
   var renamed = Song { ..saved, title: unicode.trim(name.title), artist: unicode.trim(name.artist) }
+  if renamed.name() == saved.name() { return saved.name() }
   check_name_is_free(db, id, renamed)
 
   // The weeks that have listed the song since it was last renamed keep the name that it's losing.
@@ -86,7 +87,7 @@ export mutation delete(staff: Staff, edit db: State, id: Text, seen: Seen<SongNa
 }
 
 fn check_name_is_free(db: State, id: Str, song: Song) {
-  if db.songs.find(it => it.name, song.name_key()) is some((other_id, _)) and other_id != id {
+  if db.has_namesake(id, song) {
     fail calls.invalid("That song is already in the library.", field: "title")
   }
 }

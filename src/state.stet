@@ -53,14 +53,20 @@ pub fn Song.other_name_in(self, week: Int, shown: SongName) -> SongName? {
   if name == shown { none } else { name }
 }
 
-// A song that was entered twice would have its history split, so spellings that only differ in case
-// count as one.
-pub fn Song.name_key(self) -> (Text, Text) { (unicode.name_key(@artist), unicode.name_key(@title)) }
+// A song that was entered twice would have its history split, so spellings that only differ in
+// case, in the kind of apostrophe, or in the white space between words count as one.
+pub fn Song.name_key(self) -> (Text, Text) { (spelling_key(@artist), spelling_key(@title)) }
 
+fn spelling_key(typed: Str) -> Text {
+  key = unicode.name_key(typed).replace("’", "'").replace("‘", "'").replace("ʼ", "'")
+  unicode.words(key).join(" ")
+}
+
+// `name` isn't unique, since songs that an earlier release saved may match.
 pub data SongIndexes { name: store.Index<(Text, Text)> }
 
 pub SongIndexes is store.Indexes<Text, Song> {
-  fn add_keys(edit self, _id: Text, song: Song) { @name.add_unique(song.name_key()) }
+  fn add_keys(edit self, _id: Text, song: Song) { @name.add(song.name_key()) }
 }
 
 // `songs` has ids. `is_closed` is set just after `closes_at`, when the answers are counted.
@@ -109,6 +115,16 @@ pub fn State.latest_week(self) -> Int { @weeks.size() }
 // For a song that's on a week's list, or in the line-up.
 pub fn State.listed_song(self, id: Str) -> Song {
   @songs.get(id) else panic("a song that's on a list is never removed")
+}
+
+// Whether the name of `song` matches that of a song with another id.
+pub fn State.has_namesake(self, id: Str, song: Song) -> Bool {
+  // The rules and the code both call this, so only this claim would notice a mistake in it.
+  claim result == any other_id: Text {
+    other_id != id and @songs.row(other_id)?.name_key() == song.name_key()
+  }
+
+  @songs.all_with_key(it => it.name, song.name_key()).keys().any(other_id => other_id != id)
 }
 
 // How many listeners have answered anything in a week.

@@ -13,6 +13,7 @@ const one_fan = Result { tally: Tally { like: 1 } }
 fn sample_state() -> State {
   var sample = State {}
   sample.songs.insert("minuit", midnight)
+  sample.songs.insert("aube", Song { ..midnight, title: "Aube" })
   sample.weeks.insert(1, closed_week)
   sample.weeks.insert(2, open_week)
   for week in 1..=2 { sample.ballots.insert((week, "ann"), ballot("ann", :like)) }
@@ -75,6 +76,12 @@ test "only a programmer can change the songs" {
   renamed = renamed_after(2)
   expect is_allowed("pia", db => db.songs.put("minuit", renamed))
   expect breaks(rule, "ann", db => db.songs.put(each("minuit", "midi"), renamed))
+}
+
+test "no new or changed name matches another song's" {
+  rule = "no new or changed name matches another song's"
+  twin = Song { ..midnight, artist: each("Les Ondes", "les  ondes") }
+  expect breaks(rule, "pia", db => db.songs.put(each("aube", "midi"), twin))
 }
 
 test "only a programmer can change the line-up" {
