@@ -1,8 +1,10 @@
 import tasks
-import server/scenarios { TestClient, kill, start, wait }
+import test_tabs { css }
+import server/scenarios { TestClient, checkpoint, kill, start, wait }
 import ./account { joined, signed_in }
 import ./lineup
 import ./main { play }
+import ./people { invited }
 import ./planning
 import ./songs { add_song }
 import ./state { SongName }
@@ -92,6 +94,28 @@ test "a screen that's out of date can't open a changed line-up, or close the nex
     open_week(admin)
     expect admin.send(Server.weeks.close_now(1)) fails e and e.message.contains("already closed")
     expect open_dates(admin)?.number == 2
+  })
+}
+
+test "a late press of Open week 1 doesn't open week 2" with test_tabs {
+  play(() => {
+    (admin, (pia, _)) = (signed_in("admin"), invited("pia", :programmer))
+    joined("ann").send(Server.reminders.set_wanted(true))
+    _ = line_up(admin, ["Minuit"])
+    (tab, since) = (admin.open_tab("/planning"), checkpoint())
+    tab.set_network(:late_request(5s))
+    tab.click("Open week 1")
+    open_week(pia)
+    wait(2s)
+    pia.send(Server.weeks.close_now(1))
+    tab.set_network(:ok)
+    wait(8s)
+    expect open_dates(pia) is none and since.outgoing_calls("MAIL ann@example.com").size == 1
+    expect tab.has_text(css("body"), "Week 1 has already been opened and closed.")
+
+    tab.click("Open week 2")
+    wait(2s)
+    expect open_dates(pia)?.number == 2 and since.outgoing_calls("MAIL ann@example.com").size == 2
   })
 }
 
