@@ -198,9 +198,10 @@ test "a listener can't tell that a song has been renamed until the next week ope
 fn make_remaining_calls(outsiders: [TestClient]) {
   admin = signed_in("admin")
   song = add_song(admin, "Refrain")
-  open = admin.send(Server.planning.overview()).open_week?.dates.number else 1
+  overview = admin.send(Server.planning.overview())
+  open = overview.open_week?.dates.number else 1
   for i, outsider in outsiders {
-    _ = outsider.post_call(Server.weeks.open(Seen.of([]), march(7)))
+    _ = outsider.post_call(Server.weeks.open(overview.next_number, Seen.of([]), march(7)))
     _ = outsider.post_call(Server.weeks.set_last_day(open, Edit.of(march(7), march(8))))
     _ = outsider.post_call(Server.excerpts.set(song, hook()))
 

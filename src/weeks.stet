@@ -19,18 +19,27 @@ pub fn dates_of(number: Int, week: Week) -> WeekDates {
 // A deadline at midnight belongs to the day that ends then.
 fn last_day_of(week: Week) -> time.Date { paris.day_of(max(week.opened_at, week.closes_at - 1ms)) }
 
-// Puts the line-up to the panel. `seen_songs` has the ids that the programmer was shown.
+// Puts the line-up to the panel. `number` and the ids in `seen_songs` are what the programmer was
+// shown, which may be out of date by now.
 export mutation open(
   _: Staff,
   edit db: State,
   edit tx: Tx,
+  number: Int,
   seen_songs: Seen<List<Text>>,
   last_day: time.Date,
 ) {
+  // It opens the week that was named, and no other.
+  claim if succeeds {
+    (old db).weeks.row(number) is none
+      and db.weeks.row(number)?.is_closed == false
+      and db.weeks.differs_only_at((old db).weeks, number)
+  }
+
   // The week starts with its songs' present names, and the store's rules keep them from then on.
   claim if succeeds and (old db).is_consistent() {
     every id: Text {
-      if db.songs.row(id) is some(song) { song.name_in(db.weeks.count_in(:all)) == song.name() }
+      if db.songs.row(id) is some(song) { song.name_in(number) == song.name() }
     }
   }
 

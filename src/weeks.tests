@@ -23,7 +23,8 @@ pub fn line_up(programmer: TestClient, titles: [Str]) -> List<Text> {
 
 pub fn open_week(programmer: TestClient, last_day: time.Date = march(7)) {
   listed = programmer.send(Server.songs.library()).filter(song => song.is_in_lineup)
-  programmer.send(Server.weeks.open(Seen.of(listed.map(song => song.id)), last_day))
+  number = programmer.send(Server.planning.overview()).next_number
+  programmer.send(Server.weeks.open(number, Seen.of(listed.map(song => song.id)), last_day))
 }
 
 fn open_dates(programmer: TestClient) -> WeekDates? {
@@ -86,7 +87,7 @@ test "a screen that's out of date can't open a changed line-up, or close the nex
     expect open_week(admin) fails e and e.message.contains("at least one song")
     seen = line_up(admin, ["Minuit"])
     _ = line_up(admin, ["Aube"])
-    expect admin.send(Server.weeks.open(Seen.of(seen), march(7))) fails e
+    expect admin.send(Server.weeks.open(1, Seen.of(seen), march(7))) fails e
       and e.code == "changed_elsewhere"
 
     open_week(admin)
@@ -123,7 +124,7 @@ test "when three programmers open the week at once, it opens once" {
   play(() => {
     simulate(only: [], () => {
       desks = List.filled_by(3, _ => signed_in("admin"))
-      opening = Server.weeks.open(Seen.of(line_up(desks[0], ["Minuit"])), march(7))
+      opening = Server.weeks.open(1, Seen.of(line_up(desks[0], ["Minuit"])), march(7))
       replies = tasks.map_index(desks.size, i => desks[i].post_call(opening))
       expect replies.map(reply => reply.status()).sorted() == [200, 400, 400]
       expect open_dates(desks[0])?.number == 1
@@ -160,7 +161,7 @@ test "a listener can't touch the line-up or a week" {
     (admin, ann) = (signed_in("admin"), joined("ann"))
     ids = line_up(admin, ["Minuit"])
     expect ann.send(Server.lineup.set_listed(ids[0], false)) fails e and e.kind is :forbidden
-    expect ann.send(Server.weeks.open(Seen.of(ids), march(7))) fails e and e.kind is :forbidden
+    expect ann.send(Server.weeks.open(1, Seen.of(ids), march(7))) fails e and e.kind is :forbidden
     open_week(admin)
     expect ann.send(Server.weeks.close_now(1)) fails e and e.kind is :forbidden
   })

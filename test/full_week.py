@@ -20,7 +20,7 @@ with running_server():
     for number in range(SONG_COUNT):
         admin.call("lineup/add_new_song", name={"title": f"{number:é>120}", "artist": "è" * 120})
     song_ids = [song["id"] for song in admin.call("songs/library")]
-    admin.call("weeks/open", seen_songs=song_ids, last_day=in_three_days())
+    admin.call("weeks/open", number=1, seen_songs=song_ids, last_day=in_three_days())
 
     panel = [join(number) for number in range(len(ANSWERS))]
     with ThreadPoolExecutor() as threads:

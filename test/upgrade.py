@@ -78,7 +78,7 @@ with running_server():
         add_excerpt(song_id)
         for is_listed in [False, True]:
             admin.call("lineup/set_listed", song_id=song_id, is_listed=is_listed)
-    admin.call("weeks/open", seen_songs=song_ids, last_day=in_three_days())
+    admin.call("weeks/open", number=2, seen_songs=song_ids, last_day=in_three_days())
     for song_id in song_ids:
         listener.call("answering/set", song_id=song_id, number=2, answer="tired")
     questions = listener.call("answering/latest")["questions"]
