@@ -35,7 +35,7 @@ Advice:
 - No count is held back, however small its group, so listeners are told that their answers could sometimes be worked out. README.md says how.
 - The line-up holds up to 40 songs. It carries over to the next week until a programmer changes it, and no week opens by itself.
 - A week closes at midnight in Paris at the end of its last day, which is at most 28 days ahead. That day can be moved until the week closes.
-- Weeks are numbered from 1 as they open, and not by the calendar.
+- Weeks are numbered from 1 as they open, and not by the calendar. "Open week 1" opens only that week. If it isn't the next by the time the request arrives, that's refused with the reason, changes nothing and sends no reminder.
 - A week's turnout is how many listeners have answered something.
 - Each answer counts as soon as it's given. Someone who skips a song isn't among those answering it.
 - A song's latest advice, and the week that it's compared with, come from the last week in which anyone answered for it.

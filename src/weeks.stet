@@ -48,6 +48,13 @@ export mutation open(
     fail calls.invalid("A week is already open. Close it before you open the next.")
   }
 
+  if db.weeks.has(number) {
+    fail calls.invalid(`Week {week} has already been opened and closed.`)
+      .with_value("week", "{number}")
+  }
+
+  if number != latest + 1 { fail calls.invalid("Only the next week can be opened.") }
+
   songs = db.lineup.all().keys()
   seen_songs.check_unchanged(songs)
   if songs.is_empty() { fail calls.invalid("Put at least one song in the line-up.") }
@@ -56,7 +63,7 @@ export mutation open(
   if songs.size > max_songs_a_week { fail lineup.too_full() }
 
   closes_at = deadline(last_day, tx.now)
-  db.weeks.insert(latest + 1, Week { songs, opened_at: tx.now, closes_at })
+  db.weeks.insert(number, Week { songs, opened_at: tx.now, closes_at })
   reminders.queue_all(db, edit tx)
 }
 

@@ -120,6 +120,19 @@ test "a late press of Open week 1 doesn't open week 2" with test_tabs {
   })
 }
 
+test "no week but the next can be opened" {
+  play(() => {
+    admin = signed_in("admin")
+    seen = Seen.of(line_up(admin, ["Minuit"]))
+    for number in [-1, 0, 2, 1_000_000] {
+      expect admin.send(Server.weeks.open(number, seen, march(7))) fails e
+        and e.message == "Only the next week can be opened."
+    }
+
+    expect admin.send(Server.planning.overview()).next_number == 1
+  })
+}
+
 test "when three programmers open the week at once, it opens once" {
   play(() => {
     simulate(only: [], () => {

@@ -253,6 +253,7 @@
   "text: Notifications": "Notifications",
   "text: OK": "OK",
   "text: Only listeners answer. Programmers read the results.": "Seuls les auditeurs répondent. Les programmateurs lisent les résultats.",
+  "text: Only the next week can be opened.": "Seule la semaine suivante peut être ouverte.",
   "text: Part of it may have been done, so please check.": "Une partie a peut-être été effectuée : veuillez vérifier.",
   "text: Part of this form may not have loaded. Continue anyway?": "Une partie du formulaire n’a peut-être pas été chargée. Continuer quand même ?",
   "text: Please sign in.": "Veuillez vous connecter.",
@@ -334,6 +335,7 @@
   "text: Try again": "Réessayer",
   "text: Use theirs": "Prendre l’autre version",
   "text: Waiting for the server. Please keep this page open.": "En attente du serveur. Gardez cette page ouverte.",
+  "text: Week {week} has already been opened and closed.": "La semaine {week} a déjà été ouverte, puis close.",
   "text: What you had typed here has been put back.": "Ce que vous aviez saisi ici a été rétabli.",
   "text: You aren't allowed to do that.": "Vous n’avez pas le droit de faire cela.",
   "text: You don't have enough storage left for that.": "Il ne vous reste pas assez d’espace pour cela.",
