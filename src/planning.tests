@@ -1,5 +1,6 @@
 import test_tabs { css }
 import server/scenarios { wait }
+import ../share/answers { Tally }
 import ./account { signed_in }
 import ./main { play }
 import ./people { invited }
@@ -67,6 +68,26 @@ test "the turnout follows the panel, which doesn't include programmers or those 
     give_answers(panel, 1, ids[1], "L?-")
     wait(3s)
     expect tab.is_visible("2 listeners have answered, of 3 on the panel")
+  })
+}
+
+test "the turnout leaves out the panel's size once more have answered than are on it" {
+  play(() => {
+    (admin, (ann, ann_id), (bo, _)) = (signed_in("admin"), invited("ann"), invited("bo"))
+    song = line_up(admin, ["Minuit"])[0]
+    open_week(admin)
+    give_answers([ann, bo], 1, song, "LD")
+    tab = admin.open_tab("/planning")
+    expect tab.texts(css(".studio strong")) == ["2 listeners have answered, of 2 on the panel"]
+
+    admin.send(Server.people.set_disabled(ann_id, true))
+    wait(3s)
+    expect tab.texts(css(".studio strong")) == ["2 listeners have answered"]
+    tab.click("Français")
+    expect tab.texts(css(".studio strong")) == ["2 auditeurs ont répondu"]
+
+    admin.send(Server.weeks.close_now(1))
+    expect admin.send(Server.results.report(1))?.songs[0].tally == Tally { like: 1, dislike: 1 }
   })
 }
 
