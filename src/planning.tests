@@ -91,6 +91,40 @@ test "the turnout leaves out the panel's size once more have answered than are o
   })
 }
 
+test "however the panel shrinks, the turnout is never a part of something smaller" {
+  play(() => {
+    (admin, members) = (signed_in("admin"), [invited("ann"), invited("bo")])
+    song = line_up(admin, ["Minuit"])[0]
+    open_week(admin)
+
+    // What the screen says with one listener left, and then with none.
+    (letters, sentences) = each(
+      (
+        "--",
+        [
+          "0 listeners have answered, of 1 on the panel",
+          "0 listeners have answered, of 0 on the panel",
+        ],
+      ),
+      ("L-", ["1 listener has answered, of 1 on the panel", "1 listener has answered"]),
+      ("LL", ["2 listeners have answered", "2 listeners have answered"]),
+    )
+
+    give_answers(members.map(member => member.0), 1, song, letters)
+    (tab, is_promoted) = (admin.open_tab("/planning"), each(false, true))
+    for i, (_, id) in members {
+      if is_promoted {
+        admin.send(Server.people.set_role(id, :programmer))
+      } else {
+        admin.send(Server.people.set_disabled(id, true))
+      }
+
+      wait(3s)
+      expect tab.texts(css(".studio strong")) == [sentences[i]]
+    }
+  })
+}
+
 test "the line-up shows each song's latest advice" {
   play(() => {
     (admin, panel) = (signed_in("admin"), panel_of(2))
