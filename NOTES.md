@@ -36,7 +36,7 @@ Advice:
 - The line-up holds up to 40 songs. It carries over to the next week until a programmer changes it, and no week opens by itself.
 - A week closes at midnight in Paris at the end of its last day, which is at most 28 days ahead. That day can be moved until the week closes.
 - Weeks are numbered from 1 as they open, and not by the calendar. "Open week 1" opens only that week. If it isn't the next by the time the request arrives, that's refused with the reason, changes nothing and sends no reminder.
-- A week's turnout is how many listeners have answered something.
+- A week's turnout is how many listeners have answered something. When that's more than are now on the panel, the panel's size is left out.
 - Each answer counts as soon as it's given. Someone who skips a song isn't among those answering it.
 - A song's latest advice, and the week that it's compared with, come from the last week in which anyone answered for it.
 - Advice from fewer than 10 answers is marked "Few answers", but is still given. The chart, the tables of figures and the download show the counts instead.

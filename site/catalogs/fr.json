@@ -151,6 +151,7 @@
   "site/src/planning_screen.Say.sealed: The totals stay sealed until the week closes.": "Les totaux restent scellés jusqu’à la clôture.",
   "site/src/planning_screen.Say.song_list: {count, plural, one {# song} other {# songs}} on the list": "{count, plural, one {# titre} other {# titres}} en test",
   "site/src/planning_screen.Say.turnout: {count, plural, one {# listener has} other {# listeners have}} answered, of {panel} on the panel": "{count, plural, one {# auditeur a} other {# auditeurs ont}} répondu, sur un panel de {panel}",
+  "site/src/planning_screen.Say.turnout_alone: {count, plural, one {# listener has} other {# listeners have}} answered": "{count, plural, one {# auditeur a} other {# auditeurs ont}} répondu",
   "site/src/reminder_switch.Say.remind_me: Email me when a new week opens": "Me prévenir par e-mail à chaque nouvelle semaine",
   "site/src/reset_screens.Say.back: Back": "Retour",
   "site/src/reset_screens.Say.choose: Choose a password": "Choisissez un mot de passe",

@@ -21,6 +21,7 @@ table Say                         | text: Literal? {
   nothing_open                    | `No week is open. Check the line-up, and put it to the panel.`
   on_air                          | `With the panel`
   turnout(count: Int, panel: Int) | `{count, plural, one {# listener has} other {# listeners have}} answered, of {panel} on the panel`
+  turnout_alone(count: Int) | `{count, plural, one {# listener has} other {# listeners have}} answered`
   song_list(count: Int)           | `{count, plural, one {# song} other {# songs}} on the list`
   sealed                          | `The totals stay sealed until the week closes.`
   last_day                        | `Last day`
@@ -109,6 +110,13 @@ view OpenWeekCard(week: OpenWeek, panel_size: Int, today: time.Date) {
   live number = week.dates.number
   var draft = Draft.of(week.dates.last_day)
 
+  // Those who have left the panel since they answered still count.
+  live turnout = if week.turnout > panel_size {
+    say(:turnout_alone(week.turnout))
+  } else {
+    say(:turnout(week.turnout, panel_size))
+  }
+
   <div class="studio dark">
     <div class="stack">
       <hgroup>
@@ -122,7 +130,7 @@ view OpenWeekCard(week: OpenWeek, panel_size: Int, today: time.Date) {
         max={max(panel_size, 1)}
         aria-hidden="true"
       ></progress>
-      <p><strong>{say(:turnout(week.turnout, panel_size))}</strong>". {say(:sealed)}"</p>
+      <p><strong>{@turnout}</strong>". {say(:sealed)}"</p>
       <details>
         <summary>{say(:song_list(week.titles.size))}</summary>
         <p>{locale.list(week.titles)}</p>
