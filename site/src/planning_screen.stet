@@ -21,7 +21,7 @@ table Say                         | text: Literal? {
   nothing_open                    | `No week is open. Check the line-up, and put it to the panel.`
   on_air                          | `With the panel`
   turnout(count: Int, panel: Int) | `{count, plural, one {# listener has} other {# listeners have}} answered, of {panel} on the panel`
-  turnout_alone(count: Int) | `{count, plural, one {# listener has} other {# listeners have}} answered`
+  turnout_alone(count: Int)       | `{count, plural, one {# listener has} other {# listeners have}} answered`
   song_list(count: Int)           | `{count, plural, one {# song} other {# songs}} on the list`
   sealed                          | `The totals stay sealed until the week closes.`
   last_day                        | `Last day`
