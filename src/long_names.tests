@@ -26,7 +26,7 @@ test "a title that's one long word fits a listener's phone" {
 // page.
 fn is_too_wide(phone: BrowserTab) -> Bool {
   phone.overflows_horizontally(css("html, dialog, [role=listbox], .song, .asked-as"))
-    or phone.bounding_boxes(css(".song, .asked-as")).any(box => box.width > 390.0)
+    or phone.bounding_boxes(css(".song, .sleeve, .asked-as")).any(box => box.width > 390.0)
 }
 
 test "the longest names wrap on every screen that shows them" {

@@ -11,7 +11,7 @@
 .studio form button { width: 100%; background: #ffffff1f }
 .studio form button:hover { background: #ffffff33 }
 .studio :global(input) { background: #00000038 }
-.studio details { border: 0 }
+.studio details { border: 0; overflow-wrap: anywhere }
 .studio .on-air { color: var(--on-air); font-size: .8rem; font-weight: 700; letter-spacing: .1em; text-transform: uppercase }
 .on-air::before { content: "●"; margin-inline-end: .5em }
 

@@ -1,5 +1,5 @@
 .song { display: inline-flex; align-items: center; gap: .75rem; min-width: 0; text-align: start; vertical-align: middle }
-.song > span { display: grid; min-width: 0; line-height: 1.3; overflow-wrap: break-word; white-space: normal }
+.song > span { display: grid; min-width: 0; line-height: 1.3; overflow-wrap: anywhere; white-space: normal }
 .song strong { color: var(--foreground); font-weight: 600 }
 .song small { color: var(--muted-foreground); font-size: .875em; font-weight: 400 }
 
