@@ -46,7 +46,7 @@ A programmer can bring these about, by disabling listeners, by closing a week as
 **Secrecy**
 - A listener's questions, history, account and reminder setting, whether they may hear an excerpt, and whether an answer is refused and why, would all be the same whatever the other ballots and the totals were.
 - A programmer's planning, reports, song histories and library depend on the ballots only through the saved results and each week's turnout.
-- The compiler also checks that only three functions can look inside a ballot: the count at closing, the store's rules, and one that's proved to open only the given user's. The count can only be reached through "Close now" and the deadline's job.
+- The compiler also checks that only three functions can look inside a ballot: the count at closing, the store's rules, and one that's proved to open only the given user's. The count can only be reached through "Close now" and the deadline's job, and no other code can call "Close now", as it might on a copy of the data.
 
 **No change to the data, including any that's added later, can:**
 - give, change or remove an answer for someone else, or as a programmer or a visitor
@@ -61,7 +61,7 @@ A programmer can bring these about, by disabling listeners, by closing a week as
 
 ### Where the proofs stop
 - They take Stet's word for its store and for who is signed in. They say nothing of a call that panics, or of the page, beyond the functions in share/ that it calls.
-- The secrecy proofs, in src/privacy.stet, cover only the calls that are listed above, so a new one needs its own. They don't cover timing, such as when the turnout goes up, code that copies an answer or a total into another table, or a new mutation that calls `weeks.close_now` on a copy of the data to see its count.
+- The secrecy proofs, in src/privacy.stet, cover only the calls that are listed above, so a new one needs its own. They don't cover timing, such as when the turnout goes up, or code that copies an answer or a total into another table.
 - Four things are proved of a server that started empty and has only run proved code: that results match the ballots, that every closed week has them, that answers are for listed songs, and that listed songs exist. In data from an older release, a start checks only the second and the last.
 - Every rule in that list is also checked on each change as the server runs, except that results match the ballots.
 

@@ -9,6 +9,8 @@ limits src/main.stet
   may edit ($DATA or data) including $MORE_DATA
   // So that the store's rules are proved for every change.
   nobody may use saved_state.Tx.skip_proof
+  // Only its own route calls it. Code that did so on a copy of the data could count an open week.
+  nobody may use src/weeks.close_now
 
 // The sites that the page may load from or send to. It checks each address against this as it runs (stet doc NEEDS, Pages).
 limits site

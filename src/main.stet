@@ -25,7 +25,7 @@ import ./weeks
 claim never uses private_rows.read_as except [access.own, closing.close, state.State.rules]
 
 // Closing a copy of the data would count an open week, or one listener alone, so only the two real
-// ways to close a week may do it.
+// ways to close a week may do it. package.stet stops other code from calling `close_now`.
 claim never uses closing.close except [weeks.close_now, closing.close_weeks_when_due]
 
 fn main() {

@@ -7,6 +7,7 @@ import ./people { invited }
 import ./results { give_answers, panel_of, run_week }
 import ./songs { add_song }
 import ./weeks { line_up, open_week }
+import ./song_history
 
 with scenarios, test_tabs
 
@@ -52,6 +53,19 @@ test "a programmer is stopped once from opening a line-up that a colleague has j
     expect tab.has_text(css("body"), "has changed since")
     tab.click("Open week 1")
     expect tab.is_visible("2 songs on the list")
+  })
+}
+
+test "while a week is open, a programmer learns its turnout and no total" {
+  play(() => {
+    admin = signed_in("admin")
+    song = line_up(admin, ["Minuit"])[0]
+    open_week(admin)
+    give_answers(panel_of(1), 1, song, "D")
+    expect admin.send(Server.planning.overview()).open_week?.turnout == 1
+    expect admin.send(Server.results.report(1)) fails e and e.message.contains("when it closes")
+    expect admin.send(Server.songs.library())[0].tally == Tally {}
+    expect admin.send(Server.song_history.get(song)).weeks.is_empty()
   })
 }
 
