@@ -1,5 +1,6 @@
 import random
 import sim
+import tasks
 import test_tabs { css }
 import server/scenarios { TestClient }
 import ./account { joined, signed_in }
@@ -78,6 +79,21 @@ test "a song can't be entered again with another apostrophe or other spaces" {
     rename_song(admin, song, "L’amour fou", "Zaz")
     expect admin.send(Server.songs.library()).map(it => it.name.title)
       == ["L’amour fou", "Minuit", "Lamour fou", "L'amour fou (live)"]
+  })
+}
+
+test "when three programmers add a song at once, each in their own spelling, it's added once" {
+  play(() => {
+    simulate(only: [], () => {
+      desks = List.filled_by(3, _ => signed_in("admin"))
+      titles: [state.Title] = ["L'amour fou", "L’amour fou", "L'amour  fou"]
+      replies = tasks.map_index(desks.size, i => {
+        desks[i].post_call(Server.songs.add(SongName { title: titles[i], artist: "Zaz" }))
+      })
+
+      expect replies.map(reply => reply.status()).sorted() == [200, 400, 400]
+      expect desks[0].send(Server.songs.library()).size == 1
+    })
   })
 }
 
