@@ -41,7 +41,11 @@ A programmer can bring these about, by disabling listeners, by closing a week as
 - Each song of a closed week has a saved result. Each of its totals is the number of ballots with that answer. Each shift is the number of listeners who gave the one answer and then the other, since the song's last week with answers.
 - So a song that fewer than half of its ballots know gets more time, and only a ballot that says "dislike" counts as disliking it.
 - A week's report and a song's history have just those saved results, and an open week has no report. A song's latest advice is worked out from its last result with answers.
-- A listener's answer for a listed song is accepted while the week is open, and at no other time. It's saved as it was given, changes no other answer, and is the one that's sent back with that week's question. Each question has its own song's name.
+- A listener's answer for a listed song is accepted while the week is open, and at no other time. It's saved as it was given, changes no other answer, and is the one that's sent back with that week's question.
+
+**Weeks and their names**
+- When "Open week 1" succeeds, it has opened that week and no other, with the names that its songs have then.
+- Each question, and each row of a report, has the name that its own song had when that week opened.
 
 **Secrecy**
 - A listener's questions, history, account and reminder setting, whether they may hear an excerpt, and whether an answer is refused and why, would all be the same whatever the other ballots and the totals were.
@@ -53,25 +57,29 @@ A programmer can bring these about, by disabling listeners, by closing a week as
 - save an answer for a song that isn't on that week's list
 - touch an answer once its week has closed or its deadline has passed
 - open or change a week for anyone but a programmer, apart from closing it once its deadline has passed
-- reopen a closed week, change a week's list, or open a week before the one before it has closed
+- reopen a closed week, change a week's list or the names on it, or open a week before the one before it has closed
 - give a week no songs, more than 40 or the same one twice, or grow the line-up past 40
 - count a week except as it closes, save a result that isn't the count of its ballots, or change or remove one
 - change the songs or the line-up for anyone but a programmer, or remove a song that's on a list
+- give a song a new or changed name that matches another song's. Which spellings match is only tested
 - set someone else's reminders or, for anyone but a programmer, their name
 
 ### Where the proofs stop
 - They take Stet's word for its store and for who is signed in. They say nothing of a call that panics, or of the page, beyond the functions in share/ that it calls.
 - The secrecy proofs, in src/privacy.stet, cover only the calls that are listed above, so a new one needs its own. They don't cover timing, such as when the turnout goes up, or code that copies an answer or a total into another table.
-- Four things are proved of a server that started empty and has only run proved code: that results match the ballots, that every closed week has them, that answers are for listed songs, and that listed songs exist. In data from an older release, a start checks only the second and the last.
+- Five things are proved of a server that started empty and has only run proved code: that results match the ballots, that every closed week has them, that answers are for listed songs, that a week opens with its songs' present names, and that listed songs exist. In data from an older release, a start checks only the second and the last.
 - Every rule in that list is also checked on each change as the server runs, except that results match the ballots.
 
 ## What's only tested
-- That no route at all, including one that's added later, tells an outsider what a listener answered, who took part, or, for a listener, the totals or the next line-up. Those tests compare two runs in which a programmer's counts are the same, so they say nothing of what the counts give away.
+- That no route at all, including one that's added later, tells an outsider what a listener answered, who took part, or, for a listener, the totals, the next line-up or a song's new name before a week asks about it. Those tests compare two runs in which a programmer's counts are the same, so they say nothing of what the counts give away.
 - That listeners are refused the programmers' calls, and that only admins give roles.
 - That a listener's history has all of their answers, and that the library puts each song's advice beside that song.
+- Which names are shown in a listener's history, on a song's page and in the open week's list.
+- That the next week can be opened, and that a late "Open" gets its reason and sends no reminder.
+- That data from an earlier release still opens. test/upgrade.py starts the server on some.
 - That a week is closed and counted when its deadline comes, and that the deadline is midnight in Paris.
 - Accounts, excerpts, mail, races, crashes and lost replies.
-- Everything on the page, including the wording of the reasons, which figure goes where, the chart and the download. The tests can't play sound, so that was tried by hand in Chromium.
+- Everything on the page, including the wording of the reasons, which figure goes where, how long names wrap, the chart and the download. The tests can't play sound, so that was tried by hand in Chromium.
 
 `stet prove --thorough` checks the proofs, and `stet test --thorough --scripts` runs the tests, which need Chromium and Python.
 
