@@ -6,8 +6,8 @@ There are none.
 ## Rules that always hold
 Who may do what:
 - A **visitor** can join or sign in, and sees nothing else.
-- A **listener** answers the open week's songs, and sees their own answers. They never see anyone else's, nor any total or advice, nor a song that hasn't been put to the panel.
-- A **programmer** keeps the songs, opens and closes weeks, reads the totals and the advice, and invites or disables listeners. They don't answer. They get counts and no names, and while a week is open, only its turnout.
+- A **listener** answers the open week's songs, and sees their own answers. They never see anyone else's, nor any total, advice, place, proposal or decision, nor a song that hasn't been put to the panel.
+- A **programmer** keeps the songs, opens and closes weeks, reads the totals and the advice, decides each song's place, and invites or disables listeners. They don't answer. They get counts and no names, and while a week is open, only its turnout.
 - An **admin** is a programmer who also gives out roles.
 
 Songs:
@@ -29,11 +29,17 @@ Advice:
 - The other thresholds are those in README.md's table.
 - A change from one week to another is only counted among the listeners who answered in both.
 
+The playlist:
+- Every song has one place, which is that of its last decision, or Unplaced if it has none. Only a programmer's decision changes it.
+- A decision is never edited, and is only removed when its song is deleted.
+- No week opens with a song that's dropped, or still sitting out its rest.
+- Nothing but Light rotation is proposed for a song that fewer than half knew in its latest closed week with answers, however few those were.
+
 ## Other rules that a user would notice
 - Anyone may join with an email address that's theirs, so one person with two addresses has two voices.
 - A listener can be disabled but not erased. A disabled account's answers still count.
 - No count is held back, however small its group, so listeners are told that their answers could sometimes be worked out. README.md says how.
-- The line-up holds up to 40 songs. It carries over to the next week until a programmer changes it, and no week opens by itself.
+- The line-up holds up to 40 songs. It carries over to the next week until a programmer changes it, apart from the songs that join it for a retest. No week opens by itself.
 - A week closes at midnight in Paris at the end of its last day, which is at most 28 days ahead. That day can be moved until the week closes.
 - Weeks are numbered from 1 as they open, and not by the calendar. "Open week 1" opens only that week. If it isn't the next by the time the request arrives, that's refused with the reason, changes nothing and sends no reminder.
 - A week's turnout is how many listeners have answered something. When that's more than are now on the panel, the panel's size is left out.
@@ -50,3 +56,11 @@ Advice:
 - A listener who asks for reminders gets one mail when a week opens. If it's held up until that week is over, it isn't sent. Mail is in both French and English.
 - A listener who becomes a programmer can't answer any more, and the answers that they gave still count.
 - A closed week downloads as a CSV file of counts, with semicolons where the decimal mark is a comma.
+- A programmer can give any song any place, including Unplaced. Choosing its present place again is a decision too, and declines a proposal. A song's page lists its decisions from the newest, each with its place, its date in Paris, the week that was next to open, and a rest's length.
+- A decision is refused if someone has decided on that song since it was shown, even for the same place.
+- Resting or dropping a song takes it off the line-up, though an open week still asks about it and counts it. No other decision changes the line-up. Adding a dropped song to it is refused with the reason.
+- A rest sits out the next 1 to 12 weeks to open, or 4 if no length is chosen. The week after those is its *return week*. Until that's next to open, adding the song to the line-up is refused, naming that week. From then it's *due for a retest*, until a week that lists it opens. It stays Resting until the next decision, which ends the rest or starts it afresh.
+- Just after each week opens, due songs join the line-up while there's room: earliest return week first, and then longest in the library. The others wait for the next opening, or can be added by hand. One that's taken off before its retest is still due, so it joins again.
+- A week *counts* for a song if it has closed, has at least 10 answers for that song, and opened after the song's last decision. When the last two that count gave the same advice, the matching place is proposed, with both weeks' reasons. "Give it time" matches Light rotation. A song's present place isn't proposed, except for another rest.
+- "Accept" and "Accept all" rest a song for 4 weeks. "Accept all" makes every decision or none. It's refused if a proposal has come or gone since they were shown, or now rests on other weeks, but not because a song was renamed.
+- The playlist downloads as a CSV file like a week's. Each song that isn't Unplaced has a row, with its present title and artist, its place, the date of its last decision and, if it's Resting, its return week, even once that has passed.
