@@ -249,7 +249,7 @@ fn set_up_users(name: Str) -> Customer {
     people: [user],
     staff: [copy admin, copy clerk],  // They may see every user's data.
     staff_only: [
-      "/_calls/excerpts/*", "/_calls/lineup/*", "/_calls/people/*", "/_calls/planning/*",
+      "/_calls/decisions/*", "/_calls/excerpts/*", "/_calls/lineup/*", "/_calls/people/*", "/_calls/planning/*",
       "/_calls/results/*", "/_calls/song_history/*", "/_calls/songs/*", "/_calls/weeks/*",
     ],
     refused: [(signed_out, "/_calls/account/me"), (clerk, only_for_admins)],

@@ -12,7 +12,7 @@ pub data Planning { open_week: OpenWeek?, next_number: Int, today: time.Date }
 export query overview(_: Staff, db: State, now: Now) -> Planning {
   Planning {
     open_week: current_week(db),
-    next_number: db.latest_week() + 1,
+    next_number: db.next_week(),
     today: paris.day_of(now),
   }
 }

@@ -6,6 +6,7 @@ import ./account
 import ./account_mail
 import ./answering
 import ./closing
+import ./decisions
 import ./excerpts
 import ./lineup
 import ./own_history
@@ -29,6 +30,7 @@ pub fn config() -> http.Config {
 pub fn add(edit router: backend.Router) {
   account.add_routes(edit router)
   answering.add_routes(edit router)
+  decisions.add_routes(edit router)
   excerpts.add_routes(edit router)
   lineup.add_routes(edit router)
   own_history.add_routes(edit router)

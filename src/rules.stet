@@ -10,7 +10,7 @@ pub State is saved_state.Stored {
   // This runs after every change, whichever mutation, job or sign-up made it. If a rule is broken,
   // nothing is saved. Each `proved require` has `stet prove` show that no change can break one.
   fn rules(before: State, after: State, edit tx: saved_state.Tx) {
-    State { names, songs, lineup, weeks, ballots, results, reminders } = after
+    State { names, songs, lineup, weeks, ballots, results, reminders, decisions } = after
     is_programmer = tx.role >= Role.programmer.rank()
 
     // ## People
@@ -140,6 +140,24 @@ pub State is saved_state.Stored {
 
     kept_counted = tx.keeps_rule("a week is only counted as it closes", counted_at_close)
     proved require kept_counted
+
+    // ## Decisions
+
+    same_places = decisions.all_changes(before.decisions, (_, _, _) => false)
+    kept_places = tx.keeps_rule("only a programmer can decide", same_places or is_programmer)
+    proved require kept_places
+
+    only_added = decisions.all_changes(before.decisions, (id, _, _) => {
+      (earlier, later) = (before.decisions_on(id), after.decisions_on(id))
+      if songs.has(id) {
+        earlier.size <= later.size and later[..earlier.size] == earlier
+      } else {
+        later.is_empty()
+      }
+    })
+
+    kept_decisions = tx.keeps_rule("a decision stays for as long as its song", only_added)
+    proved require kept_decisions
 
     // ## Rows that agree
 

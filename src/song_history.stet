@@ -1,8 +1,9 @@
-// One song's totals in every closed week, for programmers.
+// One song's totals in every closed week, and its decisions, for programmers.
 import server/backend { Staff }
 import ../share/answers { Tally }
 import ../share/shifts { Comparison }
 import ./access
+import ./decisions { PastDecision }
 import ./songs { LibrarySong }
 import ./state { SongName, State }
 import ./weeks { WeekDates }
@@ -10,8 +11,8 @@ import ./weeks { WeekDates }
 // `asked_as` is none if that week had the song's present name.
 pub data SongWeek { dates: WeekDates, asked_as: SongName?, tally: Tally, comparison: Comparison? }
 
-// The weeks go from the oldest.
-pub data SongHistory { song: LibrarySong, weeks: List<SongWeek> }
+// The weeks and the decisions go from the oldest.
+pub data SongHistory { song: LibrarySong, weeks: List<SongWeek>, decisions: List<PastDecision> }
 
 export query get(staff: Staff, db: State, id: Text) -> SongHistory {
   // It has the song's saved results, and no others, from the oldest.
@@ -48,5 +49,5 @@ export query get(staff: Staff, db: State, id: Text) -> SongHistory {
   })
 
   prove every i in 0..rows.size { song_weeks[i].dates.number == rows[i].0.1 }
-  SongHistory { song: songs.describe(db, id, song), weeks: song_weeks }
+  SongHistory { song: songs.describe(db, id, song), weeks: song_weeks, decisions: decisions.history(db, id) }
 }

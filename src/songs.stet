@@ -4,6 +4,7 @@ import unicode
 import server/backend { Staff, Tx }
 import ../share/advice { Advice }
 import ../share/answers { Tally }
+import ../share/places { Place }
 import ./access
 import ./state { FormerName, Song, SongName, State }
 
@@ -13,6 +14,7 @@ pub data LibrarySong {
   name: SongName,
   has_excerpt: Bool,
   is_in_lineup: Bool,
+  place: Place,
   times_asked: Int,
   tally: Tally,
   advice: Advice?,
@@ -35,6 +37,7 @@ pub fn describe(db: State, id: Str, song: Song) -> LibrarySong {
     name: song.name(),
     has_excerpt: song.excerpt is not none,
     is_in_lineup: db.lineup.has(id),
+    place: db.place_of(id),
     times_asked: db.times_asked(id),
     tally: latest?.tally else Tally {},
     advice: latest.map(result => advice.advise(result.tally)),
@@ -83,6 +86,7 @@ export mutation delete(staff: Staff, edit db: State, id: Text, seen: Seen<SongNa
   }
 
   db.lineup.remove(id)
+  db.decisions.remove(id)
   db.songs.remove(id)
 }
 

@@ -14,6 +14,7 @@ import server/store
 import ../share/advice
 import ../share/answers { Answer, Tally }
 import ../share/limits { max_songs_a_week }
+import ../share/places { Place, RestLength }
 import ../share/shifts { Comparison, Shifts }
 import ./roles { Role }
 
@@ -99,6 +100,10 @@ pub type BallotKey = (Int, Text)
 // What the panel said of one song in one week. It's saved as the week closes, and names nobody.
 pub data Result { tally: Tally, comparison: Comparison? = none }
 
+// A programmer gave a song this place, at a time when `next_week` was the next to open.
+pub data Decision { place: Place, rest_weeks: RestLength?, made_at: Moment, next_week: Int }
+  where (rest_weeks is not none) == (place == :resting)
+
 pub type State {
   pub names: store.Table<Text, UserName> = store.Table(),  // by user id
   pub songs: store.Table<Text, Song, store.InMemory, SongIndexes> = store.Table(),  // by id
@@ -106,11 +111,14 @@ pub type State {
   pub weeks: store.Table<Int, Week, store.InMemory, WeekIndexes> = store.Table(),  // from 1
   pub ballots: store.Table<BallotKey, Private<Ballot>> = store.Table(),
   pub results: store.Table<(Text, Int), Result> = store.Table(),  // by song and week
-  pub reminders: store.Table<Text, ()> = store.Table(),           // the ids of those who want them
+  pub reminders: store.Table<Text, ()> = store.Table(),  // the ids of those who want them
+  pub decisions: store.Table<Text, List<Decision>> = store.Table(),  // by song, from the oldest
 }
 
 // The number of the last week that opened, or 0 if none has.
 pub fn State.latest_week(self) -> Int { @weeks.size() }
+
+pub fn State.next_week(self) -> Int { @latest_week() + 1 }
 
 // For a song that's on a week's list, or in the line-up.
 pub fn State.listed_song(self, id: Str) -> Song {
@@ -154,6 +162,13 @@ pub fn State.times_asked(self, song_id: Str) -> Int { @weeks.count_by(it => it.s
 pub fn State.weeks_asked(self, song_id: Str) -> List<Int> {
   @weeks.all_with_key(it => it.song, song_id).keys()
 }
+
+pub fn State.decisions_on(self, song_id: Str) -> List<Decision> { @decisions.get(song_id) else [] }
+
+pub fn State.last_decision(self, song_id: Str) -> Decision? { @decisions_on(song_id).last() }
+
+// A place isn't saved apart from the decisions, so nothing else can change it.
+pub fn State.place_of(self, song_id: Str) -> Place { @last_decision(song_id)?.place else :unplaced }
 
 pub State is store.Tables
 

@@ -8,6 +8,7 @@ const deadline = start + 168h
 const open_week = Week { songs: ["minuit"], opened_at: start, closes_at: deadline }
 const closed_week = Week { ..open_week, is_closed: true }
 const one_fan = Result { tally: Tally { like: 1 } }
+const lightly = Decision { place: :light, rest_weeks: none, made_at: start, next_week: 1 }
 
 // Week 1 has closed, and week 2 is open.
 fn sample_state() -> State {
@@ -18,6 +19,7 @@ fn sample_state() -> State {
   sample.weeks.insert(2, open_week)
   for week in 1..=2 { sample.ballots.insert((week, "ann"), ballot("ann", :like)) }
   sample.results.insert(("minuit", 1), one_fan)
+  sample.decisions.insert("aube", [lightly])
   sample
 }
 
@@ -214,5 +216,25 @@ test "a closed week has a result for each of its songs, and for no other" {
   expect breaks("a result is for a song of a closed week", "pia", db => {
     close_second_week(edit db)
     db.results.put(("midi", 2), one_fan)
+  })
+}
+
+test "only a programmer can decide" {
+  rule = "only a programmer can decide"
+  expect is_allowed("pia", db => db.decisions.put("minuit", [lightly]))
+  expect breaks(rule, each("ann", ""), db => db.decisions.put("minuit", [lightly]))
+}
+
+test "a decision stays for as long as its song" {
+  rule = "a decision stays for as long as its song"
+  heavily = Decision { ..lightly, place: :heavy }
+  expect is_allowed("pia", db => db.decisions.put("aube", [lightly, heavily]))
+  expect breaks(rule, "pia", db => db.decisions.put("aube", [heavily, lightly]))
+  expect breaks(rule, "pia", db => db.decisions.put("aube", [heavily]))
+  expect breaks(rule, "pia", db => db.decisions.remove("aube"))
+  expect breaks(rule, "pia", db => db.decisions.put("midi", [lightly]))
+  expect is_allowed("pia", db => {
+    db.songs.remove("aube")
+    db.decisions.remove("aube")
   })
 }

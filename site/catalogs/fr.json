@@ -233,6 +233,7 @@
   "text: A file is still uploading, so it may not be included. Continue anyway?": "Un fichier est en cours d’envoi et risque de ne pas être inclus. Continuer quand même ?",
   "text: A file is still uploading. Please try again once it has finished.": "Un fichier est en cours d’envoi. Réessayez quand il sera terminé.",
   "text: A password has to be 1 to 4,096 bytes.": "Un mot de passe doit faire de 1 à 4 096 octets.",
+  "text: A rest lasts 1 to 12 weeks.": "Un repos dure de 1 à 12 semaines.",
   "text: A service that this site needs isn't available. Please try again.": "Un service nécessaire à ce site est indisponible. Veuillez réessayer.",
   "text: A week is already open. Close it before you open the next.": "Une semaine est déjà ouverte. Il faut la clore avant d’ouvrir la suivante.",
   "text: Cancel": "Annuler",
@@ -265,6 +266,7 @@
   "text: Signing out. Please keep this page open while your changes are sent.": "Déconnexion en cours. Gardez cette page ouverte pendant l’envoi de vos modifications.",
   "text: Some changes haven't been saved. Sign out anyway?": "Des modifications n’ont pas été enregistrées. Se déconnecter quand même ?",
   "text: Some of what you typed was missed while the form was busy. Please check the form before you send it.": "Une partie de votre saisie s’est perdue pendant que le formulaire était occupé. Vérifiez-le avant de l’envoyer.",
+  "text: Someone has decided on that song since it was shown. Check its place, and try again.": "Quelqu’un a pris une décision sur ce titre depuis son affichage. Vérifiez sa place, puis réessayez.",
   "text: Something wasn't saved, because you were being signed in or out. Please try again.": "Une modification n’a pas été enregistrée, car une connexion ou une déconnexion était en cours. Veuillez réessayer.",
   "text: Something went wrong.": "Une erreur s’est produite.",
   "text: Suggestions": "Suggestions",

@@ -1,0 +1,10 @@
+// Where a song stands on the station's playlist.
+
+pub type Place = unplaced | light | heavy | resting | dropped
+
+pub const max_rest_weeks = 12
+
+// How many weeks a rest sits out.
+pub type RestLength = Int where 1 <= it <= max_rest_weeks, "A rest lasts 1 to 12 weeks."
+
+pub const usual_rest_weeks: RestLength = 4

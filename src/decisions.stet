@@ -1,0 +1,55 @@
+// A programmer's decisions, each of which gives a song a place.
+import calls { Seen }
+import time
+import server/backend { Staff, Tx }
+import ../share/places { Place, RestLength, usual_rest_weeks }
+import ./access
+import ./paris
+import ./state { Decision, State }
+
+// `seen_count` is how many decisions the song had when it was shown. Its place wouldn't do, since a
+// colleague may have chosen the same one again. `rest_weeks` is only read for a rest.
+export mutation decide(
+  staff: Staff,
+  edit db: State,
+  edit tx: Tx,
+  song_id: Text,
+  seen_count: Seen<Int>,
+  place: Place,
+  rest_weeks: RestLength?,
+) {
+  _ = access.song(db, staff, song_id)
+  seen_count.check_unchanged(
+    db.decisions_on(song_id).size,
+    message: "Someone has decided on that song since it was shown. Check its place, and try again.",
+  )
+  record(edit db, song_id, place, rest_weeks else usual_rest_weeks, tx.now)
+}
+
+pub fn record(edit db: State, song_id: Str, place: Place, length: RestLength, now: Moment) {
+  rest_weeks = if place is :resting { some(length) } else { none }
+  var made = db.decisions_on(song_id)
+  made.push(Decision { place, rest_weeks, made_at: now, next_week: db.next_week() })
+  db.decisions.put(song_id, made)
+}
+
+// A song's decisions are numbered from 1, and `day` is in Paris.
+pub data PastDecision {
+  key number: Int,
+  place: Place,
+  day: time.Date,
+  next_week: Int,
+  rest_weeks: RestLength?,
+}
+
+// They go from the oldest.
+pub fn history(db: State, song_id: Str) -> List<PastDecision> {
+  made = db.decisions_on(song_id)
+  List.filled_by(made.size, i => PastDecision {
+    number: i + 1,
+    place: made[i].place,
+    day: paris.day_of(made[i].made_at),
+    next_week: made[i].next_week,
+    rest_weeks: made[i].rest_weeks,
+  })
+}

@@ -1,0 +1,134 @@
+import json
+import tasks
+import server/scenarios { TestClient, anonymous, kill, start, wait }
+import ./account { joined, signed_in }
+import ./main { play }
+import ./song_history
+import ./songs { add_song }
+import ./state { SongName }
+import ./weeks { line_up, march, open_week }
+
+with scenarios
+
+pub fn decisions_on(programmer: TestClient, song_id: Str) -> List<PastDecision> {
+  programmer.send(Server.song_history.get(song_id)).decisions
+}
+
+pub fn give_place(programmer: TestClient, song_id: Str, place: Place, weeks: RestLength? = none) {
+  seen = Seen.of(Int(decisions_on(programmer, song_id).size))
+  programmer.send(Server.decisions.decide(song_id, seen, place, weeks))
+}
+
+// Each song's place, from the one that has been longest in the library.
+pub fn all_places(programmer: TestClient) -> List<Place> {
+  programmer.send(Server.songs.library()).map(song => song.place)
+}
+
+test "a song starts unplaced, and can go from any place to any other" {
+  play(() => {
+    admin = signed_in("admin")
+    (song, _) = (add_song(admin, "Minuit"), add_song(admin, "Aube"))
+    expect all_places(admin) == [:unplaced, :unplaced]
+    for first in Place.all {
+      for second in Place.all {
+        for place in [first, second] { give_place(admin, song, place) }
+        expect all_places(admin) == [second, :unplaced]
+      }
+    }
+
+    expect decisions_on(admin, song).size == 50
+  })
+}
+
+test "a decision keeps its day in Paris, the next week and a rest's length, through a crash" {
+  play(() => {
+    admin = signed_in("admin")
+    song = line_up(admin, ["Minuit"])[0]
+    give_place(admin, song, :heavy, 9)
+    open_week(admin)
+    wait(14h + 1m)  // It's still March 1 in UTC.
+    give_place(admin, song, :resting)
+    give_place(admin, song, :resting, 12)
+    kill()
+    start([])
+    expect decisions_on(admin, song) == [
+      PastDecision { number: 1, place: :heavy, day: march(1), next_week: 1, rest_weeks: none },
+      PastDecision { number: 2, place: :resting, day: march(2), next_week: 2, rest_weeks: 4 },
+      PastDecision { number: 3, place: :resting, day: march(2), next_week: 2, rest_weeks: 12 },
+    ]
+  })
+}
+
+test "rests of 0 and 13 weeks are refused" {
+  play(() => {
+    admin = signed_in("admin")
+    song = add_song(admin, "Minuit")
+    for (weeks, status) in [(0, 400), (13, 400), (1, 200)] {
+      body = json.fill(
+        `{"song_id": ?, "seen_count": 0, "place": "resting", "rest_weeks": ?}`,
+        song,
+        weeks,
+      )
+
+      reply = admin.with_header("idempotency-key", "{weeks}").post("/_calls/decisions/decide", body)
+      expect reply.status() == status
+      expect reply.contains("A rest lasts 1 to 12 weeks.") == (status == 400)
+    }
+
+    expect decisions_on(admin, song).map(made => made.rest_weeks) == [1]
+  })
+}
+
+test "a decision is refused once someone else has decided, even for the same place" {
+  play(() => {
+    admin = signed_in("admin")
+    song = add_song(admin, "Minuit")
+    give_place(admin, song, :unplaced)
+    expect admin.send(Server.decisions.decide(song, Seen.of(0), :dropped, none)) fails e
+      and e.message.starts_with("Someone has decided on that song")
+    expect all_places(admin) == [:unplaced] and decisions_on(admin, song).size == 1
+  })
+}
+
+test "when three programmers decide on a song at once, only one decision is made" {
+  play(() => {
+    simulate(only: [], () => {
+      desks = List.filled_by(3, _ => signed_in("admin"))
+      (song, chosen) = (add_song(desks[0], "Minuit"), [Place.light, :resting, :dropped])
+      replies = tasks.map_index(desks.size, i => {
+        desks[i].post_call(Server.decisions.decide(song, Seen.of(0), chosen[i], none))
+      })
+
+      expect replies.map(reply => reply.status()).sorted() == [200, 400, 400]
+      winner = replies.find_where(reply => reply.status() == 200) else never
+      expect decisions_on(desks[0], song).map(made => made.place) == [chosen[winner]]
+    })
+  })
+}
+
+test "a song that was never asked about can be deleted, and its decisions go with it" {
+  play(() => {
+    admin = signed_in("admin")
+    song = add_song(admin, "Minuit")
+    give_place(admin, song, :resting)
+    expect scenarios.stored_rows("decisions").size == 1
+    admin.send(Server.songs.delete(song, Seen.of(SongName {
+      title: "Minuit",
+      artist: "Les Ondes",
+    })))
+
+    expect scenarios.stored_rows("decisions").is_empty()
+    expect admin.send(Server.decisions.decide(song, Seen.of(0), :light, none)) fails e
+      and e.kind is :not_found
+  })
+}
+
+test "a listener or a visitor can't decide" {
+  play(() => {
+    admin = signed_in("admin")
+    deciding = Server.decisions.decide(add_song(admin, "Minuit"), Seen.of(0), :heavy, none)
+    expect joined("ann").send(deciding) fails e and e.kind is :forbidden
+    expect anonymous().send(deciding) fails e and e.kind is :signed_out
+    expect all_places(admin) == [:unplaced]
+  })
+}
