@@ -5,6 +5,7 @@ part of state
 pub spec fn State.is_consistent(self) -> Bool {
   @weeks_are_in_order()
     and @lists_are_in_the_library()
+    and @lineup_may_open()
     and @former_names_are_past()
     and @ballots_fit_their_weeks()
     and @closed_weeks_have_their_results()
@@ -30,6 +31,13 @@ spec fn State.lists_are_in_the_library(self) -> Bool {
         every id in week.songs { @songs.row(id) is not none }
       }
     }
+}
+
+// No song in the line-up is dropped, or would be sitting out its rest in the next week.
+spec fn State.lineup_may_open(self) -> Bool {
+  every id: Text {
+    if @lineup.row(id) is not none { @may_list(id, @weeks.count_in(:all) + 1) }
+  }
 }
 
 // So the next week asks about each song by its present name.

@@ -31,6 +31,7 @@ pub fn record(edit db: State, song_id: Str, place: Place, length: RestLength, no
   var made = db.decisions_on(song_id)
   made.push(Decision { place, rest_weeks, made_at: now, next_week: db.next_week() })
   db.decisions.put(song_id, made)
+  if place is :resting | :dropped { db.lineup.remove(song_id) }
 }
 
 // A song's decisions are numbered from 1, and `day` is in Paris.

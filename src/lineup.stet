@@ -19,8 +19,21 @@ export mutation add_new_song(_: Staff, edit db: State, edit tx: Tx, name: SongNa
 
 fn add(edit db: State, song_id: Str) {
   if db.lineup.has(song_id) { return }
+  check_place_allows(db, song_id)
   if db.lineup.size() >= max_songs_a_week { fail too_full() }
   db.lineup.insert(song_id, ())
+}
+
+fn check_place_allows(db: State, song_id: Str) {
+  last = db.last_decision(song_id) else return
+  if last.place is :dropped {
+    fail calls.invalid("That song has been dropped. Give it another place before you add it.")
+  }
+
+  if last.return_week() is some(week) and db.next_week() < week {
+    fail calls.invalid(`That song is resting. It can return in week {week}.`)
+      .with_value("week", "{week}")
+  }
 }
 
 pub fn too_full() -> calls.CallError {

@@ -159,11 +159,20 @@ pub State is saved_state.Stored {
     kept_decisions = tx.keeps_rule("a decision stays for as long as its song", only_added)
     proved require kept_decisions
 
+    // This depends on the line-up's songs, so it's proved below, of consistent rows.
+    none_barred = weeks.all_changes(before.weeks, (number, old_week, new_week) => {
+      (none, some(week)) = (old_week, new_week) else return true
+      week.songs.all(id => after.may_list(id, number))
+    })
+
+    tx.guard_rule("no week opens with a song that's dropped or sitting out its rest", none_barred)
+
     // ## Rows that agree
 
     // Only the tests that break a rule on purpose skip the proof.
     if not tx.skips_proof {
       proved require if before.is_consistent() { after.is_consistent() }
+      proved require if before.is_consistent() { none_barred }
 
       // Every saved total and shift is the count of the ballots. This isn't also checked as the
       // server runs, which would count each week twice.

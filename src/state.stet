@@ -104,6 +104,9 @@ pub data Result { tally: Tally, comparison: Comparison? = none }
 pub data Decision { place: Place, rest_weeks: RestLength?, made_at: Moment, next_week: Int }
   where (rest_weeks is not none) == (place == :resting)
 
+// The week after those that a rest sits out.
+pub fn Decision.return_week(self) -> Int? { @next_week + (try @rest_weeks) }
+
 pub type State {
   pub names: store.Table<Text, UserName> = store.Table(),  // by user id
   pub songs: store.Table<Text, Song, store.InMemory, SongIndexes> = store.Table(),  // by id
@@ -169,6 +172,12 @@ pub fn State.last_decision(self, song_id: Str) -> Decision? { @decisions_on(song
 
 // A place isn't saved apart from the decisions, so nothing else can change it.
 pub fn State.place_of(self, song_id: Str) -> Place { @last_decision(song_id)?.place else :unplaced }
+
+// Whether its place lets the song be on that week's list.
+pub fn State.may_list(self, song_id: Str, week: Int) -> Bool {
+  last = @last_decision(song_id) else return true
+  last.place != :dropped and (last.return_week() else week) <= week
+}
 
 pub State is store.Tables
 

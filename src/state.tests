@@ -238,3 +238,17 @@ test "a decision stays for as long as its song" {
     db.decisions.remove("aube")
   })
 }
+
+test "no week opens with a song that's dropped or sitting out its rest" {
+  rule = "no week opens with a song that's dropped or sitting out its rest"
+  rest = Decision { ..lightly, place: :resting, rest_weeks: 2 }
+  expect is_allowed("pia", db => open_third_week_after(edit db, rest))
+  for barring in [Decision { ..rest, rest_weeks: 3 }, Decision { ..lightly, place: :dropped }] {
+    expect breaks(rule, "pia", db => open_third_week_after(edit db, barring))
+  }
+}
+
+fn open_third_week_after(edit db: State, decision: Decision) {
+  db.decisions.put("minuit", [decision])
+  open_third_week(edit db, ["aube", "minuit"])
+}

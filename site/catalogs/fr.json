@@ -287,7 +287,9 @@
   "text: That name or email address already has an account.": "Ce nom ou cette adresse a déjà un compte.",
   "text: That name or email address already has an account. If it's yours, sign in.": "Ce nom ou cette adresse a déjà un compte. Si c’est le vôtre, connectez-vous.",
   "text: That password is too common.": "Ce mot de passe est trop courant.",
+  "text: That song has been dropped. Give it another place before you add it.": "Ce titre a été retiré. Donnez-lui une autre place avant de l’ajouter.",
   "text: That song is already in the library.": "Ce titre est déjà dans la discothèque.",
+  "text: That song is resting. It can return in week {week}.": "Ce titre est au repos. Il pourra revenir en semaine {week}.",
   "text: That song isn't in the library.": "Ce titre n’est pas dans la discothèque.",
   "text: That song isn't on this week's list.": "Ce titre n’est pas dans la liste de cette semaine.",
   "text: That was saved, but the server's reply was lost. Please reload the page.": "C’est enregistré, mais la réponse du serveur s’est perdue. Veuillez recharger la page.",

@@ -1,0 +1,103 @@
+import calls { Seen }
+import tasks
+import server/scenarios { TestClient }
+import ../share/answers { Tally }
+import ../share/places { Place }
+import ./account { signed_in }
+import ./decisions { give_place }
+import ./main { play }
+import ./planning
+import ./results { give_answers, panel_of, run_week }
+import ./songs { add_song }
+import ./weeks { line_up, march, open_week }
+
+with scenarios
+
+// The line-up's titles, from the song that has been longest in the library.
+pub fn lined_up(programmer: TestClient) -> List<Text> {
+  listed = programmer.send(Server.songs.library()).filter(song => song.is_in_lineup)
+  listed.map(song => Text(song.name.title))
+}
+
+// The reason that the song can't be added to the line-up, or none if it has been.
+pub fn refusal_to_add(programmer: TestClient, song_id: Str) -> Text? {
+  programmer.send(Server.lineup.set_listed(song_id, true)) catch e { return e.message }
+  none
+}
+
+test "only resting or dropping a song changes the line-up" {
+  play(() => {
+    admin = signed_in("admin")
+    for place in Place.all {
+      give_place(admin, line_up(admin, [place.name])[0], place)
+      give_place(admin, add_song(admin, "unlisted {place.name}"), place)
+    }
+
+    expect lined_up(admin) == ["unplaced", "light", "heavy"]
+  })
+}
+
+test "an open week still asks about a song that's taken off, and the next one doesn't" {
+  play(() => {
+    (admin, panel) = (signed_in("admin"), panel_of(2))
+    ids = line_up(admin, ["G", "H"])
+    open_week(admin)
+    give_place(admin, ids[1], each(Place.dropped, Place.resting))
+    give_answers(panel, 1, ids[1], "LD")
+    admin.send(Server.weeks.close_now(1))
+    expect admin.send(Server.results.report(1))?.songs[1].tally == Tally { like: 1, dislike: 1 }
+    open_week(admin)
+    expect admin.send(Server.planning.overview()).open_week?.titles == ["G"]
+  })
+}
+
+test "a dropped song can't be added until it has another place, which doesn't add it" {
+  play(() => {
+    admin = signed_in("admin")
+    song = line_up(admin, ["H"])[0]
+    give_place(admin, song, :dropped)
+    expect refusal_to_add(admin, song)
+      == "That song has been dropped. Give it another place before you add it."
+    give_place(admin, song, :light)
+    expect lined_up(admin) == []
+    expect refusal_to_add(admin, song) is none and lined_up(admin) == ["H"]
+  })
+}
+
+test "a resting song can't be added until its return week is next, or its rest is ended" {
+  play(() => {
+    admin = signed_in("admin")
+    ids = line_up(admin, ["Refrain", "Minuit", "Aube"])
+    for id in ids[1..] { give_place(admin, id, :resting, 2) }
+    run_week(admin, [], ids, [])
+    expect refusal_to_add(admin, ids[1]) == "That song is resting. It can return in week 3."
+
+    give_place(admin, ids[2], :resting, 2)
+    open_week(admin)
+    expect refusal_to_add(admin, ids[1]) is none
+    expect refusal_to_add(admin, ids[2]) == "That song is resting. It can return in week 4."
+    give_place(admin, ids[2], :unplaced)
+    expect refusal_to_add(admin, ids[2]) is none
+  })
+}
+
+test "when resting a song races with adding it and opening a week, it sits out a whole week" {
+  play(() => {
+    simulate(only: [], () => {
+      desks = List.filled_by(3, _ => signed_in("admin"))
+      ids = line_up(desks[0], ["Refrain", "Minuit"])
+      replies = tasks.map_index(3, i => match i {
+        0 => desks[0].post_call(Server.decisions.decide(ids[1], Seen.of(0), :resting, 1))
+        1 => desks[1].post_call(Server.lineup.set_listed(ids[1], true))
+        else => desks[2].post_call(Server.weeks.open(1, Seen.of(ids), march(7)))
+      })
+
+      expect replies[0].status() == 200 and replies[1].status() is 200 | 400
+      expect lined_up(desks[0]) == ["Refrain"]
+
+      // The week only opens if it came before the rest, which then starts with week 2.
+      rest = decisions.decisions_on(desks[0], ids[1])[0]
+      expect (replies[2].status(), rest.next_week) is (200, 2) | (400, 1)
+    })
+  })
+}
