@@ -1,9 +1,10 @@
-// The line-up is the list for the next week. It stays as it is when a week opens, since a song has
+// The line-up is the list for the next week. Its songs stay on it when a week opens, since a song has
 // to be asked about again and again before it can be seen to wear out.
 import calls
 import server/backend { Staff, Tx }
 import ../share/limits { max_songs_a_week }
 import ./access
+import ./rests
 import ./songs
 import ./state { SongName, State }
 
@@ -22,6 +23,13 @@ fn add(edit db: State, song_id: Str) {
   check_place_allows(db, song_id)
   if db.lineup.size() >= max_songs_a_week { fail too_full() }
   db.lineup.insert(song_id, ())
+}
+
+// Call this just after a week opens. The songs that don't fit wait for the next opening.
+pub fn add_due_songs(edit db: State) {
+  for song_id in rests.due_songs(db) {
+    if db.lineup.size() < max_songs_a_week { db.lineup.put(song_id, ()) }
+  }
 }
 
 fn check_place_allows(db: State, song_id: Str) {

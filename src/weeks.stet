@@ -64,6 +64,7 @@ export mutation open(
 
   closes_at = deadline(last_day, tx.now)
   db.weeks.insert(number, Week { songs, opened_at: tx.now, closes_at })
+  lineup.add_due_songs(edit db)
   reminders.queue_all(db, edit tx)
 }
 
