@@ -17,7 +17,8 @@ pub table Verdict | advice: Advice {
 pub const worn_out_percent = 30
 pub const loved_percent = 60
 
-// With fewer answers than this, the page warns that the advice is thinly based.
+// With fewer answers than this, the page warns that the advice is thinly based, and the week
+// doesn't count toward a proposal.
 pub const enough_answers = 10
 
 pub fn verdict(tally: Tally) -> Verdict {

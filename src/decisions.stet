@@ -5,7 +5,8 @@ import server/backend { Staff, Tx }
 import ../share/places { Place, RestLength, usual_rest_weeks }
 import ./access
 import ./paris
-import ./state { Decision, State }
+import ./rests { Rest }
+import ./state { Decision, SongName, State }
 
 // `seen_count` is how many decisions the song had when it was shown. Its place wouldn't do, since a
 // colleague may have chosen the same one again. `rest_weeks` is only read for a rest.
@@ -32,6 +33,28 @@ pub fn record(edit db: State, song_id: Str, place: Place, length: RestLength, no
   made.push(Decision { place, rest_weeks, made_at: now, next_week: db.next_week() })
   db.decisions.put(song_id, made)
   if place is :resting | :dropped { db.lineup.remove(song_id) }
+}
+
+// Where a song stands now. `decided_on` is the day of its last decision, in Paris.
+pub data Standing {
+  key id: Text,
+  name: SongName,
+  place: Place,
+  rest: Rest?,
+  decided_on: time.Date?,
+  decision_count: Int,
+}
+
+pub fn standing(db: State, song_id: Str) -> Standing {
+  song = db.songs.get(song_id) else panic("a song's decisions are deleted with it")
+  Standing {
+    id: song_id,
+    name: song.name(),
+    place: db.place_of(song_id),
+    rest: rests.rest_of(db, song_id),
+    decided_on: db.last_decision(song_id).map(last => paris.day_of(last.made_at)),
+    decision_count: db.decisions_on(song_id).size,
+  }
 }
 
 // A song's decisions are numbered from 1, and `day` is in Paris.

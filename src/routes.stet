@@ -12,6 +12,7 @@ import ./lineup
 import ./own_history
 import ./people
 import ./planning
+import ./playlist
 import ./reminders
 import ./reset
 import ./results
@@ -36,6 +37,7 @@ pub fn add(edit router: backend.Router) {
   own_history.add_routes(edit router)
   people.add_routes(edit router)
   planning.add_routes(edit router)
+  playlist.add_routes(edit router)
   reminders.add_routes(edit router)
   reset.add_routes(edit router)
   results.add_routes(edit router)
