@@ -1,5 +1,7 @@
-// What programmers see at the playlist meeting.
-import server/backend { Staff }
+// What programmers see and accept at the playlist meeting.
+import calls { Seen }
+import server/backend { Staff, Tx }
+import ../share/places { usual_rest_weeks }
 import ./decisions { Standing }
 import ./proposals { Proposal }
 import ./state { State }
@@ -10,13 +12,24 @@ pub data ProposedSong { song: Standing, proposal: Proposal }
 pub data Playlist { proposed: List<ProposedSong>, placed: List<Standing> }
 
 export query get(_: Staff, db: State) -> Playlist {
+  proposed = proposals.all_proposals(db).map(proposal => {
+    ProposedSong { song: decisions.standing(db, proposal.song_id), proposal }
+  })
+
   placed_ids = db.decisions.all().keys().filter(id => db.place_of(id) != :unplaced)
-  Playlist { proposed: proposed_songs(db), placed: placed_ids.map(id => decisions.standing(db, id)) }
+  Playlist { proposed, placed: placed_ids.map(id => decisions.standing(db, id)) }
 }
 
-fn proposed_songs(db: State) -> List<ProposedSong> {
-  db.songs.all().keys().filter_map(id => {
-    proposal = try proposals.proposal_for(db, id)
-    ProposedSong { song: decisions.standing(db, id), proposal }
-  })
+// A colleague's decision ends a song's proposal, and a later one has other weeks, so comparing the
+// proposals catches that too.
+export mutation accept_all(_: Staff, edit db: State, edit tx: Tx, seen: Seen<List<Proposal>>) {
+  current = proposals.all_proposals(db)
+  seen.check_unchanged(
+    current,
+    message: "The proposals have changed since they were shown. Check them, and try again.",
+  )
+
+  for proposal in current {
+    decisions.record(edit db, proposal.song_id, proposal.place, usual_rest_weeks, tx.now)
+  }
 }

@@ -7,7 +7,7 @@ import ./state { State }
 
 pub data CountedWeek { key number: Int, tally: Tally }
 
-pub data Proposal { place: Place, earlier: CountedWeek, later: CountedWeek }
+pub data Proposal { song_id: Text, place: Place, earlier: CountedWeek, later: CountedWeek }
 
 table place_for(given: Advice) -> Place {
   :play_heavily => :heavy
@@ -28,7 +28,12 @@ pub fn proposal_for(db: State, song_id: Str) -> Proposal? {
   // This week may have too few answers to count.
   (_, latest) = db.latest_result(song_id) else panic("a week that counts has answers")
   if advice.verdict(latest.tally) is :unfamiliar and place != :light { return none }
-  Proposal { place, earlier, later }
+  Proposal { song_id, place, earlier, later }
+}
+
+// They go from the song that has been longest in the library.
+pub fn all_proposals(db: State) -> List<Proposal> {
+  db.songs.all().keys().filter_map(id => proposal_for(db, id))
 }
 
 // The last week that counts for the song, among those before `limit` if there is one.

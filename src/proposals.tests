@@ -24,7 +24,7 @@ pub fn run_totals(programmer: TestClient, panel: [TestClient], song_ids: [Text],
 // Each is written as "F dropped 1 3", with the two weeks that it rests on.
 pub fn proposed(programmer: TestClient) -> List<Text> {
   programmer.send(Server.playlist.get()).proposed.map(it => {
-    Proposal { place, earlier, later } = copy it.proposal
+    Proposal { place, earlier, later, .. } = copy it.proposal
     "{it.song.name.title} {place.name} {earlier.number} {later.number}"
   })
 }

@@ -309,6 +309,7 @@
   "text: The password is too long. It can be at most {count} bytes.": "Le mot de passe est trop long : {count} octets au plus.",
   "text: The password is too long. It can have at most {count} characters.": "Le mot de passe est trop long : {count} caractères au plus.",
   "text: The password is too short. It needs at least {count} characters.": "Le mot de passe est trop court : {count} caractères au moins.",
+  "text: The proposals have changed since they were shown. Check them, and try again.": "Les propositions ont changé depuis leur affichage. Vérifiez-les, puis réessayez.",
   "text: The server can't be reached. Please try again.": "Le serveur est injoignable. Veuillez réessayer.",
   "text: The server didn't answer. Please try again.": "Le serveur n’a pas répondu. Veuillez réessayer.",
   "text: The server isn't answering, so your change may not have been saved. This page will keep checking.": "Le serveur ne répond pas : votre modification n’a peut-être pas été enregistrée. La page continue de vérifier.",
