@@ -1,5 +1,5 @@
-// The line-up is the list for the next week. Its songs stay on it when a week opens, since a song has
-// to be asked about again and again before it can be seen to wear out.
+// The line-up is the list for the next week. Its songs stay on it when a week opens, since a song
+// has to be asked about again and again before it can be seen to wear out.
 import calls
 import server/backend { Staff, Tx }
 import ../share/limits { max_songs_a_week }

@@ -1,5 +1,6 @@
 import calls { Seen }
 import tasks
+import test_tabs { css }
 import server/scenarios { TestClient }
 import ../share/answers { Tally }
 import ../share/places { Place }
@@ -99,5 +100,48 @@ test "when resting a song races with adding it and opening a week, it sits out a
       rest = decisions.decisions_on(desks[0], ids[1])[0]
       expect (replies[2].status(), rest.next_week) is (200, 2) | (400, 1)
     })
+  })
+}
+
+// ## Through the page
+
+test "the line-up and the library show each place, and the library filters by it" with test_tabs {
+  play(() => {
+    admin = signed_in("admin")
+    ids = line_up(admin, ["A", "B", "C", "D", "E"])
+    for i, place in [Place.heavy, :resting, :dropped, :light] { give_place(admin, ids[i], place) }
+    tab = admin.open_tab("/planning")
+    expect tab.texts(css(".lineup strong, .lineup .place"))
+      == ["A", "Heavy rotation", "D", "Light rotation", "E", "Unplaced"]
+
+    tab.visit("/songs")
+    expect tab.texts(css("tbody .place"))
+      == ["Heavy rotation", "Resting", "Dropped", "Light rotation", "Unplaced"]
+    tab.click("Filter by Place")
+    tab.click(css("label", showing: "Resting"))
+    expect tab.texts(css("tbody strong")) == ["B"]
+    tab.click(css("label", showing: "Unplaced"))
+    expect tab.texts(css("tbody strong")) == ["B", "E"]
+  })
+}
+
+test "the library and the line-up say why a song can't be added, in either language"
+    with test_tabs {
+  play(() => {
+    admin = signed_in("admin")
+    give_place(admin, add_song(admin, "B"), :resting)
+    give_place(admin, add_song(admin, "C"), :dropped)
+    tab = admin.open_tab("/songs")
+    tab.click("B is in the line-up")
+    expect tab.has_text(css("body"), "That song is resting. It can return in week 5.")
+    tab.click("C is in the line-up")
+    expect tab.has_text(css("body"), "That song has been dropped.")
+    expect not tab.is_checked("B is in the line-up") and not tab.is_checked("C is in the line-up")
+
+    tab.visit("/planning?lang=fr")
+    tab.type("Ajouter depuis la discothèque", "B")
+    tab.click(css("[role=option]"))
+    expect tab.has_text(css("body"), "Ce titre est au repos. Il pourra revenir en semaine 5.")
+    expect lined_up(admin) == []
   })
 }

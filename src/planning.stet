@@ -10,11 +10,7 @@ pub data OpenWeek { dates: WeekDates, titles: List<Text>, turnout: Int }
 pub data Planning { open_week: OpenWeek?, next_number: Int, today: time.Date }
 
 export query overview(_: Staff, db: State, now: Now) -> Planning {
-  Planning {
-    open_week: current_week(db),
-    next_number: db.next_week(),
-    today: paris.day_of(now),
-  }
+  Planning { open_week: current_week(db), next_number: db.next_week(), today: paris.day_of(now) }
 }
 
 fn current_week(db: State) -> OpenWeek? {

@@ -135,6 +135,12 @@
   "site/src/people_screen.Say.their_name: Their name": "Son nom",
   "site/src/people_screen.Say.their_role: Their role": "Son rôle",
   "site/src/people_screen.Say.withdraw: Withdraw the invitation": "Annuler l’invitation",
+  "site/src/place_labels.Say.dropped: Dropped": "Retiré",
+  "site/src/place_labels.Say.heavy: Heavy rotation": "En forte rotation",
+  "site/src/place_labels.Say.light: Light rotation": "En rotation légère",
+  "site/src/place_labels.Say.place: Place": "Place",
+  "site/src/place_labels.Say.resting: Resting": "Au repos",
+  "site/src/place_labels.Say.unplaced: Unplaced": "Non classé",
   "site/src/planning_screen.Say.ask_to_close: Close week {week} now?": "Clore la semaine {week} maintenant ?",
   "site/src/planning_screen.Say.close_it: Close and count": "Clore et compter",
   "site/src/planning_screen.Say.close_now: Close now": "Clore maintenant",

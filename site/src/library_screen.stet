@@ -3,9 +3,11 @@ import fields
 import messages
 import extra/data_table { DataTable, FilterOption }
 import ../../share/advice { Advice }
+import ../../share/places { Place }
 import ../../src/songs { LibrarySong }
 import ./advice_labels { AdviceChip, FadingMark, advice_label }
 import ./layout { Shell }
+import ./place_labels { PlaceBadge, place_heading, place_label }
 import ./song_forms { LineupSwitch, NewSongForm }
 import ./song_label { SongLabel }
 import ./tally_views { FewAnswersMark }
@@ -29,10 +31,12 @@ Row is fields.Fields
 
 fn columns() -> List<data_table.Column> {
   kinds = Advice.all.map(kind => FilterOption { value: kind.name, label: advice_label(kind) })
+  every_place = Place.all.map(place => FilterOption { value: place.name, label: place_label(place) })
   [
     data_table.column("song.name.title", say(:song), cell_class: "wrap", also_shows: [
       "song.name.artist",
     ]),
+    data_table.column("song.place", place_heading(), options: every_place, searchable: false),
     data_table.column("song.advice", say(:advice), options: kinds),
     data_table.column("song.times_asked", say(:weeks)),
     data_table.column("song.is_in_lineup", say(:in_lineup)),
@@ -58,6 +62,7 @@ view SongCell(song: LibrarySong, field: Str) {
     "song.name.title" => <a class="song-link" href="/songs/{song.id}">
       <SongLabel name={song.name}/>
     </a>
+    "song.place" => <PlaceBadge place={song.place}/>
     "song.advice" => <span class="chips">
       if song.advice is some(given) { <AdviceChip advice={given}/> } else { "–" }
       if song.is_fading { <FadingMark/> }

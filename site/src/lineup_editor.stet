@@ -6,6 +6,7 @@ import widgets/combobox
 import ../../src/lineup
 import ../../src/songs { LibrarySong }
 import ./advice_labels { AdviceChip, FadingMark }
+import ./place_labels { PlaceBadge }
 import ./song_forms { NewSongForm }
 import ./song_label { SongLabel }
 import ./tally_views { FewAnswersMark }
@@ -45,6 +46,7 @@ view LineupRow(song: LibrarySong) {
       } else {
         <small class="muted">{say(:never_rated)}</small>
       }
+      <PlaceBadge place={song.place}/>
     </span>
     <button
       class="ghost icon small"

@@ -1,0 +1,30 @@
+// How a place is worded and drawn. It's a badge, so that it isn't mistaken for a chip of advice.
+import messages
+import ../../share/places { Place }
+
+table Say  | text: Literal? {
+  place    | `Place`
+  unplaced | `Unplaced`
+  light    | `Light rotation`
+  heavy    | `Heavy rotation`
+  resting  | `Resting`
+  dropped  | `Dropped`
+}
+
+Say is translated
+
+pub fn place_heading() -> Text { say(:place) }
+
+pub fn place_label(place: Place) -> Text {
+  match place {
+    :unplaced => say(:unplaced)
+    :light => say(:light)
+    :heavy => say(:heavy)
+    :resting => say(:resting)
+    :dropped => say(:dropped)
+  }
+}
+
+pub view PlaceBadge(place: Place) {
+  <span class="badge place place-{place.name}">{place_label(place)}</span>
+}
