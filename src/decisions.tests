@@ -1,8 +1,10 @@
 import json
 import tasks
+import test_tabs { BrowserTab, css }
 import server/scenarios { TestClient, anonymous, kill, start, wait }
 import ./account { joined, signed_in }
 import ./main { play }
+import ./results { table_rows }
 import ./song_history
 import ./songs { add_song }
 import ./state { SongName }
@@ -130,5 +132,89 @@ test "a listener or a visitor can't decide" {
     expect joined("ann").send(deciding) fails e and e.kind is :forbidden
     expect anonymous().send(deciding) fails e and e.kind is :signed_out
     expect all_places(admin) == [:unplaced]
+  })
+}
+
+// ## Through the page
+
+// For when the dialog is open.
+pub fn choose(tab: BrowserTab, place: Place) { tab.click(css("dialog [value={place.name}]")) }
+
+test "a song's page makes decisions, and lists them from the newest" with test_tabs {
+  play(() => {
+    admin = signed_in("admin")
+    song = line_up(admin, ["H"])[0]
+    tab = admin.open_tab("/songs/{song}")
+    expect tab.texts(css(".place")) == ["Unplaced"]
+    expect tab.is_visible("Nobody has decided on this song yet.")
+    open_week(admin)
+    for place in [Place.dropped, :light, :resting] {
+      tab.click("Decide")
+      choose(tab, place)
+      tab.click("Save the decision")
+    }
+
+    expect tab.texts(css("header .place")) == ["Resting"] and tab.is_visible("Returns in week 6")
+    expect table_rows(tab) == [
+      "Mar 1, 2027 | Resting | Week 2 | 4 weeks",
+      "Mar 1, 2027 | Light rotation | Week 2 | –",
+      "Mar 1, 2027 | Dropped | Week 2 | –",
+    ]
+  })
+}
+
+test "the dialog takes a rest of 1 to 12 weeks, and says so in either language" with test_tabs {
+  play(() => {
+    admin = signed_in("admin")
+    song = add_song(admin, "X")
+    (language, decide, save, refusal) = each(
+      ("en", "Decide", "Save the decision", "A rest lasts 1 to 12 weeks."),
+      ("fr", "Décider", "Enregistrer la décision", "Un repos dure de 1 à 12 semaines."),
+    )
+
+    tab = admin.open_tab("/songs/{song}?lang={language}")
+    tab.click(decide)
+    choose(tab, :resting)
+    for weeks in [0, 13, 12] {
+      tab.type(css("[name=rest_weeks]"), "{weeks}")
+      tab.click(save)
+      expect tab.is_visible(refusal) == (weeks != 12)
+    }
+
+    expect decisions_on(admin, song).map(made => made.rest_weeks) == [12]
+  })
+}
+
+test "a colleague's decision stops one whose dialog was already open" with test_tabs {
+  play(() => {
+    admin = signed_in("admin")
+    song = add_song(admin, "A")
+    tab = admin.open_tab("/songs/{song}?lang=fr")
+    tab.click("Décider")
+    choose(tab, :dropped)
+    give_place(admin, song, :light)
+    wait(3s)
+    tab.click("Enregistrer la décision")
+    expect tab.has_text(css(".toast"), "Quelqu’un a pris une décision sur ce titre")
+    expect all_places(admin) == [:light] and tab.count(css("dialog")) == 0
+
+    tab.click("Décider")
+    choose(tab, :dropped)
+    tab.click("Enregistrer la décision")
+    expect all_places(admin) == [:dropped]
+  })
+}
+
+test "a decision whose reply is lost, and which is sent again, is listed once" with test_tabs {
+  play(() => {
+    admin = signed_in("admin")
+    tab = admin.open_tab("/songs/{add_song(admin, "A")}")
+    tab.click("Decide")
+    choose(tab, :heavy)
+    tab.set_network(:lost_reply(1), only: "/_calls/decisions/decide")
+    tab.click("Save the decision")
+    wait(30s)
+    expect table_rows(tab) == ["Mar 1, 2027 | Heavy rotation | Week 1 | –"]
+    expect tab.count(css("dialog, .toast")) == 0
   })
 }

@@ -3,7 +3,7 @@ import server/backend { Staff }
 import ../share/answers { Tally }
 import ../share/shifts { Comparison }
 import ./access
-import ./decisions { PastDecision }
+import ./decisions { PastDecision, Standing }
 import ./songs { LibrarySong }
 import ./state { SongName, State }
 import ./weeks { WeekDates }
@@ -12,7 +12,12 @@ import ./weeks { WeekDates }
 pub data SongWeek { dates: WeekDates, asked_as: SongName?, tally: Tally, comparison: Comparison? }
 
 // The weeks and the decisions go from the oldest.
-pub data SongHistory { song: LibrarySong, weeks: List<SongWeek>, decisions: List<PastDecision> }
+pub data SongHistory {
+  song: LibrarySong,
+  weeks: List<SongWeek>,
+  standing: Standing,
+  decisions: List<PastDecision>,
+}
 
 export query get(staff: Staff, db: State, id: Text) -> SongHistory {
   // It has the song's saved results, and no others, from the oldest.
@@ -49,5 +54,10 @@ export query get(staff: Staff, db: State, id: Text) -> SongHistory {
   })
 
   prove every i in 0..rows.size { song_weeks[i].dates.number == rows[i].0.1 }
-  SongHistory { song: songs.describe(db, id, song), weeks: song_weeks, decisions: decisions.history(db, id) }
+  SongHistory {
+    song: songs.describe(db, id, song),
+    weeks: song_weeks,
+    standing: decisions.standing(db, id),
+    decisions: decisions.history(db, id),
+  }
 }

@@ -50,7 +50,7 @@ test "a song's screen follows its listeners from not knowing it, through liking 
     expect not tab.is_visible("Delete")
 
     tab.click("Songs")
-    expect table_rows(tab) == ["Minuit Les Ondes | Rest it Fading Few answers | 4 | "]
+    expect table_rows(tab) == ["Minuit Les Ondes | Unplaced | Rest it Fading Few answers | 4 | "]
   })
 }
 

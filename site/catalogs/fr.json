@@ -61,6 +61,13 @@
   "site/src/answering_screen.Say.thanks: That's all of them. Thank you! You can change your mind until the week closes.": "C’est tout, merci ! Vous pouvez changer d’avis jusqu’à la clôture.",
   "site/src/answering_screen.Say.this_week: This week": "Cette semaine",
   "site/src/app.Say.go_home: Go to the first page": "Retour à l’accueil",
+  "site/src/decision_dialog.Say.cancel: Cancel": "Annuler",
+  "site/src/decision_dialog.Say.decide: Decide its place": "Décider de sa place",
+  "site/src/decision_dialog.Say.declining: Choosing its present place again is a decision too, and declines any proposal.": "Choisir de nouveau sa place actuelle est aussi une décision, qui écarte toute proposition.",
+  "site/src/decision_dialog.Say.present: its present place": "sa place actuelle",
+  "site/src/decision_dialog.Say.rest_length: Weeks to sit out, from 1 to {max}": "Semaines de repos, de 1 à {max}",
+  "site/src/decision_dialog.Say.save: Save the decision": "Enregistrer la décision",
+  "site/src/decision_dialog.Say.takes_off: This takes it off the line-up. A week that's open still asks about it.": "Le titre sort alors de la sélection. Il reste en test dans une semaine déjà ouverte.",
   "site/src/excerpt_views.Say.add: Add an excerpt": "Ajouter un extrait",
   "site/src/excerpt_views.Say.ask_to_remove: Remove the excerpt? Listeners will only have the title to go by.": "Supprimer l’extrait ? Les auditeurs n’auront plus que le nom du titre.",
   "site/src/excerpt_views.Say.cannot_play: That excerpt couldn't be played.": "Impossible de lire cet extrait.",
@@ -136,10 +143,13 @@
   "site/src/people_screen.Say.their_role: Their role": "Son rôle",
   "site/src/people_screen.Say.withdraw: Withdraw the invitation": "Annuler l’invitation",
   "site/src/place_labels.Say.dropped: Dropped": "Retiré",
+  "site/src/place_labels.Say.due: Due for a retest": "À retester",
   "site/src/place_labels.Say.heavy: Heavy rotation": "En forte rotation",
   "site/src/place_labels.Say.light: Light rotation": "En rotation légère",
   "site/src/place_labels.Say.place: Place": "Place",
   "site/src/place_labels.Say.resting: Resting": "Au repos",
+  "site/src/place_labels.Say.retested: Retested": "Retesté",
+  "site/src/place_labels.Say.returns: Returns in week {week}": "Revient en semaine {week}",
   "site/src/place_labels.Say.unplaced: Unplaced": "Non classé",
   "site/src/planning_screen.Say.ask_to_close: Close week {week} now?": "Clore la semaine {week} maintenant ?",
   "site/src/planning_screen.Say.close_it: Close and count": "Clore et compter",
@@ -203,6 +213,14 @@
   "site/src/song_forms.Say.rename: Correct the name": "Corriger le nom",
   "site/src/song_forms.Say.save: Save": "Enregistrer",
   "site/src/song_label.Say.asked_as: asked as “{title}” by {artist}": "présenté sous le nom « {title} », par {artist}",
+  "site/src/song_place.Say.date: Date": "Date",
+  "site/src/song_place.Say.decide: Decide": "Décider",
+  "site/src/song_place.Say.decisions: Decisions": "Décisions",
+  "site/src/song_place.Say.its_place: Its place on the playlist": "Sa place dans la playlist",
+  "site/src/song_place.Say.next_week: Next week to open": "Prochaine semaine à ouvrir",
+  "site/src/song_place.Say.no_decisions: Nobody has decided on this song yet.": "Aucune décision n’a encore été prise sur ce titre.",
+  "site/src/song_place.Say.rest_length: Length of the rest": "Durée du repos",
+  "site/src/song_place.Say.weeks: {count, plural, one {# week} other {# weeks}}": "{count, plural, one {# semaine} other {# semaines}}",
   "site/src/song_screen.Say.ask_to_delete: Delete “{title}” from the library?": "Supprimer « {title} » de la discothèque ?",
   "site/src/song_screen.Say.delete: Delete": "Supprimer",
   "site/src/song_screen.Say.no_history: This song's story begins when a week that has it on its list closes.": "L’histoire de ce titre commence à la clôture de sa première semaine en test.",

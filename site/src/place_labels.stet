@@ -1,6 +1,7 @@
 // How a place is worded and drawn. It's a badge, so that it isn't mistaken for a chip of advice.
 import messages
 import ../../share/places { Place }
+import ../../src/rests { Rest }
 
 table Say  | text: Literal? {
   place    | `Place`
@@ -9,6 +10,9 @@ table Say  | text: Literal? {
   heavy    | `Heavy rotation`
   resting  | `Resting`
   dropped  | `Dropped`
+  returns(week: Int) | `Returns in week {week}`
+  due | `Due for a retest`
+  retested | `Retested`
 }
 
 Say is translated
@@ -22,6 +26,14 @@ pub fn place_label(place: Place) -> Text {
     :heavy => say(:heavy)
     :resting => say(:resting)
     :dropped => say(:dropped)
+  }
+}
+
+pub fn rest_label(rest: Rest) -> Text {
+  match rest.stage {
+    :sitting_out => say(:returns(rest.return_week))
+    :due => say(:due)
+    :retested => say(:retested)
   }
 }
 

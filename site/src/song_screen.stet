@@ -1,4 +1,4 @@
-// One song: its latest advice, its history, and what a programmer can do with it.
+// One song: its latest advice, its place, its history, and what a programmer can do with it.
 import calls
 import messages
 import router
@@ -11,6 +11,7 @@ import ./excerpt_views { ExcerptEditor }
 import ./layout { Shell }
 import ./song_forms { LineupSwitch, RenameDialog }
 import ./song_label { Record }
+import ./song_place { SongPlace }
 import ./song_story { SongStory }
 import ./tally_views { FewAnswersMark, reason }
 import ./week_labels { week_name }
@@ -47,6 +48,7 @@ view SongScreen(id: Text) at "/songs/{id}" in Shell {
     </div>
   }
   <ExcerptEditor song={@song}/>
+  <SongPlace song={@history.standing} made={@history.decisions}/>
   if @history.weeks.is_empty() {
     <p class="empty">{say(:no_history)}</p>
   } else {

@@ -1,0 +1,77 @@
+// One song's place, and the decisions that have given it one.
+import fields
+import locale
+import messages
+import extra/data_table
+import ../../src/decisions { PastDecision, Standing }
+import ./decision_dialog { DecisionDialog }
+import ./place_labels { PlaceBadge, place_heading, rest_label }
+import ./week_labels { week_name }
+
+table Say           | text: Literal? {
+  its_place         | `Its place on the playlist`
+  decide            | `Decide`
+  decisions         | `Decisions`
+  no_decisions      | `Nobody has decided on this song yet.`
+  date              | `Date`
+  next_week         | `Next week to open`
+  rest_length       | `Length of the rest`
+  weeks(count: Int) | `{count, plural, one {# week} other {# weeks}}`
+}
+
+Say is translated
+
+pub view SongPlace(song: Standing, made: List<PastDecision>) {
+  var deciding: Standing? = none
+
+  <section class="song-place">
+    <header>
+      <h2>{say(:its_place)}</h2>
+      <div class="row">
+        <PlaceBadge place={song.place}/>
+        if song.rest is some(rest) { <small class="muted">{rest_label(rest)}</small> }
+        <button on.click={@deciding = song}>{say(:decide)}</button>
+      </div>
+    </header>
+    if made.is_empty() {
+      <p class="muted">{say(:no_decisions)}</p>
+    } else {
+      <DecisionsTable made={made}/>
+    }
+  </section>
+  if @deciding is some(shown) {
+    <DecisionDialog song={shown} first_choice={shown.place} on.close={@deciding = none}/>
+  }
+}
+
+data Row { made: PastDecision }
+
+Row is fields.Fields
+
+// Several decisions may have one date, so that column sorts by their numbers.
+fn columns() -> List<data_table.Column> {
+  [
+    data_table.Column { field: "made.number", label: say(:date) },
+    data_table.column("made.place", place_heading()),
+    data_table.Column { field: "made.next_week", label: say(:next_week) },
+    data_table.Column { field: "made.rest_weeks", label: say(:rest_length) },
+  ]
+}
+
+view DecisionsTable(made: List<PastDecision>) {
+  live rows = made.map(decision => Row { made: decision })
+  live table =
+    data_table.table(@rows, row => "{row.made.number}", columns(), default_sort: "-made.number")
+
+  <data_table.Table table={@table} label={say(:decisions)}>
+    view cell(row, field) {
+      match field {
+        "made.number" => "{locale.date(row.made.day)}"
+        "made.place" => <PlaceBadge place={row.made.place}/>
+        "made.next_week" => "{week_name(row.made.next_week)}"
+        else => "{row.made.rest_weeks.map(count => say(:weeks(count))) else "–"}"
+      }
+    }
+  </data_table.Table>
+  if @table.page_count > 1 { <data_table.Footer table={@table}/> }
+}
