@@ -2,6 +2,9 @@
 
 pub type Place = unplaced | light | heavy | resting | dropped
 
+// The places of the songs that have one, in the order that the playlist has them.
+pub const on_playlist: List<Place> = [:heavy, :light, :resting, :dropped]
+
 pub const max_rest_weeks = 12
 
 // How many weeks a rest sits out.

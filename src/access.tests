@@ -249,8 +249,9 @@ fn set_up_users(name: Str) -> Customer {
     people: [user],
     staff: [copy admin, copy clerk],  // They may see every user's data.
     staff_only: [
-      "/_calls/decisions/*", "/_calls/excerpts/*", "/_calls/lineup/*", "/_calls/people/*", "/_calls/planning/*",
-      "/_calls/playlist/*", "/_calls/results/*", "/_calls/song_history/*", "/_calls/songs/*", "/_calls/weeks/*",
+      "/_calls/decisions/*", "/_calls/excerpts/*", "/_calls/lineup/*", "/_calls/people/*",
+      "/_calls/planning/*", "/_calls/playlist/*", "/_calls/results/*", "/_calls/song_history/*",
+      "/_calls/songs/*", "/_calls/weeks/*",
     ],
     refused: [(signed_out, "/_calls/account/me"), (clerk, only_for_admins)],
     leavers: [(leaver, admin.new_call(Server.people.set_disabled(leaver_id, true)))],

@@ -1,16 +1,16 @@
 import tasks
-import server/scenarios { TestClient, anonymous, kill, start }
-import ../share/places { Place }
+import test_tabs { BrowserTab, css }
+import server/scenarios { TestClient, anonymous, kill, start, wait }
+import ../share/places { Place, RestLength }
 import ./account { joined, signed_in }
-import ./decisions { all_places, decisions_on, give_place }
+import ./decisions { all_places, choose, decisions_on, give_place }
 import ./lineup { lined_up, refusal_to_add }
 import ./main { play }
-import ./planning
 import ./proposals { proposed, run_totals, run_two_weeks }
 import ./rests { Rest }
-import ./results { panel_of }
-import ./songs { rename_song }
-import ./weeks { open_week }
+import ./results { panel_of, run_week }
+import ./songs { add_song, rename_song }
+import ./weeks { line_up, open_week }
 
 with scenarios
 
@@ -147,5 +147,117 @@ test "a listener or a visitor can't read the playlist, or accept its proposals" 
     }
 
     expect all_places(admin) == unplaced_five
+  })
+}
+
+// ## Through the page
+
+// Each place's heading, followed by its titles.
+fn placed_titles(tab: BrowserTab) -> Text {
+  tab.texts(css(".placed h2, .placed strong")).join(", ")
+}
+
+test "the screen gives each proposal with both reasons, and accepts them all" with test_tabs {
+  play(() => {
+    (admin, panel) = (signed_in("admin"), panel_of(10))
+    tab = admin.open_tab("/")
+    tab.click("Playlist")
+    expect tab.is_visible("Nothing is proposed.") and not tab.is_visible("Accept all")
+    ids = run_two_weeks(admin, panel)
+    run_totals(admin, panel, ids[..1], ["1/7/1/1"])
+    tab.reload()
+    expect tab.texts(css(".proposal strong")) == ["A", "B", "C", "D"]
+    expect tab.texts(css(".proposal .chips")) == [
+      "Unplaced proposed: Heavy rotation", "Unplaced proposed: Resting for 4 weeks",
+      "Unplaced proposed: Dropped", "Unplaced proposed: Light rotation",
+    ]
+    expect tab.texts(css(".reason"))[..4] == [
+      "Week 2 · Liked by 8 of the 10 who know it.",
+      "Week 3 · Liked by 7 of the 9 who know it.",
+      "Week 1 · Worn out for 4 of the 10 who know it.",
+      "Week 2 · Worn out for 4 of the 10 who know it.",
+    ]
+
+    tab.click("Accept all")
+    expect tab.is_visible("Nothing is proposed.") and all_places(admin) == accepted_five
+    expect placed_titles(tab)
+      == "Heavy rotation 1, A, Light rotation 1, D, Resting 1, B, Dropped 1, C"
+    expect tab.texts(css(".placed-resting td"))
+      == ["B Les Ondes", "Returns in week 8", "Mar 1, 2027", "Decide"]
+  })
+}
+
+test "a programmer's own single decisions don't stop their next ones" with test_tabs {
+  play(() => {
+    admin = signed_in("admin")
+    ids = run_two_weeks(admin, panel_of(10))
+    tab = admin.open_tab("/playlist")
+    tab.click("Accept the proposal for A")
+    tab.click("Decide otherwise on B")
+    tab.type("Weeks to sit out, from 1 to 12", "2")
+    tab.click("Save the decision")
+    tab.click("Decide otherwise on C")
+    choose(tab, :unplaced)
+    tab.click("Save the decision")
+    tab.click("Decide on A")
+    choose(tab, :light)
+    tab.click("Save the decision")
+    tab.click("Accept all")
+    expect placed_titles(tab) == "Heavy rotation 0, Light rotation 2, A, D, Resting 1, B, Dropped 0"
+    expect tab.is_visible("Returns in week 5") and tab.is_visible("Nothing is proposed.")
+    expect decisions_on(admin, ids[0]).map(made => made.place) == [:heavy, :light]
+  })
+}
+
+test "a resting song shows its return week, or that it's due or has been retested" with test_tabs {
+  play(() => {
+    admin = signed_in("admin")
+    ids = line_up(admin, ["A", "B", "C", "Refrain"])
+    for i, id in ids[..3] { give_place(admin, id, :resting, RestLength.of(i + 1)) }
+    for _ in 1..=2 { run_week(admin, [], [], []) }
+    expect admin.open_tab("/playlist").texts(css(".placed-resting td:nth-child(2)"))
+      == ["Retested", "Due for a retest", "Returns in week 4"]
+  })
+}
+
+test "a press that's held up while a colleague decides is refused with the reason" with test_tabs {
+  set_time_limit(5m)
+  play(() => {
+    admin = signed_in("admin")
+    ids = run_two_weeks(admin, panel_of(10))
+    tab = admin.open_tab("/playlist")
+    (button, refusal) = each(
+      ("Accept all", "The proposals have changed since they were shown."),
+      ("Accept the proposal for A", "Someone has decided on that song"),
+      ("Save the decision", "Someone has decided on that song"),
+    )
+
+    if button == "Save the decision" {
+      tab.click("Decide otherwise on A")
+      choose(tab, :dropped)
+    }
+
+    tab.set_network(:late_request(5s))
+    tab.click(button)
+    give_place(admin, ids[0], :light)
+    tab.set_network(:ok)
+    wait(8s)
+    expect tab.has_text(css("body"), refusal)
+    expect all_places(admin) == [:light, :unplaced, :unplaced, :unplaced, :unplaced]
+    expect tab.texts(css(".proposal strong")) == ["B", "C", "D"]
+  })
+}
+
+test "Accept all is stopped once if the proposals changed on the screen" with test_tabs {
+  play(() => {
+    admin = signed_in("admin")
+    ids = run_two_weeks(admin, panel_of(10))
+    tab = admin.open_tab("/playlist")
+    give_place(admin, ids[0], :unplaced)
+    wait(3s)
+    tab.click("Accept all")
+    expect tab.has_text(css("body"), "has changed since") and all_places(admin) == unplaced_five
+    tab.click("Accept all")
+    expect all_places(admin) == [:unplaced, :resting, :dropped, :light, :unplaced]
   })
 }

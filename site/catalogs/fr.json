@@ -101,6 +101,7 @@
   "site/src/layout.Say.app_name: Loved, Unknown or Worn Out": "Aimé, inconnu ou usé",
   "site/src/layout.Say.brand: The Panel": "Le Panel",
   "site/src/layout.Say.panel: Panel": "Panel",
+  "site/src/layout.Say.playlist: Playlist": "Playlist",
   "site/src/layout.Say.results: Results": "Résultats",
   "site/src/layout.Say.sign_in_again: Sign in again": "Reconnectez-vous",
   "site/src/layout.Say.sign_out: Sign out": "Déconnexion",
@@ -168,6 +169,25 @@
   "site/src/planning_screen.Say.song_list: {count, plural, one {# song} other {# songs}} on the list": "{count, plural, one {# titre} other {# titres}} en test",
   "site/src/planning_screen.Say.turnout: {count, plural, one {# listener has} other {# listeners have}} answered, of {panel} on the panel": "{count, plural, one {# auditeur a} other {# auditeurs ont}} répondu, sur un panel de {panel}",
   "site/src/planning_screen.Say.turnout_alone: {count, plural, one {# listener has} other {# listeners have}} answered": "{count, plural, one {# auditeur a} other {# auditeurs ont}} répondu",
+  "site/src/playlist_screen.Say.about: A song's place only changes when a programmer decides.": "La place d’un titre ne change que sur décision d’un programmateur.",
+  "site/src/playlist_screen.Say.accept: Accept": "Accepter",
+  "site/src/playlist_screen.Say.accept_all: Accept all": "Tout accepter",
+  "site/src/playlist_screen.Say.accept_for: Accept the proposal for {title}": "Accepter la proposition pour {title}",
+  "site/src/playlist_screen.Say.actions: Actions": "Actions",
+  "site/src/playlist_screen.Say.decide: Decide": "Décider",
+  "site/src/playlist_screen.Say.decide_on: Decide on {title}": "Décider pour {title}",
+  "site/src/playlist_screen.Say.decided_on: Last decision": "Dernière décision",
+  "site/src/playlist_screen.Say.for_weeks: for {count, plural, one {# week} other {# weeks}}": "pendant {count, plural, one {# semaine} other {# semaines}}",
+  "site/src/playlist_screen.Say.how: A place is proposed when a song's last two weeks with at least {enough} answers, since its last decision, gave the same advice.": "Une place est proposée quand, depuis la dernière décision sur un titre, ses deux dernières semaines d’au moins {enough} réponses ont donné le même conseil.",
+  "site/src/playlist_screen.Say.no_proposals: Nothing is proposed.": "Aucune proposition.",
+  "site/src/playlist_screen.Say.no_songs: No songs.": "Aucun titre.",
+  "site/src/playlist_screen.Say.otherwise: Decide otherwise": "Décider autrement",
+  "site/src/playlist_screen.Say.otherwise_on: Decide otherwise on {title}": "Décider autrement pour {title}",
+  "site/src/playlist_screen.Say.playlist: Playlist": "Playlist",
+  "site/src/playlist_screen.Say.proposals: Proposals": "Propositions",
+  "site/src/playlist_screen.Say.proposed: proposed:": "proposition :",
+  "site/src/playlist_screen.Say.rest: Rest": "Repos",
+  "site/src/playlist_screen.Say.song: Song": "Titre",
   "site/src/reminder_switch.Say.remind_me: Email me when a new week opens": "Me prévenir par e-mail à chaque nouvelle semaine",
   "site/src/reset_screens.Say.back: Back": "Retour",
   "site/src/reset_screens.Say.choose: Choose a password": "Choisissez un mot de passe",

@@ -9,6 +9,7 @@ import ./history_screen
 import ./library_screen
 import ./people_screen
 import ./planning_screen
+import ./playlist_screen
 import ./reset_screens
 import ./results_screen
 import ./song_screen

@@ -17,6 +17,7 @@ table Say       | text: Literal? {
   this_week     | `This week`
   my_answers    | `My answers`
   results       | `Results`
+  playlist      | `Playlist`
   songs         | `Songs`
   panel         | `Panel`
   account       | `Your account`
@@ -56,6 +57,7 @@ pub view Shell(children: view()) in Layout {
         } else {
           <Tab section="planning"><Icon name={icons.calendar_days}/>{say(:this_week)}</Tab>
           <Tab section="results"><Icon name={icons.chart_bar_big}/>{say(:results)}</Tab>
+          <Tab section="playlist"><Icon name={icons.list_music}/>{say(:playlist)}</Tab>
           <Tab section="songs"><Icon name={icons.disc_3}/>{say(:songs)}</Tab>
           <Tab section="people"><Icon name={icons.users}/>{say(:panel)}</Tab>
         }

@@ -31,7 +31,8 @@ Row is fields.Fields
 
 fn columns() -> List<data_table.Column> {
   kinds = Advice.all.map(kind => FilterOption { value: kind.name, label: advice_label(kind) })
-  every_place = Place.all.map(place => FilterOption { value: place.name, label: place_label(place) })
+  every_place =
+    Place.all.map(place => FilterOption { value: place.name, label: place_label(place) })
   [
     data_table.column("song.name.title", say(:song), cell_class: "wrap", also_shows: [
       "song.name.artist",

@@ -3,16 +3,16 @@ import messages
 import ../../share/places { Place }
 import ../../src/rests { Rest }
 
-table Say  | text: Literal? {
-  place    | `Place`
-  unplaced | `Unplaced`
-  light    | `Light rotation`
-  heavy    | `Heavy rotation`
-  resting  | `Resting`
-  dropped  | `Dropped`
+table Say            | text: Literal? {
+  place              | `Place`
+  unplaced           | `Unplaced`
+  light              | `Light rotation`
+  heavy              | `Heavy rotation`
+  resting            | `Resting`
+  dropped            | `Dropped`
   returns(week: Int) | `Returns in week {week}`
-  due | `Due for a retest`
-  retested | `Retested`
+  due                | `Due for a retest`
+  retested           | `Retested`
 }
 
 Say is translated
