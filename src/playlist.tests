@@ -261,3 +261,32 @@ test "Accept all is stopped once if the proposals changed on the screen" with te
     expect all_places(admin) == [:unplaced, :resting, :dropped, :light, :unplaced]
   })
 }
+
+test "the playlist downloads with a row for each placed song, in either language" with test_tabs {
+  play(() => {
+    admin = signed_in("admin")
+    ids = run_two_weeks(admin, panel_of(10))
+    accept_every_proposal(admin)
+    give_place(admin, ids[4], :unplaced)
+    rename_song(admin, ids[2], "=1+1", "Zoé")
+    wait(14h + 1m)  // It's still March 1 in UTC.
+    give_place(admin, ids[3], :light)
+    tab = admin.open_tab("/playlist")
+    tab.click("Download")
+    expect tab.downloads()[0].name == "playlist.csv"
+    expect tab.downloads()[0].body.starts_with("\u{feff}")
+    expect tab.downloads()[0].text().replace(`"`, "").lines() == [
+      "Title,Artist,Place,Last decision,Return week",
+      "A,Les Ondes,Heavy rotation,2027-03-01,",
+      "D,Les Ondes,Light rotation,2027-03-02,",
+      "B,Les Ondes,Resting,2027-03-01,7",
+      "'=1+1,Zoé,Dropped,2027-03-01,",
+    ]
+
+    tab.click("Français")
+    tab.click("Télécharger")
+    lines = tab.downloads()[1].text().replace(`"`, "").lines()
+    expect lines[0] == "Titre;Artiste;Place;Dernière décision;Semaine de retour"
+    expect lines[3] == "B;Les Ondes;Au repos;2027-03-01;7"
+  })
+}

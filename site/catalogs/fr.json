@@ -177,6 +177,7 @@
   "site/src/playlist_screen.Say.decide: Decide": "Décider",
   "site/src/playlist_screen.Say.decide_on: Decide on {title}": "Décider pour {title}",
   "site/src/playlist_screen.Say.decided_on: Last decision": "Dernière décision",
+  "site/src/playlist_screen.Say.download: Download": "Télécharger",
   "site/src/playlist_screen.Say.for_weeks: for {count, plural, one {# week} other {# weeks}}": "pendant {count, plural, one {# semaine} other {# semaines}}",
   "site/src/playlist_screen.Say.how: A place is proposed when a song's last two weeks with at least {enough} answers, since its last decision, gave the same advice.": "Une place est proposée quand, depuis la dernière décision sur un titre, ses deux dernières semaines d’au moins {enough} réponses ont donné le même conseil.",
   "site/src/playlist_screen.Say.no_proposals: Nothing is proposed.": "Aucune proposition.",
@@ -188,6 +189,11 @@
   "site/src/playlist_screen.Say.proposed: proposed:": "proposition :",
   "site/src/playlist_screen.Say.rest: Rest": "Repos",
   "site/src/playlist_screen.Say.song: Song": "Titre",
+  "site/src/playlist_sheet.Say.artist: Artist": "Artiste",
+  "site/src/playlist_sheet.Say.decided_on: Last decision": "Dernière décision",
+  "site/src/playlist_sheet.Say.file_name: playlist.csv": "playlist.csv",
+  "site/src/playlist_sheet.Say.return_week: Return week": "Semaine de retour",
+  "site/src/playlist_sheet.Say.title: Title": "Titre",
   "site/src/reminder_switch.Say.remind_me: Email me when a new week opens": "Me prévenir par e-mail à chaque nouvelle semaine",
   "site/src/reset_screens.Say.back: Back": "Retour",
   "site/src/reset_screens.Say.choose: Choose a password": "Choisissez un mot de passe",

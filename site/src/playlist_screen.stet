@@ -13,6 +13,7 @@ import ../../src/proposals { Proposal }
 import ./decision_dialog { DecisionDialog }
 import ./layout { Shell }
 import ./place_labels { PlaceBadge, place_label, rest_label }
+import ./playlist_sheet { playlist_sheet }
 import ./song_label { SongLabel }
 import ./tally_views { reason }
 import ./week_labels { week_name }
@@ -20,6 +21,7 @@ import ./week_labels { week_name }
 table Say                   | text: Literal? {
   playlist                  | `Playlist`
   about                     | `A song's place only changes when a programmer decides.`
+  download | `Download`
   proposals                 | `Proposals`
   how(enough: Int)          | `A place is proposed when a song's last two weeks with at least {enough} answers, since its last decision, gave the same advice.`
   no_proposals              | `Nothing is proposed.`
@@ -51,7 +53,13 @@ view PlaylistScreen() at "/playlist" in Shell {
   var deciding: Deciding? = none
 
   <title>{say(:playlist)}</title>
-  <header><hgroup><h1>{say(:playlist)}</h1><p>{say(:about)}</p></hgroup></header>
+  <header>
+    <hgroup><h1>{say(:playlist)}</h1><p>{say(:about)}</p></hgroup>
+    <button class="ghost" on.click={Files.download(playlist_sheet(@playlist.placed))}>
+      <Icon name={icons.download}/>
+      {say(:download)}
+    </button>
+  </header>
   <Proposals proposed={@playlist.proposed} on.decide={@deciding = value}/>
   for place in places.on_playlist key place {
     <PlacedSongs

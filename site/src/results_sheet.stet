@@ -1,13 +1,12 @@
 // A week's results as a spreadsheet, to take to the playlist meeting or the scheduling software.
 import browser
-import csv
-import locale
 import messages
 import ../../share/advice
 import ../../share/answers { Answer, Tally }
 import ../../src/results { Report, SongResult }
 import ./advice_labels { advice_label }
 import ./answer_labels { answer_label }
+import ./spreadsheet { songs_sheet }
 
 table Say              | text: Literal? {
   file_name(week: Int) | `week-{week}.csv`
@@ -20,16 +19,8 @@ table Say              | text: Literal? {
 
 Say is translated
 
-// Without this, Excel garbles accents.
-const byte_order_mark = "\u{feff}"
-
 pub fn results_sheet(report: Report) -> File {
-  // Where the comma is the decimal mark, as in France, spreadsheets expect semicolons.
-  separator: csv.Separator = if locale.decimal_mark() == "," { ';' } else { ',' }
-  var sheet = csv.Writer.for_people(separator, [:words, :words])
-  sheet.write_row(headings())
-  for song in report.songs { sheet.write_row(cells(song)) }
-  File([byte_order_mark, sheet.take_text()], say(:file_name(report.dates.number)))
+  songs_sheet(say(:file_name(report.dates.number)), headings(), report.songs.map(cells))
 }
 
 fn headings() -> List<Text> {
