@@ -40,6 +40,8 @@ dialog { overflow-wrap: anywhere }
 h1 { font-size: 2.1rem }
 h2 { font-family: var(--font-heading); font-size: 1.45rem }
 .brand { font-family: var(--font-heading); font-size: 1.2rem }
+/* Just above a phone's width, a programmer's five tabs only fit in the top bar without their icons. */
+@media (48rem < width < 55rem) { .shell > header nav svg { display: none } }
 
 /* A row of fields that ends in its button. */
 .inline-form { display: flex; flex-flow: row wrap; align-items: end; gap: .75rem }

@@ -2,9 +2,11 @@
 import test_tabs { BrowserTab, css }
 import server/scenarios
 import ./account { joined, signed_in }
+import ./decisions { all_places, choose, give_place }
 import ./excerpts { add_excerpt }
 import ./lineup
 import ./main { play }
+import ./proposals { run_totals }
 import ./results { give_answers, panel_of, run_week }
 import ./songs { add_song, rename_song }
 import ./weeks { line_up, open_week }
@@ -74,5 +76,57 @@ test "the longest names wrap on every screen that shows them" {
     listener.visit("/")
     if is_too_wide(listener) { too_wide.push("the closed week") }
     expect too_wide == []
+  })
+}
+
+test "the playlist can be reached and used on a phone, in French, with the longest names" {
+  set_time_limit(5m)
+  play(() => {
+    (admin, panel, artist) = (signed_in("admin"), panel_of(10), "W".repeat(120))
+    titles = ["a", "b"].map(letter => letter.repeat(120))
+    [proposed, resting] = titles.map(title => add_song(admin, title, artist)) else never
+    admin.send(Server.lineup.set_listed(proposed, true))
+    for _ in 1..=2 { run_totals(admin, panel, [proposed], ["0/5/4/1"]) }
+    give_place(admin, resting, :resting, 12)
+
+    phone = admin.open_tab("/?lang=fr")
+    phone.resize(390, 800)
+    for address in ["/results", "/songs", "/songs/{resting}", "/planning"] {
+      phone.visit(address)
+      expect (address, is_too_wide(phone)) == (address, false)
+    }
+
+    for address in ["/people", "/account"] {
+      phone.visit(address)
+      expect (address, phone.overflows_horizontally(css("html"))) == (address, false)
+    }
+
+    phone.click("Playlist")
+    expect phone.count(css(".proposal")) == 1 and phone.is_visible("Revient en semaine 15")
+    expect not is_too_wide(phone)
+    controls = phone.bounding_boxes(css("nav a, main button:not(th *)"))
+    expect controls.all(box => box.x >= 0.0 and box.x + box.width <= 390.0)
+
+    phone.click("Décider pour {titles[1]}")
+    expect not is_too_wide(phone)
+    choose(phone, :light)
+    phone.click("Enregistrer la décision")
+    phone.click("Accepter la proposition pour {titles[0]}")
+    expect all_places(admin) == [:resting, :light] and not is_too_wide(phone)
+  })
+}
+
+test "at any width, the five tabs and the playlist's buttons show in full" {
+  play(() => {
+    admin = signed_in("admin")
+    give_place(admin, add_song(admin, "Minuit"), :resting)
+    tab = admin.open_tab("/playlist?lang=fr")
+    for width in [390, 768, 769, 800, 880, 1280] {
+      tab.resize(width, 800)
+      (last, account) =
+        (tab.bounding_box(css("nav a:last-child")), tab.bounding_box(css(".shell > header .row")))
+      expect last.x + last.width <= account.x or last.y >= account.y + account.height
+      expect (width, tab.overflows_horizontally(css("html, .placed td"))) == (width, false)
+    }
   })
 }

@@ -29,12 +29,9 @@ pub view DecisionDialog(song: Standing, first_choice: Place, on.close) {
   action save(place: Place, rest_weeks: RestLength?) {
     skip if running
 
-    await Server.decisions.decide(
-      song.id,
-      Seen.of(song.decision_count),
-      place,
-      rest_weeks,
-    ) catch e {
+    // allow(unchecked-edit): no refresh changes `song`
+    seen_count = Seen.of(song.decision_count)
+    await Server.decisions.decide(song.id, seen_count, place, rest_weeks) catch e {
       if e.code != "changed_elsewhere" { fail e }
 
       // Another press would be refused too, so go back to the screen, which has the new place.

@@ -1,5 +1,5 @@
 // The playlist meeting's screen: what's proposed, and then the songs that have a place.
-import calls { Seen }
+import calls
 import fields
 import icons { Icon }
 import locale
@@ -21,7 +21,7 @@ import ./week_labels { week_name }
 table Say                   | text: Literal? {
   playlist                  | `Playlist`
   about                     | `A song's place only changes when a programmer decides.`
-  download | `Download`
+  download                  | `Download`
   proposals                 | `Proposals`
   how(enough: Int)          | `A place is proposed when a song's last two weeks with at least {enough} answers, since its last decision, gave the same advice.`
   no_proposals              | `Nothing is proposed.`
@@ -99,6 +99,8 @@ view Proposals(proposed: List<ProposedSong>, on.decide: Deciding) {
 }
 
 view ProposalRow(song: Standing, proposal: Proposal, on.decide: Deciding) {
+  live decision = calls.deciding_on(song.decision_count)
+
   <li class="proposal">
     <a class="song-link" href="/songs/{song.id}"><SongLabel name={song.name}/></a>
     <div class="why">
@@ -117,9 +119,7 @@ view ProposalRow(song: Standing, proposal: Proposal, on.decide: Deciding) {
       <button
         class="small"
         aria-label={say(:accept_for(song.name.title))}
-        on.click={
-          await Server.decisions.decide(song.id, Seen.of(song.decision_count), proposal.place, none)
-        }
+        on.click={await Server.decisions.decide(song.id, @decision.seen, proposal.place, none)}
       >
         {say(:accept)}
       </button>
@@ -147,8 +147,8 @@ fn columns(place: Place) -> List<data_table.Column> {
   }
 
   shown + [
-    data_table.column("song.decided_on", say(:decided_on)),
-    data_table.actions_column(say(:actions)),
+    data_table.column("song.decided_on", say(:decided_on), width: 170),
+    data_table.actions_column(say(:actions), width: 96),
   ]
 }
 

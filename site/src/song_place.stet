@@ -48,27 +48,26 @@ data Row { made: PastDecision }
 
 Row is fields.Fields
 
-// Several decisions may have one date, so that column sorts by their numbers.
 fn columns() -> List<data_table.Column> {
   [
-    data_table.Column { field: "made.number", label: say(:date) },
-    data_table.column("made.place", place_heading()),
-    data_table.Column { field: "made.next_week", label: say(:next_week) },
-    data_table.Column { field: "made.rest_weeks", label: say(:rest_length) },
+    data_table.column("day", say(:date), has_data: false),
+    data_table.column("place", place_heading(), has_data: false),
+    data_table.column("next_week", say(:next_week), has_data: false),
+    data_table.column("rest_weeks", say(:rest_length), has_data: false),
   ]
 }
 
+// They're always from the newest, since each replaced the one before it.
 view DecisionsTable(made: List<PastDecision>) {
-  live rows = made.map(decision => Row { made: decision })
-  live table =
-    data_table.table(@rows, row => "{row.made.number}", columns(), default_sort: "-made.number")
+  live rows = made.reversed().map(decision => Row { made: decision })
+  live table = data_table.table(@rows, row => "{row.made.number}", columns())
 
   <data_table.Table table={@table} label={say(:decisions)}>
     view cell(row, field) {
       match field {
-        "made.number" => "{locale.date(row.made.day)}"
-        "made.place" => <PlaceBadge place={row.made.place}/>
-        "made.next_week" => "{week_name(row.made.next_week)}"
+        "day" => "{locale.date(row.made.day)}"
+        "place" => <PlaceBadge place={row.made.place}/>
+        "next_week" => "{week_name(row.made.next_week)}"
         else => "{row.made.rest_weeks.map(count => say(:weeks(count))) else "–"}"
       }
     }
