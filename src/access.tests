@@ -4,12 +4,15 @@ import server/request_search
 import server/scenarios { Reply, TestClient, anonymous, checkpoint }
 import server/two_worlds
 import ../share/answers { Answer }
+import ../share/places { Place }
 import ./account { joined, mailed_code, signed_in }
 import ./answering
+import ./decisions { give_place }
 import ./excerpts { add_excerpt, hook }
 import ./main { play }
 import ./people { invited }
 import ./planning
+import ./playlist
 import ./reset
 import ./results { run_week }
 import ./songs { add_song }
@@ -194,6 +197,23 @@ test "a listener can't tell that a song has been renamed until the next week ope
   })
 }
 
+test "a listener can't tell what has been decided until the next week opens" with scenarios {
+  set_time_limit(5m)
+  place = each(Place.heavy, Place.resting, Place.dropped)
+  two_worlds.run(play, worlds => {
+    (admin, ann) = (signed_in("admin"), joined("ann"))
+    ids = line_up(admin, ["Minuit", "Aube"])
+    run_week(admin, [copy ann], ids, ["D"])
+    open_week(admin)
+    _ = worlds.secretly(
+      owner: admin,
+      outsiders: [ann, anonymous()],
+      () => admin.post_call(Server.decisions.decide(ids[0], Seen.of(0), place, none)),
+    )
+    make_remaining_calls([ann, anonymous()])
+  })
+}
+
 // two_worlds makes every other call by itself, but can't make up the arguments of these.
 fn make_remaining_calls(outsiders: [TestClient]) {
   admin = signed_in("admin")
@@ -204,6 +224,7 @@ fn make_remaining_calls(outsiders: [TestClient]) {
     _ = outsider.post_call(Server.weeks.open(overview.next_number, Seen.of([]), march(7)))
     _ = outsider.post_call(Server.weeks.set_last_day(open, Edit.of(march(7), march(8))))
     _ = outsider.post_call(Server.excerpts.set(song, hook()))
+    _ = outsider.post_call(Server.playlist.accept_all(Seen.of([])))
 
     since = checkpoint()
     admin.send(Server.people.invite("Guest", "guest{i}@example.com", :listener))
@@ -237,6 +258,7 @@ fn set_up_users(name: Str) -> Customer {
     (invited("clerk-{name}", :programmer), invited("left-{name}", :programmer))
 
   add_excerpt(leaver, add_song(leaver, "Song of {name}"))
+  give_place(admin, add_song(admin, "Rest of {name}"), :resting, 1)
   slip = SongName { title: "Slip of {name}", artist: "Les Ondes" }
   admin.send(Server.songs.delete(admin.send(Server.songs.add(slip)), Seen.of(slip)))
   admin.send(Server.people.set_role(invited("promoted-{name}").1, :programmer))
