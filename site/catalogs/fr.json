@@ -297,6 +297,7 @@
   "text: Enter a date.": "Saisissez une date.",
   "text: Enter a name of up to 100 characters.": "Saisissez un nom de 100 caractères au plus.",
   "text: Enter a title of up to 120 characters.": "Saisissez un titre de 120 caractères au plus.",
+  "text: Enter a whole number.": "Saisissez un nombre entier.",
   "text: Enter an artist of up to 120 characters.": "Saisissez un artiste de 120 caractères au plus.",
   "text: Enter the year in full.": "Saisissez l’année en entier.",
   "text: It will keep trying.": "Elle continue d’essayer.",
