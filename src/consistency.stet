@@ -5,6 +5,7 @@ part of state
 pub spec fn State.is_consistent(self) -> Bool {
   @weeks_are_in_order()
     and @lists_are_in_the_library()
+    and @decisions_are_on_songs()
     and @lineup_may_open()
     and @former_names_are_past()
     and @ballots_fit_their_weeks()
@@ -33,10 +34,21 @@ spec fn State.lists_are_in_the_library(self) -> Bool {
     }
 }
 
+spec fn State.decisions_are_on_songs(self) -> Bool {
+  every id: Text {
+    if @decisions.row(id) is not none { @songs.row(id) is not none }
+  }
+}
+
 // No song in the line-up is dropped, or would be sitting out its rest in the next week.
 spec fn State.lineup_may_open(self) -> Bool {
   every id: Text {
-    if @lineup.row(id) is not none { @may_list(id, @weeks.count_in(:all) + 1) }
+    if @lineup.row(id) is not none and @decisions.row(id)?.last() is some(last) {
+      last.place != :dropped
+        and if last.rest_weeks is some(length) {
+          last.next_week + length <= @weeks.count_in(:all) + 1
+        }
+    }
   }
 }
 

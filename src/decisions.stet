@@ -19,6 +19,30 @@ export mutation decide(
   place: Place,
   rest_weeks: RestLength?,
 ) {
+  // Any song can be given any place, unless someone has decided on it since it was shown.
+  claim succeeds
+    == ((old db).songs.row(song_id) is not none
+      and (old db).decisions_on(song_id).size == seen_count.value)
+  claim if succeeds {
+    db.place_of(song_id) == place
+      and db.decisions_on(song_id).size == seen_count.value + 1
+      and db.decisions.differs_only_at((old db).decisions, song_id)
+  }
+
+  // A rest sits out the next weeks to open.
+  claim if succeeds and place == :resting {
+    db.last_decision(song_id)?.return_week() == db.weeks.count_in(:all) + 1 + (rest_weeks else 4)
+  }
+
+  // Resting or dropping the song takes it off the line-up, which doesn't change otherwise.
+  claim if succeeds {
+    every id: Text {
+      (db.lineup.row(id) is not none)
+        == ((old db).lineup.row(id) is not none
+          and not (id == song_id and place is :resting | :dropped))
+    }
+  }
+
   _ = access.song(db, staff, song_id)
   seen_count.check_unchanged(
     db.decisions_on(song_id).size,

@@ -27,7 +27,27 @@ fn add(edit db: State, song_id: Str) {
 
 // Call this just after a week opens. The songs that don't fit wait for the next opening.
 pub fn add_due_songs(edit db: State) {
-  for song_id in rests.due_songs(db) {
+  // Only due songs join, and none waits while there's room.
+  claim every id: Text {
+    is_due = rests.rest_of(old db, id)?.stage == :due
+    if db.lineup.row(id) is none {
+      (old db).lineup.row(id) is none and (not is_due or db.lineup.count_in(:all) >= 40)
+    } else {
+      (old db).lineup.row(id) is not none or is_due
+    }
+  }
+
+  due = rests.due_songs(db)
+  for at, song_id in due {
+    invariant every id: Text {
+      if db.lineup.row(id) is none {
+        (old db).lineup.row(id) is none
+          and (not due[..at].has(id) or db.lineup.count_in(:all) >= 40)
+      } else {
+        (old db).lineup.row(id) is not none or due.has(id)
+      }
+    }
+
     if db.lineup.size() < max_songs_a_week { db.lineup.put(song_id, ()) }
   }
 }

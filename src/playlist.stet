@@ -12,6 +12,13 @@ pub data ProposedSong { song: Standing, proposal: Proposal }
 pub data Playlist { proposed: List<ProposedSong>, placed: List<Standing> }
 
 export query get(_: Staff, db: State) -> Playlist {
+  claim succeeds and result.proposed.map(it => it.proposal) == proposals.all_proposals(db)
+
+  // A song that few know is never rested, dropped or played heavily on the app's word.
+  claim succeeds and every it in result.proposed {
+    it.proposal.place == :light or not proposals.is_little_known(db, it.song.id)
+  }
+
   proposed = proposals.all_proposals(db).map(proposal => {
     ProposedSong { song: decisions.standing(db, proposal.song_id), proposal }
   })
@@ -23,6 +30,14 @@ export query get(_: Staff, db: State) -> Playlist {
 // A colleague's decision ends a song's proposal, and a later one has other weeks, so comparing the
 // proposals catches that too.
 export mutation accept_all(_: Staff, edit db: State, edit tx: Tx, seen: Seen<List<Proposal>>) {
+  claim succeeds == (seen.value == proposals.all_proposals(old db))
+  claim if succeeds {
+    (every shown in seen.value { db.place_of(shown.song_id) == shown.place }) and every id: Text {
+      seen.value.any(shown => shown.song_id == id)
+        or db.decisions_on(id) == (old db).decisions_on(id)
+    }
+  }
+
   current = proposals.all_proposals(db)
   seen.check_unchanged(
     current,

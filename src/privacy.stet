@@ -10,11 +10,12 @@ import ./account
 import ./answering
 import ./own_history
 import ./planning
+import ./playlist
 import ./reminders
 import ./results
 import ./song_history
 import ./songs
-import ./state { Ballot, BallotKey, Result, State }
+import ./state { Ballot, BallotKey, Decision, Result, State }
 
 pub type Ballots = store.Table<BallotKey, Private<Ballot>>
 
@@ -26,15 +27,20 @@ fn outcome<T, E>(call: fn() -> T fails E) -> Outcome<T, E> {
 }
 
 // ## Listeners
-// What they're sent doesn't depend on anyone else's ballot, or on any result.
+// What they're sent doesn't depend on anyone else's ballot, or on any result or decision.
 
 // What the tables that are hidden from a listener might have held instead.
-pub data Hidden { ballots: Ballots, results: store.Table<(Text, Int), Result> }
+pub data Hidden {
+  ballots: Ballots,
+  results: store.Table<(Text, Int), Result>,
+  decisions: store.Table<Text, List<Decision>>,
+}
 
 fn Hidden.put_in(self, db: State) -> State {
   var other = copy db
   other.ballots = copy @ballots
   other.results = copy @results
+  other.decisions = copy @decisions
   other
 }
 
@@ -138,6 +144,10 @@ pub fn the_planning_hides_ballots(
   other = with_ballots(db, ballots)
   reply = outcome(() => planning.overview(staff, db, now))
   other_reply = outcome(() => planning.overview(staff, other, now))
+  prove if reply is :replied(shown) and other_reply is :replied(other_shown) {
+    identical(shown.open_week?.titles, other_shown.open_week?.titles)
+  }
+
   proof_only(if have_same_turnout(db, other) { identical(reply, other_reply) })
 }
 
@@ -172,5 +182,15 @@ pub fn the_library_hides_ballots(db: State, ballots: Ballots, staff: Staff) -> P
   other = with_ballots(db, ballots)
   reply = outcome(() => songs.library(staff, db))
   other_reply = outcome(() => songs.library(staff, other))
+  proof_only(identical(reply, other_reply))
+}
+
+pub fn the_playlist_hides_ballots(db: State, ballots: Ballots, staff: Staff) -> ProofOnly<Bool>
+    fails nothing {
+  claim result
+
+  other = with_ballots(db, ballots)
+  reply = outcome(() => playlist.get(staff, db))
+  other_reply = outcome(() => playlist.get(staff, other))
   proof_only(identical(reply, other_reply))
 }

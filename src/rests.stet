@@ -8,6 +8,11 @@ pub data Rest { return_week: Int, stage: RestStage }
 
 // Gives none unless the song is resting.
 pub fn rest_of(db: State, song_id: Str) -> Rest? {
+  claim result?.return_week == db.last_decision(song_id)?.return_week()
+  claim if result is some(rest) {
+    (rest.stage == :sitting_out) == (db.weeks.count_in(:all) + 1 < rest.return_week)
+  }
+
   return_week = try db.last_decision(song_id)?.return_week()
   stage: RestStage = if db.next_week() < return_week {
     :sitting_out
@@ -23,10 +28,8 @@ pub fn rest_of(db: State, song_id: Str) -> Rest? {
 // The ids of the songs that are due for a retest, with the earliest return week first. Ids sort in
 // the order that songs entered the library, which settles a tie.
 pub fn due_songs(db: State) -> List<Text> {
-  var due = List<(Int, Text)>()
-  for id in db.decisions.all().keys() {
-    if rest_of(db, id) is some(rest) and rest.stage is :due { due.push((rest.return_week, id)) }
-  }
+  claim every id: Text { result.has(id) == (rest_of(db, id)?.stage == :due) }
 
-  due.sorted().map(((_, id)) => id)
+  due = db.decisions.all().keys().filter(id => rest_of(db, id)?.stage == :due)
+  due.sorted_by(id => (rest_of(db, id)?.return_week else panic("a due song is resting"), id))
 }

@@ -105,7 +105,12 @@ pub data Decision { place: Place, rest_weeks: RestLength?, made_at: Moment, next
   where (rest_weeks is not none) == (place == :resting)
 
 // The week after those that a rest sits out.
-pub fn Decision.return_week(self) -> Int? { @next_week + (try @rest_weeks) }
+pub fn Decision.return_week(self) -> Int? {
+  // The rules and the code both call this, so only this claim would notice a mistake in it.
+  claim if @rest_weeks is some(length) { result == @next_week + length } else { result is none }
+
+  @next_week + (try @rest_weeks)
+}
 
 pub type State {
   pub names: store.Table<Text, UserName> = store.Table(),  // by user id
@@ -168,7 +173,12 @@ pub fn State.weeks_asked(self, song_id: Str) -> List<Int> {
 
 pub fn State.decisions_on(self, song_id: Str) -> List<Decision> { @decisions.get(song_id) else [] }
 
-pub fn State.last_decision(self, song_id: Str) -> Decision? { @decisions_on(song_id).last() }
+pub fn State.last_decision(self, song_id: Str) -> Decision? {
+  // The rules and the code both call this, so only this claim would notice a mistake in it.
+  claim result == @decisions.row(song_id)?.last()
+
+  @decisions_on(song_id).last()
+}
 
 // A place isn't saved apart from the decisions, so nothing else can change it.
 pub fn State.place_of(self, song_id: Str) -> Place { @last_decision(song_id)?.place else :unplaced }

@@ -43,6 +43,9 @@ export mutation open(
     }
   }
 
+  // Songs may join the line-up for a retest, but no place changes.
+  claim identical(db.decisions, (old db).decisions)
+
   latest = db.latest_week()
   if latest > 0 and db.weeks.get(latest)?.is_closed != true {
     fail calls.invalid("A week is already open. Close it before you open the next.")
