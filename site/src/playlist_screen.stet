@@ -90,8 +90,10 @@ view Proposals(proposed: List<ProposedSong>, on.decide: Deciding) {
       }
     </header>
     if proposed.is_empty() { <p class="muted">{say(:no_proposals)}</p> }
+
+    // Years of weeks from before the playlist can leave thousands, so only those in view are drawn.
     <ul class="list proposals" tabindex="-1">
-      for it in proposed key it.song.id {
+      for it in proposed key it.song.id row_height 90 {
         <ProposalRow song={it.song} proposal={it.proposal} on.decide={on.decide(value)}/>
       }
     </ul>
