@@ -25,6 +25,7 @@ export mutation decide(
       and (old db).decisions_on(song_id).size == seen_count.value)
   claim if succeeds {
     db.place_of(song_id) == place
+      and db.last_decision(song_id)?.next_week == db.weeks.count_in(:all) + 1
       and db.decisions_on(song_id).size == seen_count.value + 1
       and db.decisions.differs_only_at((old db).decisions, song_id)
   }

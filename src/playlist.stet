@@ -38,6 +38,14 @@ export mutation accept_all(_: Staff, edit db: State, edit tx: Tx, seen: Seen<Lis
     }
   }
 
+  claim if succeeds {
+    every shown in seen.value {
+      db.last_decision(shown.song_id) is some(made)
+        and made.next_week == db.weeks.count_in(:all) + 1
+        and (made.place != :resting or made.rest_weeks == 4)
+    }
+  }
+
   current = proposals.all_proposals(db)
   seen.check_unchanged(
     current,
