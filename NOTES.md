@@ -1,7 +1,7 @@
 # Notes
 
 ## Open questions
-There are none.
+- Should old weeks stop counting toward a proposal? Today they count however old they are, so songs that left the line-up long ago have proposals too. "Accept all" places them, and those that it rests come back to the line-up four weeks later.
 
 ## Rules that always hold
 Who may do what:
@@ -56,7 +56,7 @@ The playlist:
 - A listener who asks for reminders gets one mail when a week opens. If it's held up until that week is over, it isn't sent. Mail is in both French and English.
 - A listener who becomes a programmer can't answer any more, and the answers that they gave still count.
 - A closed week downloads as a CSV file of counts, with semicolons where the decimal mark is a comma.
-- A programmer can give any song any place, including Unplaced. Choosing its present place again is a decision too, and declines a proposal. A song's page lists its decisions from the newest, each with its place, its date in Paris, the week that was next to open, and a rest's length.
+- A programmer can give any song any place, including Unplaced. Choosing its present place again is a decision too, and declines a proposal. For a resting song, that starts a new rest. A song's page lists its decisions from the newest, each with its place, its date in Paris, the week that was next to open, and a rest's length.
 - A decision is refused if someone has decided on that song since it was shown, even for the same place.
 - Resting or dropping a song takes it off the line-up, though an open week still asks about it and counts it. No other decision changes the line-up. Adding a dropped song to it is refused with the reason.
 - A rest sits out the next 1 to 12 weeks to open, or 4 if no length is chosen. The week after those is its *return week*. Until that's next to open, adding the song to the line-up is refused, naming that week. From then it's *due for a retest*, until a week that lists it opens. It stays Resting until the next decision, which ends the rest or starts it afresh.
