@@ -1,13 +1,10 @@
 # Notes
 
-## Open questions
-- Should old weeks stop counting toward a proposal? Today they count however old they are, so songs that left the line-up long ago have proposals too. "Accept all" places them, and those that it rests come back to the line-up four weeks later.
-
 ## Rules that always hold
 Who may do what:
 - A **visitor** can join or sign in, and sees nothing else.
-- A **listener** answers the open week's songs, and sees their own answers. They never see anyone else's, nor any total, advice, place, proposal or decision, nor a song that hasn't been put to the panel.
-- A **programmer** keeps the songs, opens and closes weeks, reads the totals and the advice, decides each song's place, and invites or disables listeners. They don't answer. They get counts and no names, and while a week is open, only its turnout.
+- A **listener** answers the open week's songs, and sees their own answers. They never see anyone else's, nor any total, advice, place, proposal, decision or undo, nor a song that hasn't been put to the panel.
+- A **programmer** keeps the songs, opens and closes weeks, reads the totals and the advice, decides each song's place or undoes that, and invites or disables listeners. They don't answer. They get counts and no names, and while a week is open, only its turnout.
 - An **admin** is a programmer who also gives out roles.
 
 Songs:
@@ -30,9 +27,12 @@ Advice:
 - A change from one week to another is only counted among the listeners who answered in both.
 
 The playlist:
-- Every song has one place, which is that of its last decision, or Unplaced if it has none. Only a programmer's decision changes it.
+- Every song has one place, which is that of its last decision, or Unplaced if it has none. Only a programmer's decision or undo changes it. Here and below, a song's *last decision* leaves out those that were undone.
 - A decision is never edited, and is only removed when its song is deleted.
+- After an undo, a song has just the proposal that it would have had without that decision.
+- An undo changes no week's list, totals or advice.
 - No week opens with a song that's dropped, or still sitting out its rest.
+- Weeks go on counting toward a proposal however old they are, since a proposal shows their numbers.
 - Nothing but Light rotation is proposed for a song that fewer than half knew in its latest closed week with answers, however few those were.
 
 ## Other rules that a user would notice
@@ -56,11 +56,14 @@ The playlist:
 - A listener who asks for reminders gets one mail when a week opens. If it's held up until that week is over, it isn't sent. Mail is in both French and English.
 - A listener who becomes a programmer can't answer any more, and the answers that they gave still count.
 - A closed week downloads as a CSV file of counts, with semicolons where the decimal mark is a comma.
-- A programmer can give any song any place, including Unplaced. Choosing its present place again is a decision too, and declines a proposal. For a resting song, that starts a new rest. A song's page lists its decisions from the newest, each with its place, its date in Paris, the week that was next to open, and a rest's length.
-- A decision is refused if someone has decided on that song since it was shown, even for the same place.
+- A programmer can give any song any place, including Unplaced. Choosing its present place again is a decision too, and declines a proposal. For a resting song, that starts a new rest. A song's page lists its decisions from the newest, each with its place, its date in Paris, the week that was next to open, and a rest's length. One that was undone stays in the list, marked "Undone".
+- A decision or an undo is refused if someone has decided on that song, or undone its decision, since it was shown, even if its place is the same.
+- A song's page offers any programmer "Undo" for its newest decision, until the next week opens. It goes back one step, so there's then no "Undo" until the song's next decision. Those of "Accept all" are undone one song at a time, and those that were saved before there was an "Undo" can't be undone.
+- An undo gives the song the place that it had just before, with the same date of decision. A rest keeps its return week, and is sitting out, due or retested as it was.
+- If the decision took the song off the line-up, its undo puts it back, and is refused while the line-up is full. An undo that leaves a song dropped, or sitting out its rest, takes it off the line-up if it was added in between. No other undo changes the line-up.
 - Resting or dropping a song takes it off the line-up, though an open week still asks about it and counts it. No other decision changes the line-up. Adding a dropped song to it is refused with the reason.
 - A rest sits out the next 1 to 12 weeks to open, or 4 if no length is chosen. The week after those is its *return week*. Until that's next to open, adding the song to the line-up is refused, naming that week. From then it's *due for a retest*, until a week that lists it opens. It stays Resting until the next decision, which ends the rest or starts it afresh.
 - Just after each week opens, due songs join the line-up while there's room: earliest return week first, and then longest in the library. The others wait for the next opening, or can be added by hand. One that's taken off before its retest is still due, so it joins again.
 - A week *counts* for a song if it has closed, has at least 10 answers for that song, and opened after the song's last decision. When the last two that count gave the same advice, the matching place is proposed, with both weeks' reasons. "Give it time" matches Light rotation. A song's present place isn't proposed, except for another rest.
-- "Accept" and "Accept all" rest a song for 4 weeks. "Accept all" makes every decision or none. It's refused if a proposal has come or gone since they were shown, or now rests on other weeks, but not because a song was renamed.
+- "Accept" and "Accept all" rest a song for 4 weeks. "Accept all" makes every decision or none. It's refused if the proposals aren't those that were shown, or one now rests on other weeks. It isn't refused because a song was renamed, or because a proposal went and an undo brought it back.
 - The playlist downloads as a CSV file like a week's. Each song that isn't Unplaced has a row, with its present title and artist, its place, the date of its last decision and, if it's Resting, its return week, even once that has passed.
