@@ -7,7 +7,7 @@ import ../share/answers { Answer }
 import ../share/places { Place }
 import ./account { joined, mailed_code, signed_in }
 import ./answering
-import ./decisions { give_place }
+import ./decisions { give_place, undo_last }
 import ./excerpts { add_excerpt, hook }
 import ./main { play }
 import ./people { invited }
@@ -259,6 +259,9 @@ fn set_up_users(name: Str) -> Customer {
 
   add_excerpt(leaver, add_song(leaver, "Song of {name}"))
   give_place(admin, add_song(admin, "Rest of {name}"), :resting, 1)
+  mistaken = add_song(admin, "Mistake of {name}")
+  give_place(admin, mistaken, :dropped)
+  undo_last(admin, mistaken)
   slip = SongName { title: "Slip of {name}", artist: "Les Ondes" }
   admin.send(Server.songs.delete(admin.send(Server.songs.add(slip)), Seen.of(slip)))
   admin.send(Server.people.set_role(invited("promoted-{name}").1, :programmer))

@@ -43,7 +43,7 @@ spec fn State.decisions_are_on_songs(self) -> Bool {
 // No song in the line-up is dropped, or would be sitting out its rest in the next week.
 spec fn State.lineup_may_open(self) -> Bool {
   every id: Text {
-    if @lineup.row(id) is not none and @decisions.row(id)?.last() is some(last) {
+    if @lineup.row(id) is not none and @last_decision(id) is some(last) {
       last.place != :dropped
         and if last.rest_weeks is some(length) {
           last.next_week + length <= @weeks.count_in(:all) + 1

@@ -1,14 +1,15 @@
-// A programmer's decisions, each of which gives a song a place.
+// A programmer's decisions, each of which gives a song a place, and how one is undone.
 import calls { Seen }
 import time
 import server/backend { Staff, Tx }
 import ../share/places { Place, RestLength, usual_rest_weeks }
 import ./access
+import ./lineup
 import ./paris
 import ./rests { Rest }
 import ./state { Decision, SongName, State }
 
-// `seen_count` is how many decisions the song had when it was shown. Its place wouldn't do, since a
+// `seen_count` is the song's `change_count` when it was shown. Its place wouldn't do, since a
 // colleague may have chosen the same one again. `rest_weeks` is only read for a rest.
 export mutation decide(
   staff: Staff,
@@ -19,14 +20,15 @@ export mutation decide(
   place: Place,
   rest_weeks: RestLength?,
 ) {
-  // Any song can be given any place, unless someone has decided on it since it was shown.
+  // Any song can be given any place, unless there's been a decision or an undo since it was shown.
   claim succeeds
     == ((old db).songs.row(song_id) is not none
-      and (old db).decisions_on(song_id).size == seen_count.value)
+      and (old db).change_count(song_id) == seen_count.value)
   claim if succeeds {
     db.place_of(song_id) == place
       and db.last_decision(song_id)?.next_week == db.weeks.count_in(:all) + 1
-      and db.decisions_on(song_id).size == seen_count.value + 1
+      and db.change_count(song_id) == seen_count.value + 1
+      and identical(db.undos, (old db).undos)
       and db.decisions.differs_only_at((old db).decisions, song_id)
   }
 
@@ -45,19 +47,64 @@ export mutation decide(
   }
 
   _ = access.song(db, staff, song_id)
-  seen_count.check_unchanged(
-    db.decisions_on(song_id).size,
-    message: "Someone has decided on that song since it was shown. Check its place, and try again.",
-  )
+  check_unchanged(db, song_id, seen_count)
   record(edit db, song_id, place, rest_weeks else usual_rest_weeks, tx.now)
 }
 
 pub fn record(edit db: State, song_id: Str, place: Place, length: RestLength, now: Moment) {
   rest_weeks = if place is :resting { some(length) } else { none }
+  took_off_lineup = place is :resting | :dropped and db.lineup.has(song_id)
   var made = db.decisions_on(song_id)
-  made.push(Decision { place, rest_weeks, made_at: now, next_week: db.next_week() })
+  made.push(Decision {
+    place,
+    rest_weeks,
+    made_at: now,
+    next_week: db.next_week(),
+    took_off_lineup,
+  })
+
   db.decisions.put(song_id, made)
-  if place is :resting | :dropped { db.lineup.remove(song_id) }
+  if took_off_lineup { db.lineup.remove(song_id) }
+}
+
+// The decision stays saved, and stops counting. The song's place, rest and proposal are all worked
+// out from the last one that does count, so they need no putting back.
+export mutation undo(staff: Staff, edit db: State, song_id: Text, seen_count: Seen<Int>) {
+  _ = access.song(db, staff, song_id)
+  check_unchanged(db, song_id, seen_count)
+  made = db.decisions_on(song_id)
+  newest = made.last() else fail calls.invalid("That song has no decision to undo.")
+  if is_newest_undone(db, song_id) { fail calls.invalid("That decision has already been undone.") }
+  took_off_lineup = newest.took_off_lineup
+    else fail calls.invalid("That decision was made before there was a way to undo it.")
+  if newest.next_week != db.next_week() {
+    fail calls.invalid("A week has opened since that decision, so it can't be undone.")
+  }
+
+  db.undos.put(song_id, db.undos_on(song_id) + [Int(made.size)])
+  if took_off_lineup { lineup.add(edit db, song_id) }
+
+  // It may have been added by hand, while the mistaken place allowed that.
+  if not db.may_list(song_id, db.next_week()) { db.lineup.remove(song_id) }
+}
+
+fn is_newest_undone(db: State, song_id: Str) -> Bool {
+  db.undos_on(song_id).has(db.decisions_on(song_id).size)
+}
+
+fn check_unchanged(db: State, song_id: Str, seen_count: Seen<Int>) {
+  count = db.change_count(song_id)
+  if is_newest_undone(db, song_id) {
+    seen_count.check_unchanged(
+      count,
+      message: "Someone has undone that song's decision since it was shown. Check its place.",
+    )
+  } else {
+    seen_count.check_unchanged(
+      count,
+      message: "Someone has decided on that song since it was shown. Check its place, and try again.",
+    )
+  }
 }
 
 // Where a song stands now. `decided_on` is the day of its last decision, in Paris.
@@ -67,7 +114,7 @@ pub data Standing {
   place: Place,
   rest: Rest?,
   decided_on: time.Date?,
-  decision_count: Int,
+  change_count: Int,
 }
 
 pub fn standing(db: State, song_id: Str) -> Standing {
@@ -78,7 +125,7 @@ pub fn standing(db: State, song_id: Str) -> Standing {
     place: db.place_of(song_id),
     rest: rests.rest_of(db, song_id),
     decided_on: db.last_decision(song_id).map(last => paris.day_of(last.made_at)),
-    decision_count: db.decisions_on(song_id).size,
+    change_count: db.change_count(song_id),
   }
 }
 

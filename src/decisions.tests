@@ -16,9 +16,23 @@ pub fn decisions_on(programmer: TestClient, song_id: Str) -> List<PastDecision> 
   programmer.send(Server.song_history.get(song_id)).decisions
 }
 
+pub fn shown_count(programmer: TestClient, song_id: Str) -> Seen<Int> {
+  Seen.of(programmer.send(Server.song_history.get(song_id)).standing.change_count)
+}
+
 pub fn give_place(programmer: TestClient, song_id: Str, place: Place, weeks: RestLength? = none) {
-  seen = Seen.of(Int(decisions_on(programmer, song_id).size))
-  programmer.send(Server.decisions.decide(song_id, seen, place, weeks))
+  programmer.send(Server.decisions.decide(song_id, shown_count(programmer, song_id), place, weeks))
+}
+
+// The reason that the song's decision can't be undone, or none if it has been.
+pub fn refusal_to_undo(programmer: TestClient, song_id: Str) -> Text? {
+  seen = shown_count(programmer, song_id)
+  programmer.send(Server.decisions.undo(song_id, seen)) catch e { return e.message }
+  none
+}
+
+pub fn undo_last(programmer: TestClient, song_id: Str) {
+  expect refusal_to_undo(programmer, song_id) is none
 }
 
 // Each song's place, from the one that has been longest in the library.

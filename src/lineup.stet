@@ -18,7 +18,7 @@ export mutation add_new_song(_: Staff, edit db: State, edit tx: Tx, name: SongNa
   add(edit db, id)
 }
 
-fn add(edit db: State, song_id: Str) {
+pub fn add(edit db: State, song_id: Str) {
   if db.lineup.has(song_id) { return }
   check_place_allows(db, song_id)
   if db.lineup.size() >= max_songs_a_week { fail too_full() }

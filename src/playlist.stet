@@ -28,7 +28,7 @@ export query get(_: Staff, db: State) -> Playlist {
 }
 
 // A colleague's decision ends a song's proposal, and a later one has other weeks, so comparing the
-// proposals catches that too.
+// proposals catches that too. If that decision was undone, the song is again as it was shown.
 export mutation accept_all(_: Staff, edit db: State, edit tx: Tx, seen: Seen<List<Proposal>>) {
   claim succeeds == (seen.value == proposals.all_proposals(old db))
   claim if succeeds {

@@ -22,7 +22,7 @@ pub fn accept_every_proposal(programmer: TestClient) {
   programmer.send(Server.playlist.accept_all(shown_proposals(programmer)))
 }
 
-fn rest_of(programmer: TestClient, song_id: Str) -> Rest? {
+pub fn rest_of(programmer: TestClient, song_id: Str) -> Rest? {
   programmer.send(Server.playlist.get()).placed.first_where(song => song.id == song_id)?.rest
 }
 

@@ -10,7 +10,7 @@ pub State is saved_state.Stored {
   // This runs after every change, whichever mutation, job or sign-up made it. If a rule is broken,
   // nothing is saved. Each `proved require` has `stet prove` show that no change can break one.
   fn rules(before: State, after: State, edit tx: saved_state.Tx) {
-    State { names, songs, lineup, weeks, ballots, results, reminders, decisions } = after
+    State { names, songs, lineup, weeks, ballots, results, reminders, decisions, undos } = after
     is_programmer = tx.role >= Role.programmer.rank()
 
     // ## People
@@ -158,6 +158,22 @@ pub State is saved_state.Stored {
 
     kept_decisions = tx.keeps_rule("a decision stays for as long as its song", only_added)
     proved require kept_decisions
+
+    same_undos = undos.all_changes(before.undos, (_, _, _) => false)
+    kept_undoers = tx.keeps_rule("only a programmer can undo", same_undos or is_programmer)
+    proved require kept_undoers
+
+    one_step = undos.all_changes(before.undos, (id, _, _) => {
+      (earlier, later) = (before.undos_on(id), after.undos_on(id))
+      if songs.has(id) {
+        before.can_undo(id) and later == earlier + [Int(before.decisions_on(id).size)]
+      } else {
+        later.is_empty()
+      }
+    })
+
+    kept_undos = tx.keeps_rule("an undo is final, and is of a decision that allows it", one_step)
+    proved require kept_undos
 
     // This depends on the line-up's songs, so it's proved below, of consistent rows.
     none_barred = weeks.all_changes(before.weeks, (number, old_week, new_week) => {

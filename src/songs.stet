@@ -87,6 +87,7 @@ export mutation delete(staff: Staff, edit db: State, id: Text, seen: Seen<SongNa
 
   db.lineup.remove(id)
   db.decisions.remove(id)
+  db.undos.remove(id)
   db.songs.remove(id)
 }
 

@@ -101,8 +101,14 @@ pub type BallotKey = (Int, Text)
 pub data Result { tally: Tally, comparison: Comparison? = none }
 
 // A programmer gave a song this place, at a time when `next_week` was the next to open.
-pub data Decision { place: Place, rest_weeks: RestLength?, made_at: Moment, next_week: Int }
-  where (rest_weeks is not none) == (place == :resting)
+// `took_off_lineup` is none if it was saved before decisions could be undone.
+pub data Decision {
+  place: Place,
+  rest_weeks: RestLength?,
+  made_at: Moment,
+  next_week: Int,
+  took_off_lineup: Bool? = none,
+} where (rest_weeks is not none) == (place == :resting)
 
 // The week after those that a rest sits out.
 pub fn Decision.return_week(self) -> Int? {
@@ -121,6 +127,7 @@ pub type State {
   pub results: store.Table<(Text, Int), Result> = store.Table(),  // by song and week
   pub reminders: store.Table<Text, ()> = store.Table(),  // the ids of those who want them
   pub decisions: store.Table<Text, List<Decision>> = store.Table(),  // by song, from the oldest
+  pub undos: store.Table<Text, List<Int>> = store.Table(),  // the numbers of a song's undone ones
 }
 
 // The number of the last week that opened, or 0 if none has.
@@ -171,16 +178,47 @@ pub fn State.weeks_asked(self, song_id: Str) -> List<Int> {
   @weeks.all_with_key(it => it.song, song_id).keys()
 }
 
+// They're numbered from 1, and include those that were undone.
 pub fn State.decisions_on(self, song_id: Str) -> List<Decision> { @decisions.get(song_id) else [] }
 
-pub fn State.last_decision(self, song_id: Str) -> Decision? {
-  // The rules and the code both call this, so only this claim would notice a mistake in it.
-  claim result == @decisions.row(song_id)?.last()
+pub fn State.undos_on(self, song_id: Str) -> List<Int> { @undos.get(song_id) else [] }
 
-  @decisions_on(song_id).last()
+// This only ever goes up, so it tells whether a song's place was touched since it was shown.
+pub fn State.change_count(self, song_id: Str) -> Int {
+  @decisions_on(song_id).size + @undos_on(song_id).size
 }
 
-// A place isn't saved apart from the decisions, so nothing else can change it.
+// The last one that hasn't been undone.
+pub fn State.last_decision(self, song_id: Str) -> Decision? {
+  last_standing(@decisions_on(song_id), @undos_on(song_id))
+}
+
+fn last_standing(made: [Decision], undone: [Int]) -> Decision? {
+  // The rules and the code both rely on this, so only these claims would notice a mistake in it.
+  claim (result is none) == every i in 0..made.size { undone.has(i + 1) }
+  claim every i in 0..made.size {
+    if not undone.has(i + 1) and (every later in i + 1..made.size { undone.has(later + 1) }) {
+      result == made[i]
+    }
+  }
+
+  for i, decision in reverse made {
+    if not undone.has(i + 1) { return decision }
+  }
+
+  none
+}
+
+// An undo goes back one step only, and not past a week's opening.
+pub fn State.can_undo(self, song_id: Str) -> Bool {
+  made = @decisions_on(song_id)
+  made.last() is some(newest)
+    and not @undos_on(song_id).has(made.size)
+    and newest.took_off_lineup is not none
+    and newest.next_week == @next_week()
+}
+
+// A place isn't saved apart from the decisions and undos, so nothing else can change it.
 pub fn State.place_of(self, song_id: Str) -> Place { @last_decision(song_id)?.place else :unplaced }
 
 // Whether its place lets the song be on that week's list.

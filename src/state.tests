@@ -9,6 +9,7 @@ const open_week = Week { songs: ["minuit"], opened_at: start, closes_at: deadlin
 const closed_week = Week { ..open_week, is_closed: true }
 const one_fan = Result { tally: Tally { like: 1 } }
 const lightly = Decision { place: :light, rest_weeks: none, made_at: start, next_week: 1 }
+const undoable = Decision { ..lightly, next_week: 3, took_off_lineup: false }
 
 // Week 1 has closed, and week 2 is open.
 fn sample_state() -> State {
@@ -20,6 +21,17 @@ fn sample_state() -> State {
   for week in 1..=2 { sample.ballots.insert((week, "ann"), ballot("ann", :like)) }
   sample.results.insert(("minuit", 1), one_fan)
   sample.decisions.insert("aube", [lightly])
+  for (id, newest) in [
+    ("slip", undoable),
+    ("undone", undoable),
+    ("overtaken", Decision { ..undoable, next_week: 2 }),
+    ("old", Decision { ..undoable, took_off_lineup: none }),
+  ] {
+    sample.songs.insert(id, Song { ..midnight, title: id })
+    sample.decisions.insert(id, [lightly, newest])
+  }
+
+  sample.undos.insert("undone", [2])
   sample
 }
 
@@ -236,6 +248,29 @@ test "a decision stays for as long as its song" {
   expect is_allowed("pia", db => {
     db.songs.remove("aube")
     db.decisions.remove("aube")
+  })
+}
+
+test "only a programmer can undo" {
+  rule = "only a programmer can undo"
+  expect is_allowed("pia", db => db.undos.put("slip", [2]))
+  expect breaks(rule, each("ann", ""), db => db.undos.put("slip", [2]))
+}
+
+test "an undo is final, and is of a decision that allows it" {
+  rule = "an undo is final, and is of a decision that allows it"
+  for id in ["overtaken", "old", "minuit", "midi"] {
+    expect breaks(rule, "pia", db => db.undos.put(id, [2]))
+  }
+
+  expect breaks(rule, "pia", db => db.undos.put("slip", [1]))
+  expect breaks(rule, "pia", db => db.undos.put("slip", [2, 1]))
+  expect breaks(rule, "pia", db => db.undos.put("undone", [2, each(1, 2)]))
+  expect breaks(rule, "pia", db => db.undos.remove("undone"))
+  expect is_allowed("pia", db => {
+    db.songs.remove("undone")
+    db.decisions.remove("undone")
+    db.undos.remove("undone")
   })
 }
 

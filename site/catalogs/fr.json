@@ -285,6 +285,7 @@
   "text: A password has to be 1 to 4,096 bytes.": "Un mot de passe doit faire de 1 à 4 096 octets.",
   "text: A rest lasts 1 to 12 weeks.": "Un repos dure de 1 à 12 semaines.",
   "text: A service that this site needs isn't available. Please try again.": "Un service nécessaire à ce site est indisponible. Veuillez réessayer.",
+  "text: A week has opened since that decision, so it can't be undone.": "Une semaine s’est ouverte depuis cette décision, qui ne peut donc plus être révoquée.",
   "text: A week is already open. Close it before you open the next.": "Une semaine est déjà ouverte. Il faut la clore avant d’ouvrir la suivante.",
   "text: Cancel": "Annuler",
   "text: Choose a day within the next four weeks.": "Choisissez un jour dans les quatre prochaines semaines.",
@@ -318,6 +319,7 @@
   "text: Some changes haven't been saved. Sign out anyway?": "Des modifications n’ont pas été enregistrées. Se déconnecter quand même ?",
   "text: Some of what you typed was missed while the form was busy. Please check the form before you send it.": "Une partie de votre saisie s’est perdue pendant que le formulaire était occupé. Vérifiez-le avant de l’envoyer.",
   "text: Someone has decided on that song since it was shown. Check its place, and try again.": "Quelqu’un a pris une décision sur ce titre depuis son affichage. Vérifiez sa place, puis réessayez.",
+  "text: Someone has undone that song's decision since it was shown. Check its place.": "Quelqu’un a révoqué la décision prise sur ce titre depuis son affichage. Vérifiez sa place.",
   "text: Something wasn't saved, because you were being signed in or out. Please try again.": "Une modification n’a pas été enregistrée, car une connexion ou une déconnexion était en cours. Veuillez réessayer.",
   "text: Something went wrong.": "Une erreur s’est produite.",
   "text: Suggestions": "Suggestions",
@@ -328,6 +330,8 @@
   "text: That code is wrong or has expired.": "Ce code est incorrect ou a expiré.",
   "text: That could be two numbers. Write {whole} or {decimal}.": "Ce nombre peut se lire de deux façons. Écrivez {whole} ou {decimal}.",
   "text: That day has already passed in Paris.": "Ce jour est déjà passé à Paris.",
+  "text: That decision has already been undone.": "Cette décision a déjà été révoquée.",
+  "text: That decision was made before there was a way to undo it.": "Cette décision a été prise avant qu’il soit possible de la révoquer.",
   "text: That didn't get through, and wasn't saved. Please try again.": "L’envoi a échoué, et rien n’a été enregistré. Veuillez réessayer.",
   "text: That didn't go through, because this has changed since you saw it. Please check it and try again.": "Rien n’a été fait, car ceci a changé depuis que vous l’avez vu. Vérifiez, puis réessayez.",
   "text: That email address already has an account. If it's yours, sign in.": "Cette adresse a déjà un compte. Si c’est le vôtre, connectez-vous.",
@@ -339,6 +343,7 @@
   "text: That name or email address already has an account. If it's yours, sign in.": "Ce nom ou cette adresse a déjà un compte. Si c’est le vôtre, connectez-vous.",
   "text: That password is too common.": "Ce mot de passe est trop courant.",
   "text: That song has been dropped. Give it another place before you add it.": "Ce titre a été retiré. Donnez-lui une autre place avant de l’ajouter.",
+  "text: That song has no decision to undo.": "Ce titre n’a aucune décision à révoquer.",
   "text: That song is already in the library.": "Ce titre est déjà dans la discothèque.",
   "text: That song is resting. It can return in week {week}.": "Ce titre est au repos. Il pourra revenir en semaine {week}.",
   "text: That song isn't in the library.": "Ce titre n’est pas dans la discothèque.",

@@ -30,7 +30,7 @@ pub view DecisionDialog(song: Standing, first_choice: Place, on.close) {
     skip if running
 
     // allow(unchecked-edit): no refresh changes `song`
-    seen_count = Seen.of(song.decision_count)
+    seen_count = Seen.of(song.change_count)
     await Server.decisions.decide(song.id, seen_count, place, rest_weeks) catch e {
       if e.code != "changed_elsewhere" { fail e }
 

@@ -101,7 +101,7 @@ view Proposals(proposed: List<ProposedSong>, on.decide: Deciding) {
 }
 
 view ProposalRow(song: Standing, proposal: Proposal, on.decide: Deciding) {
-  live decision = calls.deciding_on(song.decision_count)
+  live decision = calls.deciding_on(song.change_count)
 
   <li class="proposal">
     <a class="song-link" href="/songs/{song.id}"><SongLabel name={song.name}/></a>

@@ -1,0 +1,208 @@
+// Undoing a decision, which decisions.stet does.
+import calls { Seen }
+import server/scenarios { TestClient, anonymous, kill, start }
+import ../share/places { Place }
+import ./account { joined, signed_in }
+import ./decisions { all_places, give_place, refusal_to_undo, shown_count, undo_last }
+import ./lineup { lined_up, refusal_to_add }
+import ./main { play }
+import ./people { invited }
+import ./planning
+import ./playlist { accept_every_proposal, rest_of }
+import ./proposals { proposed, run_totals, totaling }
+import ./rests { Rest }
+import ./results { give_answers, panel_of, run_week }
+import ./songs { add_song }
+import ./state { SongName }
+import ./weeks { line_up, open_week }
+
+with scenarios
+
+// Runs two weeks in which A is loved, B worn out, C disliked and D unknown, and accepts every
+// proposal. Returns the songs' ids.
+fn hold_first_meeting(programmer: TestClient) -> List<Text> {
+  (panel, ids) = (panel_of(10), line_up(programmer, ["A", "B", "C", "D"]))
+  for _ in 1..=2 {
+    run_totals(programmer, panel, ids, ["0/8/1/1", "0/5/4/1", "0/2/1/7", "6/0/0/4"])
+  }
+
+  accept_every_proposal(programmer)
+  ids
+}
+
+test "a colleague undoes one decision of Accept all, once, and its proposal comes back" {
+  play(() => {
+    (admin, (colleague, _)) = (signed_in("admin"), invited("pia", :programmer))
+    c = hold_first_meeting(admin)[2]
+    reports = [1, 2].map(week => admin.send(Server.results.report(week)))
+    undo_last(colleague, c)
+    kill()
+    start([])
+    expect refusal_to_undo(admin, c) == "That decision has already been undone."
+    expect all_places(admin) == [:heavy, :resting, :unplaced, :light]
+    expect proposed(admin) == ["C dropped 1 2"] and lined_up(admin) == ["A", "C", "D"]
+    expect [1, 2].map(week => admin.send(Server.results.report(week))) == reports
+  })
+}
+
+test "a rest is as it was after an undo, whether the song is sitting out, due or retested" {
+  set_time_limit(5m)
+  play(() => {
+    admin = signed_in("admin")
+    [_, b, c, _] = hold_first_meeting(admin) else never
+    undo_last(admin, c)
+    for _ in 3..=4 { run_week(admin, [], [], []) }
+    give_place(admin, b, :heavy)
+    undo_last(admin, b)
+    expect rest_of(admin, b) == Rest { return_week: 7, stage: :sitting_out }
+    run_week(admin, [], [], [])
+    expect not lined_up(admin).has("B")
+
+    open_week(admin)
+    expect lined_up(admin).has("B")
+    give_place(admin, b, :dropped)
+    undo_last(admin, b)
+    expect rest_of(admin, b) == Rest { return_week: 7, stage: :due } and lined_up(admin).has("B")
+
+    admin.send(Server.weeks.close_now(6))
+    open_week(admin)
+    expect admin.send(Server.planning.overview()).open_week?.titles == ["A", "B", "C", "D"]
+    give_place(admin, b, :resting)
+    undo_last(admin, b)
+    expect rest_of(admin, b) == Rest { return_week: 7, stage: :retested }
+  })
+}
+
+test "the week that was open at the decision counts after an undo, unless the next has opened" {
+  play(() => {
+    (admin, panel) = (signed_in("admin"), panel_of(10))
+    g = line_up(admin, ["G"])[0]
+    run_totals(admin, panel, [g], ["0/8/1/1"])
+    open_week(admin)
+    give_place(admin, g, :light)
+    give_answers(panel, 2, g, totaling("0/8/1/1"))
+    admin.send(Server.weeks.close_now(2))
+    expect proposed(admin) == []
+    if each(false, true) {
+      open_week(admin)
+      expect refusal_to_undo(admin, g)
+        == "A week has opened since that decision, so it can't be undone."
+      expect all_places(admin) == [:light] and proposed(admin) == []
+    } else {
+      undo_last(admin, g)
+      expect all_places(admin) == [:unplaced] and proposed(admin) == ["G heavy 1 2"]
+    }
+  })
+}
+
+test "an undo is refused while the line-up has no room for the song that it would put back" {
+  set_time_limit(5m)
+  play(() => {
+    admin = signed_in("admin")
+    ids = List.filled_by(40, number => line_up(admin, ["Song {number}"])[0])
+    give_place(admin, ids[0], :dropped)
+    _ = line_up(admin, ["New"])
+    expect refusal_to_undo(admin, ids[0]) == "The line-up is full at 40 songs. Take one off first."
+    expect all_places(admin)[0] == :dropped
+
+    // These two need no room.
+    for id in [copy ids[1], add_song(admin, "Unlisted")] {
+      give_place(admin, id, if id == ids[1] { :heavy } else { :dropped })
+      undo_last(admin, id)
+    }
+
+    admin.send(Server.lineup.set_listed(ids[1], false))
+    undo_last(admin, ids[0])
+    expect lined_up(admin).size == 40 and lined_up(admin).has("Song 0")
+    expect all_places(admin).all(place => place == :unplaced)
+  })
+}
+
+test "a song that was added under a mistaken place leaves the line-up if its old one bars it" {
+  play(() => {
+    admin = signed_in("admin")
+    h = line_up(admin, ["H", "Refrain"])[0]
+    barring = each(Place.dropped, Place.resting)
+    give_place(admin, h, barring)
+    give_place(admin, h, :heavy)
+    expect refusal_to_add(admin, h) is none
+    undo_last(admin, h)
+    expect all_places(admin)[0] == barring
+    open_week(admin)
+    expect admin.send(Server.planning.overview()).open_week?.titles == ["Refrain"]
+  })
+}
+
+test "an undo leaves alone what else was done to the line-up" {
+  play(() => {
+    admin = signed_in("admin")
+    ids = line_up(admin, ["Taken off"]) + [add_song(admin, "Added")]
+    for i, id in ids {
+      give_place(admin, id, :heavy)
+      admin.send(Server.lineup.set_listed(id, i == 1))
+      undo_last(admin, id)
+    }
+
+    expect lined_up(admin) == ["Added"]
+  })
+}
+
+test "an undo goes back one step, and passes over decisions that were undone before" {
+  play(() => {
+    admin = signed_in("admin")
+    j = add_song(admin, "J")
+    expect refusal_to_undo(admin, j) == "That song has no decision to undo."
+    give_place(admin, j, :light)
+    for slip in Place.all {
+      give_place(admin, j, slip)
+      expect all_places(admin) == [slip]
+      undo_last(admin, j)
+      expect refusal_to_undo(admin, j) is not none and all_places(admin) == [:light]
+    }
+  })
+}
+
+test "an undo or a decision is refused once someone else has decided or undone" {
+  play(() => {
+    admin = signed_in("admin")
+    j = add_song(admin, "J")
+    for place in [Place.light, :heavy] { give_place(admin, j, place) }
+    seen = shown_count(admin, j)
+    (decides, undoes, reason, place) = each(
+      (true, false, "Someone has decided on that song", Place.heavy),
+      (false, true, "Someone has undone that song's decision", Place.light),
+      (true, true, "Someone has undone that song's decision", Place.heavy),
+    )
+
+    if decides { give_place(admin, j, :heavy) }
+    if undoes { undo_last(admin, j) }
+    expect admin.send(Server.decisions.undo(j, seen)) fails e and e.message.starts_with(reason)
+    expect admin.send(Server.decisions.decide(j, seen, :dropped, none)) fails e
+      and e.message.starts_with(reason)
+    expect all_places(admin) == [place]
+  })
+}
+
+test "a listener or a visitor can't undo" {
+  play(() => {
+    admin = signed_in("admin")
+    j = add_song(admin, "J")
+    give_place(admin, j, :heavy)
+    undoing = Server.decisions.undo(j, shown_count(admin, j))
+    expect joined("ann").send(undoing) fails e and e.kind is :forbidden
+    expect anonymous().send(undoing) fails e and e.kind is :signed_out
+    expect all_places(admin) == [:heavy]
+  })
+}
+
+test "a deleted song's undos go with it" {
+  play(() => {
+    admin = signed_in("admin")
+    j = add_song(admin, "J")
+    give_place(admin, j, :heavy)
+    undo_last(admin, j)
+    admin.send(Server.songs.delete(j, Seen.of(SongName { title: "J", artist: "Les Ondes" })))
+    expect scenarios.stored_rows("undos").is_empty()
+    expect admin.send(Server.decisions.undo(j, Seen.of(0))) fails e and e.kind is :not_found
+  })
+}
