@@ -136,16 +136,18 @@ pub data PastDecision {
   day: time.Date,
   next_week: Int,
   rest_weeks: RestLength?,
+  is_undone: Bool = false,
 }
 
 // They go from the oldest.
 pub fn history(db: State, song_id: Str) -> List<PastDecision> {
-  made = db.decisions_on(song_id)
+  (made, undone) = (db.decisions_on(song_id), db.undos_on(song_id))
   List.filled_by(made.size, i => PastDecision {
     number: i + 1,
     place: made[i].place,
     day: paris.day_of(made[i].made_at),
     next_week: made[i].next_week,
     rest_weeks: made[i].rest_weeks,
+    is_undone: undone.has(i + 1),
   })
 }

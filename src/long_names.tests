@@ -1,6 +1,7 @@
 // A title or an artist can be one word of 120 letters.
 import test_tabs { BrowserTab, css }
 import server/scenarios
+import ../share/places { Place }
 import ./account { joined, signed_in }
 import ./decisions { all_places, choose, give_place }
 import ./excerpts { add_excerpt }
@@ -113,6 +114,24 @@ test "the playlist can be reached and used on a phone, in French, with the longe
     phone.click("Enregistrer la décision")
     phone.click("Accepter la proposition pour {titles[0]}")
     expect all_places(admin) == [:resting, :light] and not is_too_wide(phone)
+  })
+}
+
+test "a decision can be undone on a phone, in French, on the page of the longest name" {
+  play(() => {
+    admin = signed_in("admin")
+    song = add_song(admin, "a".repeat(120), "W".repeat(120))
+    for place in [Place.heavy, :resting] { give_place(admin, song, place, 12) }
+    phone = admin.open_tab("/songs/{song}?lang=fr")
+    phone.resize(390, 800)
+    expect phone.texts(css(".song-place header button")) == ["Décider", "Révoquer la décision"]
+    controls = phone.bounding_boxes(css(".song-place header button"))
+    expect controls.all(box => box.x >= 0.0 and box.x + box.width <= 390.0)
+    expect not is_too_wide(phone)
+
+    phone.click("Révoquer la décision")
+    expect all_places(admin) == [:heavy] and phone.is_visible("Révoquée")
+    expect not is_too_wide(phone)
   })
 }
 

@@ -17,6 +17,7 @@ pub data SongHistory {
   weeks: List<SongWeek>,
   standing: Standing,
   decisions: List<PastDecision>,
+  can_undo: Bool,
 }
 
 export query get(staff: Staff, db: State, id: Text) -> SongHistory {
@@ -59,5 +60,6 @@ export query get(staff: Staff, db: State, id: Text) -> SongHistory {
     weeks: song_weeks,
     standing: decisions.standing(db, id),
     decisions: decisions.history(db, id),
+    can_undo: db.can_undo(id),
   }
 }

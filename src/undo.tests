@@ -1,9 +1,10 @@
 // Undoing a decision, which decisions.stet does.
 import calls { Seen }
-import server/scenarios { TestClient, anonymous, kill, start }
+import test_tabs { css }
+import server/scenarios { TestClient, anonymous, kill, start, wait }
 import ../share/places { Place }
 import ./account { joined, signed_in }
-import ./decisions { all_places, give_place, refusal_to_undo, shown_count, undo_last }
+import ./decisions { all_places, choose, give_place, refusal_to_undo, shown_count, undo_last }
 import ./lineup { lined_up, refusal_to_add }
 import ./main { play }
 import ./people { invited }
@@ -11,7 +12,7 @@ import ./planning
 import ./playlist { accept_every_proposal, rest_of }
 import ./proposals { proposed, run_totals, totaling }
 import ./rests { Rest }
-import ./results { give_answers, panel_of, run_week }
+import ./results { give_answers, panel_of, run_week, table_rows }
 import ./songs { add_song }
 import ./state { SongName }
 import ./weeks { line_up, open_week }
@@ -204,5 +205,126 @@ test "a deleted song's undos go with it" {
     admin.send(Server.songs.delete(j, Seen.of(SongName { title: "J", artist: "Les Ondes" })))
     expect scenarios.stored_rows("undos").is_empty()
     expect admin.send(Server.decisions.undo(j, Seen.of(0))) fails e and e.kind is :not_found
+  })
+}
+
+// ## Through the page
+
+test "Undo on a song's page takes it off the playlist and its download" with test_tabs {
+  play(() => {
+    (admin, (colleague, _)) = (signed_in("admin"), invited("pia", :programmer))
+    tab = colleague.open_tab("/songs/{hold_first_meeting(admin)[2]}")
+    tab.click("Undo")
+    expect tab.texts(css("header .place")) == ["Unplaced"] and not tab.is_visible("Undo")
+    expect tab.is_checked("In the line-up")
+    expect tab.texts(css(".song-place td")) == ["Mar 1, 2027", "Dropped Undone", "Week 3", "–"]
+
+    tab.click("Playlist")
+    expect tab.texts(css(".proposal strong")) == ["C"]
+    tab.click("Download")
+    expect tab.downloads()[0].text().replace(`"`, "").lines()[1..] == [
+      "A,Les Ondes,Heavy rotation,2027-03-01,",
+      "D,Les Ondes,Light rotation,2027-03-01,",
+      "B,Les Ondes,Resting,2027-03-01,7",
+    ]
+
+    tab.click("Accept the proposal for C")
+    expect all_places(admin) == [:heavy, :resting, :dropped, :light]
+  })
+}
+
+test "Undo is offered from each decision until it's used or a week opens" with test_tabs {
+  play(() => {
+    admin = signed_in("admin")
+    tab = admin.open_tab("/songs/{line_up(admin, ["J"])[0]}")
+    for place in [Place.resting, :dropped, :heavy] {
+      expect not tab.is_visible("Undo")
+      tab.click("Decide")
+      choose(tab, place)
+      tab.click("Save the decision")
+      if place != :heavy { tab.click("Undo") }
+    }
+
+    expect tab.is_visible("Undo")
+      and table_rows(tab) == [
+        "Mar 1, 2027 | Heavy rotation | Week 1 | –",
+        "Mar 1, 2027 | Dropped Undone | Week 1 | –",
+        "Mar 1, 2027 | Resting Undone | Week 1 | 4 weeks",
+      ]
+
+    open_week(admin)
+    wait(3s)
+    expect not tab.is_visible("Undo")
+  })
+}
+
+test "an undone decision doesn't change the date of the one before it" with test_tabs {
+  play(() => {
+    admin = signed_in("admin")
+    j = add_song(admin, "J")
+    give_place(admin, j, :resting)
+    wait(24h)
+    give_place(admin, j, :resting, 9)
+    undo_last(admin, j)
+    expect admin.open_tab("/playlist").texts(css(".placed-resting td"))
+      == ["J Les Ondes", "Returns in week 5", "Mar 1, 2027", "Decide"]
+  })
+}
+
+test "an undo that's held up is refused with the reason, in either language" with test_tabs {
+  play(() => {
+    admin = signed_in("admin")
+    j = line_up(admin, ["J"])[0]
+    for place in [Place.light, :heavy] { give_place(admin, j, place) }
+    (meanwhile, english, french) = each(
+      ("a decision", "Someone has decided on that song", "Quelqu’un a pris une décision"),
+      ("an undo", "Someone has undone that song's decision", "Quelqu’un a révoqué la décision"),
+      ("a week", "A week has opened since that decision", "Une semaine s’est ouverte depuis"),
+    )
+
+    (language, undo, reason) = each(("en", "Undo", english), ("fr", "Révoquer la décision", french))
+    tab = admin.open_tab("/songs/{j}?lang={language}")
+    tab.set_network(:late_request(5s), only: "/_calls/decisions/undo")
+    tab.click(undo)
+    match meanwhile {
+      "a decision" => give_place(admin, j, :heavy)
+      "an undo" => undo_last(admin, j)
+      else => open_week(admin)
+    }
+
+    tab.set_network(:ok)
+    wait(8s)
+    expect tab.has_text(css("body"), reason)
+    expect all_places(admin) == [if meanwhile == "an undo" { Place.light } else { :heavy }]
+  })
+}
+
+test "Undo is stopped once if a colleague's decision has changed the page" with test_tabs {
+  play(() => {
+    admin = signed_in("admin")
+    j = add_song(admin, "J")
+    give_place(admin, j, :light)
+    tab = admin.open_tab("/songs/{j}")
+    give_place(admin, j, :heavy)
+    wait(3s)
+    tab.click("Undo")
+    expect tab.has_text(css("body"), "has changed since") and all_places(admin) == [:heavy]
+    tab.click("Undo")
+    expect all_places(admin) == [:light]
+  })
+}
+
+test "an undo whose reply is lost, and which is sent again, goes back one step" with test_tabs {
+  play(() => {
+    admin = signed_in("admin")
+    j = add_song(admin, "J")
+    for place in [Place.light, :heavy, :heavy, :unplaced] { give_place(admin, j, place) }
+    tab = admin.open_tab("/songs/{j}")
+    tab.set_network(:lost_reply(1), only: "/_calls/decisions/undo")
+    tab.click("Undo")
+    wait(30s)
+    expect tab.texts(css("header .place")) == ["Heavy rotation"]
+    expect table_rows(tab).count(row => row.contains("Undone")) == 1
+    expect not tab.has_text(css("body"), "Someone has")
   })
 }

@@ -246,6 +246,8 @@
   "site/src/song_place.Say.next_week: Next week to open": "Prochaine semaine à ouvrir",
   "site/src/song_place.Say.no_decisions: Nobody has decided on this song yet.": "Aucune décision n’a encore été prise sur ce titre.",
   "site/src/song_place.Say.rest_length: Length of the rest": "Durée du repos",
+  "site/src/song_place.Say.undo: Undo": "Révoquer la décision",
+  "site/src/song_place.Say.undone: Undone": "Révoquée",
   "site/src/song_place.Say.weeks: {count, plural, one {# week} other {# weeks}}": "{count, plural, one {# semaine} other {# semaines}}",
   "site/src/song_screen.Say.ask_to_delete: Delete “{title}” from the library?": "Supprimer « {title} » de la discothèque ?",
   "site/src/song_screen.Say.delete: Delete": "Supprimer",

@@ -1,4 +1,5 @@
 // One song's place, and the decisions that have given it one.
+import calls
 import fields
 import locale
 import messages
@@ -11,6 +12,8 @@ import ./week_labels { week_name }
 table Say           | text: Literal? {
   its_place         | `Its place on the playlist`
   decide            | `Decide`
+  undo              | `Undo`
+  undone            | `Undone`
   decisions         | `Decisions`
   no_decisions      | `Nobody has decided on this song yet.`
   date              | `Date`
@@ -21,16 +24,22 @@ table Say           | text: Literal? {
 
 Say is translated
 
-pub view SongPlace(song: Standing, made: List<PastDecision>) {
+pub view SongPlace(song: Standing, made: List<PastDecision>, can_undo: Bool) {
+  live decision = calls.deciding_on(song.change_count)
   var deciding: Standing? = none
 
   <section class="song-place">
     <header>
       <h2>{say(:its_place)}</h2>
-      <div class="row">
+      <div class="row" tabindex="-1">
         <PlaceBadge place={song.place}/>
         if song.rest is some(rest) { <small class="muted">{rest_label(rest)}</small> }
         <button on.click={@deciding = song}>{say(:decide)}</button>
+        if can_undo {
+          <button on.click={await Server.decisions.undo(song.id, @decision.seen)}>
+            {say(:undo)}
+          </button>
+        }
       </div>
     </header>
     if made.is_empty() {
@@ -57,7 +66,7 @@ fn columns() -> List<data_table.Column> {
   ]
 }
 
-// They're always from the newest, since each replaced the one before it.
+// They're always from the newest, which is the one that "Undo" is for.
 view DecisionsTable(made: List<PastDecision>) {
   live rows = made.reversed().map(decision => Row { made: decision })
   live table = data_table.table(@rows, row => "{row.made.number}", columns())
@@ -66,7 +75,10 @@ view DecisionsTable(made: List<PastDecision>) {
     view cell(row, field) {
       match field {
         "day" => "{locale.date(row.made.day)}"
-        "place" => <PlaceBadge place={row.made.place}/>
+        "place" => <span>
+          <PlaceBadge place={row.made.place}/>
+          if row.made.is_undone { <small class="muted">{say(:undone)}</small> }
+        </span>
         "next_week" => "{week_name(row.made.next_week)}"
         else => "{row.made.rest_weeks.map(count => say(:weeks(count))) else "–"}"
       }

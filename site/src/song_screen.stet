@@ -48,7 +48,7 @@ view SongScreen(id: Text) at "/songs/{id}" in Shell {
     </div>
   }
   <ExcerptEditor song={@song}/>
-  <SongPlace song={@history.standing} made={@history.decisions}/>
+  <SongPlace song={@history.standing} made={@history.decisions} can_undo={@history.can_undo}/>
   if @history.weeks.is_empty() {
     <p class="empty">{say(:no_history)}</p>
   } else {
