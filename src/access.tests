@@ -214,6 +214,23 @@ test "a listener can't tell what has been decided until the next week opens" wit
   })
 }
 
+test "a listener can't tell that a decision was undone until the next week opens" with scenarios {
+  set_time_limit(5m)
+  two_worlds.run(play, worlds => {
+    (admin, ann) = (signed_in("admin"), joined("ann"))
+    ids = line_up(admin, ["Minuit", "Aube"])
+    run_week(admin, [copy ann], ids, ["D"])
+    open_week(admin)
+    give_place(admin, ids[0], :dropped)
+    _ = worlds.secretly(
+      owner: admin,
+      outsiders: [ann, anonymous()],
+      () => admin.post_call(Server.decisions.undo(ids[0], Seen.of(1))),
+    )
+    make_remaining_calls([ann, anonymous()])
+  })
+}
+
 // two_worlds makes every other call by itself, but can't make up the arguments of these.
 fn make_remaining_calls(outsiders: [TestClient]) {
   admin = signed_in("admin")

@@ -1,17 +1,19 @@
 // Runs random seasons on the server and on a plain model, which is written from NOTES.md. The model
 // counts a rest down as weeks open, and forgets a song's weeks at each decision, where the server
-// works both out from week numbers. Don't share code between them.
+// works both out from week numbers. For an undo, the model keeps a copy of the song that never got
+// the decision. Don't share code between them.
 import random
 import server/scenarios { TestClient }
 import ../share/places { Place, RestLength }
 import ./account { signed_in }
-import ./decisions { all_places, give_place }
+import ./decisions { all_places, give_place, refusal_to_undo }
 import ./lineup { lined_up, refusal_to_add }
 import ./main { play }
 import ./playlist { accept_every_proposal }
 import ./proposals { totaling }
 import ./results { give_answers, panel_of }
 import ./weeks { line_up, open_week }
+import ./song_history
 import ./songs
 
 with scenarios
@@ -37,16 +39,29 @@ data ModelSong {
   open_week_counts: Bool = false,
   counted: List<Place> = [],
   is_little_known: Bool = false,
+  undecided: Box<ModelSong>? = none,
+  was_taken_off: Bool = false,
 }
 
 fn ModelSong.decide(edit self, place: Place, weeks: Int) {
+  @undecided = Box.of(ModelSong { ..self, undecided: none })
+  @was_taken_off = @is_lined_up and place is :resting | :dropped
   (@place, @counted, @open_week_counts) = (place, [], false)
   @awaits_retest = place == :resting
   @weeks_to_sit_out = if place == :resting { weeks } else { 0 }
   if place is :resting | :dropped { @is_lined_up = false }
 }
 
+fn ModelSong.may_join(self) -> Bool { @place != :dropped and @weeks_to_sit_out == 0 }
+
+fn ModelSong.undo(edit self) {
+  undecided = @undecided.take() else return
+  is_lined_up = (@is_lined_up or @was_taken_off) and undecided.may_join()
+  self = ModelSong { ..undecided, is_lined_up }
+}
+
 fn ModelSong.open_week(edit self) {
+  @undecided = none
   @open_week_counts = @is_lined_up
   if @is_lined_up { @awaits_retest = false }
   if @weeks_to_sit_out > 0 { @weeks_to_sit_out -= 1 }
@@ -54,6 +69,7 @@ fn ModelSong.open_week(edit self) {
 }
 
 fn ModelSong.close_week(edit self, mood: Mood) {
+  if edit @undecided is some(undecided) { undecided.close_week(mood) }
   if mood != :silent { @is_little_known = mood.is_little_known }
   if mood.counts and @open_week_counts { @counted.push(mood.place) }
 }
@@ -78,8 +94,29 @@ fn compare(admin: TestClient, model: [ModelSong]) {
       .map(song => (song.id, song.awaits_retest and song.weeks_to_sit_out == 0))
 }
 
-fn hold_meeting(admin: TestClient, edit model: List<ModelSong>, edit rng: random.Rng) {
+// Some songs get a wrong place, which is undone at once, later or never.
+fn slip_up(admin: TestClient, edit song: ModelSong, edit rng: random.Rng) {
+  if rng.below(6) == 0 {
+    place = Place.all[rng.below(5)]
+    give_place(admin, song.id, place)
+    song.decide(place, 4)
+    if rng.below(2) == 0 and refusal_to_add(admin, song.id) is none { song.is_lined_up = true }
+  }
+
+  if rng.below(4) == 0 { return }
+  expect admin.send(Server.song_history.get(song.id)).can_undo == (song.undecided is not none)
+  expect (refusal_to_undo(admin, song.id) is none) == (song.undecided is not none)
+  song.undo()
+}
+
+fn hold_meeting(
+  admin: TestClient,
+  edit model: List<ModelSong>,
+  edit rng: random.Rng,
+  has_slips: Bool,
+) {
   for edit song in model {
+    if has_slips { slip_up(admin, edit song, edit rng) }
     match rng.below(12) {
       0 => {
         (place, weeks) = (Place.all[rng.below(5)], 1 + rng.below(3))
@@ -91,9 +128,8 @@ fn hold_meeting(admin: TestClient, edit model: List<ModelSong>, edit rng: random
         song.is_lined_up = false
       }
       2..=6 => {
-        may_join = song.place != :dropped and song.weeks_to_sit_out == 0
-        expect (refusal_to_add(admin, song.id) is none) == may_join
-        if may_join { song.is_lined_up = true }
+        expect (refusal_to_add(admin, song.id) is none) == song.may_join()
+        if song.may_join() { song.is_lined_up = true }
       }
       else => {}
     }
@@ -114,13 +150,14 @@ test "the playlist agrees with a plain model through random seasons" {
 
     // The last song is left alone, so that there's always a week to open.
     ids = line_up(admin, ["A", "B", "C", "D", "Refrain"])[..4]
+    has_slips = each(false, true)
     var rng = random.new(each(1..=8)), model = ids.map(id => ModelSong { id })
     var moods = List.filled_by(4, _ => Mood.all[rng.below(5)])
     for week in 1..=16 {
       was_listed = model.map(song => song.is_lined_up)
       open_week(admin)
       for edit song in model { song.open_week() }
-      hold_meeting(admin, edit model, edit rng)
+      hold_meeting(admin, edit model, edit rng, has_slips)
       for i in 0..model.size {
         if not was_listed[i] { continue }
         if rng.below(4) == 0 { moods[i] = Mood.all[rng.below(5)] }
@@ -130,7 +167,7 @@ test "the playlist agrees with a plain model through random seasons" {
       }
 
       admin.send(Server.weeks.close_now(week))
-      hold_meeting(admin, edit model, edit rng)
+      hold_meeting(admin, edit model, edit rng, has_slips)
     }
   })
 }

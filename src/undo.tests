@@ -1,5 +1,6 @@
 // Undoing a decision, which decisions.stet does.
 import calls { Seen }
+import tasks
 import test_tabs { css }
 import server/scenarios { TestClient, anonymous, kill, start, wait }
 import ../share/places { Place }
@@ -9,13 +10,13 @@ import ./lineup { lined_up, refusal_to_add }
 import ./main { play }
 import ./people { invited }
 import ./planning
-import ./playlist { accept_every_proposal, rest_of }
+import ./playlist { accept_every_proposal, rest_of, shown_proposals }
 import ./proposals { proposed, run_totals, totaling }
 import ./rests { Rest }
 import ./results { give_answers, panel_of, run_week, table_rows }
 import ./songs { add_song }
 import ./state { SongName }
-import ./weeks { line_up, open_week }
+import ./weeks { line_up, march, open_week }
 
 with scenarios
 
@@ -181,6 +182,81 @@ test "an undo or a decision is refused once someone else has decided or undone" 
     expect admin.send(Server.decisions.decide(j, seen, :dropped, none)) fails e
       and e.message.starts_with(reason)
     expect all_places(admin) == [place]
+  })
+}
+
+test "Accept all is refused if an undo has brought back a proposal that it wasn't shown" {
+  play(() => {
+    admin = signed_in("admin")
+    [a, _, c, _] = hold_first_meeting(admin) else never
+    undo_last(admin, a)
+    seen = shown_proposals(admin)
+    undo_last(admin, c)
+    expect admin.send(Server.playlist.accept_all(seen)) fails e
+      and e.message.starts_with("The proposals have changed")
+
+    give_place(admin, c, :light)
+    give_place(admin, a, :dropped)
+    undo_last(admin, a)
+    admin.send(Server.playlist.accept_all(seen))
+    expect all_places(admin) == [:heavy, :resting, :light, :light]
+  })
+}
+
+test "when two undos race with a decision, only one of the three is made" {
+  play(() => {
+    simulate(only: [], () => {
+      desks = List.filled_by(3, _ => signed_in("admin"))
+      j = add_song(desks[0], "J")
+      for place in [Place.light, :heavy] { give_place(desks[0], j, place) }
+      seen = shown_count(desks[0], j)
+      replies = tasks.map_index(desks.size, i => {
+        if i > 0 { return desks[i].post_call(Server.decisions.undo(j, seen)) }
+        desks[0].post_call(Server.decisions.decide(j, seen, :dropped, none))
+      })
+
+      expect replies.map(reply => reply.status()).sorted() == [200, 400, 400]
+      expect all_places(desks[0])
+        == [if replies[0].status() == 200 { Place.dropped } else { :light }]
+    })
+  })
+}
+
+test "when an undo races with a week's opening, the week asks about the song just if it was undone" {
+  play(() => {
+    simulate(only: [], () => {
+      desks = List.filled_by(2, _ => signed_in("admin"))
+      ids = line_up(desks[0], ["H", "Refrain"])
+      give_place(desks[0], ids[0], :dropped)
+      replies = tasks.map_index(desks.size, i => {
+        if i == 0 {
+          return desks[0].post_call(Server.decisions.undo(ids[0], Seen.of(1)))
+        }
+
+        desks[1].post_call(Server.weeks.open(1, Seen.of([copy ids[1]]), march(7)))
+      })
+
+      expect replies.map(reply => reply.status()).sorted() == [200, 400]
+      is_undone = replies[0].status() == 200
+      if is_undone { open_week(desks[1]) }
+      titles = desks[0].send(Server.planning.overview()).open_week?.titles else []
+      expect titles.has("H") == is_undone and (all_places(desks[0])[0] == :dropped) != is_undone
+    })
+  })
+}
+
+test "an undo is saved once and in full, even if the server crashes or its disk fails" {
+  set_time_limit(5m)
+  play(() => {
+    admin = signed_in("admin")
+    h = line_up(admin, ["H"])[0]
+    for place in [Place.light, :dropped] { give_place(admin, h, place) }
+    undoing = Server.decisions.undo(h, shown_count(admin, h))
+    same_call = admin.with_header("idempotency-key", "undoing")
+    _ = simulate(() => same_call.post_call(undoing))
+    expect (all_places(admin)[0], lined_up(admin).size) is (:dropped, 0) | (:light, 1)
+    same_call.send(undoing)
+    expect all_places(admin) == [:light] and lined_up(admin) == ["H"]
   })
 }
 
