@@ -1,6 +1,6 @@
 #!/usr/bin/env python3
-"""Rests a full line-up of the longest names with one "Accept all", on the built server, and runs
-weeks until they're all due and one has no room."""
+"""Rests a full line-up of the longest names with one "Accept all", on the built server, undoes
+it all and does it again. Then runs weeks until they're all due and one has no room."""
 from concurrent.futures import ThreadPoolExecutor
 
 from built_server import ADMIN, Person, in_three_days, join, running_server
@@ -11,6 +11,10 @@ admin = Person()
 
 def lineup():
     return [song["id"] for song in admin.call("songs/library") if song["is_in_lineup"]]
+
+
+def proposals():
+    return [it["proposal"] for it in admin.call("playlist/get")["proposed"]]
 
 
 def run_week(number, panel):
@@ -34,7 +38,13 @@ with running_server():
     listeners = [join(number) for number in range(10)]
     for week in [1, 2]:
         run_week(week, listeners)
-    admin.call("playlist/accept_all", seen=[it["proposal"] for it in admin.call("playlist/get")["proposed"]])
+    shown = proposals()
+    admin.call("playlist/accept_all", seen=shown)
+    assert lineup() == []
+    for song_id in rested:
+        admin.call("decisions/undo", song_id=song_id, seen_count=1)
+    assert lineup() == rested and proposals() == shown
+    admin.call("playlist/accept_all", seen=shown)
     assert lineup() == []
 
     admin.call("lineup/add_new_song", name={"title": "Refrain", "artist": "Zaz"})
