@@ -6,6 +6,7 @@ pub spec fn State.is_consistent(self) -> Bool {
   @weeks_are_in_order()
     and @lists_are_in_the_library()
     and @decisions_are_on_songs()
+    and @undos_are_of_decisions()
     and @lineup_may_open()
     and @former_names_are_past()
     and @ballots_fit_their_weeks()
@@ -37,6 +38,13 @@ spec fn State.lists_are_in_the_library(self) -> Bool {
 spec fn State.decisions_are_on_songs(self) -> Bool {
   every id: Text {
     if @decisions.row(id) is not none { @songs.row(id) is not none }
+  }
+}
+
+// So a new decision is never taken for an undone one.
+spec fn State.undos_are_of_decisions(self) -> Bool {
+  every id: Text {
+    every number in @undos_on(id) { 1 <= number <= @decisions_on(id).size }
   }
 }
 

@@ -52,6 +52,9 @@ export mutation decide(
 }
 
 pub fn record(edit db: State, song_id: Str, place: Place, length: RestLength, now: Moment) {
+  // This holds of consistent rows, where only a decision that's been made can have been undone.
+  require not db.undos_on(song_id).has(db.decisions_on(song_id).size + 1)
+
   rest_weeks = if place is :resting { some(length) } else { none }
   took_off_lineup = place is :resting | :dropped and db.lineup.has(song_id)
   var made = db.decisions_on(song_id)
@@ -70,6 +73,36 @@ pub fn record(edit db: State, song_id: Str, place: Place, length: RestLength, no
 // The decision stays saved, and stops counting. The song's place, rest and proposal are all worked
 // out from the last one that does count, so they need no putting back.
 export mutation undo(staff: Staff, edit db: State, song_id: Text, seen_count: Seen<Int>) {
+  spec newest_before = (old db).decisions_on(song_id).last()
+  spec puts_back = newest_before?.took_off_lineup == true
+
+  // Only the newest decision is undone, once, and before another week opens.
+  claim if succeeds {
+    (old db).change_count(song_id) == seen_count.value
+      and (old db).can_undo(song_id)
+      and newest_before?.next_week == db.weeks.count_in(:all) + 1
+      and not db.can_undo(song_id)
+      and db.change_count(song_id) == seen_count.value + 1
+  }
+
+  // An "Undo" that's offered, and isn't out of date, is only refused for want of room.
+  claim if fails and (old db).can_undo(song_id) and (old db).songs.row(song_id) is not none {
+    (old db).change_count(song_id) != seen_count.value
+      or (puts_back and (old db).lineup.count_in(:all) >= 40)
+  }
+
+  // It changes no week, answer or total, and nothing about another song.
+  claim identical(db, State { ..old db, undos: db.undos, lineup: db.lineup })
+  claim db.undos.differs_only_at((old db).undos, song_id)
+    and db.lineup.differs_only_at((old db).lineup, song_id)
+
+  // The song is on the line-up if it was, or the decision took it off, unless its place bars it.
+  claim if succeeds {
+    (db.lineup.row(song_id) is not none)
+      == ((puts_back or (old db).lineup.row(song_id) is not none)
+        and db.may_list(song_id, db.weeks.count_in(:all) + 1))
+  }
+
   _ = access.song(db, staff, song_id)
   check_unchanged(db, song_id, seen_count)
   made = db.decisions_on(song_id)
@@ -82,10 +115,11 @@ export mutation undo(staff: Staff, edit db: State, song_id: Text, seen_count: Se
   }
 
   db.undos.put(song_id, db.undos_on(song_id) + [Int(made.size)])
-  if took_off_lineup { lineup.add(edit db, song_id) }
-
-  // It may have been added by hand, while the mistaken place allowed that.
-  if not db.may_list(song_id, db.next_week()) { db.lineup.remove(song_id) }
+  if not db.may_list(song_id, db.next_week()) {
+    db.lineup.remove(song_id)  // It may have been added while the mistaken place allowed that.
+  } else if took_off_lineup {
+    lineup.add(edit db, song_id)
+  }
 }
 
 fn is_newest_undone(db: State, song_id: Str) -> Bool {

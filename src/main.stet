@@ -18,6 +18,7 @@ import ./people
 import ./privacy
 import ./routes
 import ./state { database }
+import ./undo_proofs
 import ./weeks
 
 // Nothing else can look inside a ballot. `own` only opens the caller's, and the rules return

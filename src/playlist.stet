@@ -31,6 +31,7 @@ export query get(_: Staff, db: State) -> Playlist {
 // proposals catches that too. If that decision was undone, the song is again as it was shown.
 export mutation accept_all(_: Staff, edit db: State, edit tx: Tx, seen: Seen<List<Proposal>>) {
   claim succeeds == (seen.value == proposals.all_proposals(old db))
+  claim identical(db.undos, (old db).undos)
   claim if succeeds {
     (every shown in seen.value { db.place_of(shown.song_id) == shown.place }) and every id: Text {
       seen.value.any(shown => shown.song_id == id)

@@ -27,13 +27,14 @@ fn outcome<T, E>(call: fn() -> T fails E) -> Outcome<T, E> {
 }
 
 // ## Listeners
-// What they're sent doesn't depend on anyone else's ballot, or on any result or decision.
+// What they're sent doesn't depend on anyone else's ballot, or on any result, decision or undo.
 
 // What the tables that are hidden from a listener might have held instead.
 pub data Hidden {
   ballots: Ballots,
   results: store.Table<(Text, Int), Result>,
   decisions: store.Table<Text, List<Decision>>,
+  undos: store.Table<Text, List<Int>>,
 }
 
 fn Hidden.put_in(self, db: State) -> State {
@@ -41,6 +42,7 @@ fn Hidden.put_in(self, db: State) -> State {
   other.ballots = copy @ballots
   other.results = copy @results
   other.decisions = copy @decisions
+  other.undos = copy @undos
   other
 }
 

@@ -196,10 +196,10 @@ pub fn State.last_decision(self, song_id: Str) -> Decision? {
 fn last_standing(made: [Decision], undone: [Int]) -> Decision? {
   // The rules and the code both rely on this, so only these claims would notice a mistake in it.
   claim (result is none) == every i in 0..made.size { undone.has(i + 1) }
-  claim every i in 0..made.size {
-    if not undone.has(i + 1) and (every later in i + 1..made.size { undone.has(later + 1) }) {
-      result == made[i]
-    }
+  claim result is none or any i in 0..made.size {
+    result == made[i]
+      and not undone.has(i + 1)
+      and every later in i + 1..made.size { undone.has(later + 1) }
   }
 
   for i, decision in reverse made {

@@ -44,7 +44,7 @@ export mutation open(
   }
 
   // Songs may join the line-up for a retest, but no place changes.
-  claim identical(db.decisions, (old db).decisions)
+  claim identical(db.decisions, (old db).decisions) and identical(db.undos, (old db).undos)
 
   latest = db.latest_week()
   if latest > 0 and db.weeks.get(latest)?.is_closed != true {
