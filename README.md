@@ -22,11 +22,13 @@ A song gets the first of these that fits.
 A song is also marked as *fading* when at least one in five of the listeners who liked it last time, and answered again, is now tired of it.
 
 ## The playlist
-Every song has one place: Unplaced, Light rotation, Heavy rotation, Resting or Dropped. Only a programmer's *decision* changes it, on the Playlist screen or the song's page.
+Every song has one place: Unplaced, Light rotation, Heavy rotation, Resting or Dropped. A programmer's *decision* changes it, on the Playlist screen or the song's page. Nothing else does, apart from "Undo".
 
 A place is proposed when a song's last two closed weeks with at least 10 answers, among those that opened since its last decision, gave the same advice. Its present place isn't proposed, except for another rest. Nor is anything but Light rotation, if fewer than half knew it in its latest closed week with answers.
 
 Resting or dropping a song takes it off the line-up. A rested one sits out 1 to 12 weeks, and then joins the line-up again for a retest.
+
+Until the next week opens, a song's page offers "Undo" for its last decision. The song gets back its place, its rest and its proposal, and returns to the line-up if the decision took it off. The decision stays in the song's list, marked "Undone", and no longer counts.
 
 ## Where secrecy stops
 A listener is sent nothing about anyone else's answers. A programmer is sent each week's turnout and, once it has closed, each song's totals and *shifts*. The shifts say how many listeners went from each answer to each other since the song's last week with answers. None of that names anyone, but **a programmer who knows who took part can work out one listener's answers, even in a week that the whole panel answered:**
@@ -56,12 +58,14 @@ A programmer can bring these about, by disabling listeners, by closing a week as
 
 **The playlist**
 - The server proposes a place just when the rule above says so, and gives the two weeks' saved totals with it. So nothing but Light rotation is proposed for a song that fewer than half knew in its latest closed week with answers.
-- A programmer's decision on a song is accepted unless there has been another since it was shown. It gives that song the chosen place and changes no other's. It takes the song off the line-up if it's rested or dropped, and leaves the line-up alone otherwise. A rest sits out the chosen number of weeks, or 4.
+- A programmer's decision on a song is accepted unless there has been another, or an undo, since it was shown. It gives that song the chosen place and changes no other's. It takes the song off the line-up if it's rested or dropped, and leaves the line-up alone otherwise. A rest sits out the chosen number of weeks, or 4.
 - "Accept all" succeeds just when the proposals are those that were shown. Each of those songs then has its proposed place, with 4 weeks for a rest, and no other song gets a decision.
+- After an undo, a song has just the place, rest and proposal that it would have had without that decision, even if a week has closed in between. It's on the line-up if the decision took it off or it's there already, unless it's now dropped or sitting out its rest.
+- An undo is refused if a week has opened since the decision, or there has been a decision or an undo on that song since it was shown. Otherwise a song's newest decision can be undone once, unless an earlier release saved it, or it took the song off a line-up that's now full. An undo changes no week, answer or total, and nothing about another song.
 - Opening a week changes no place. The step that adds retests to the line-up adds only due songs, and leaves none waiting while there's room. Which songs are due, and their order, are only tested.
 
 **Secrecy**
-- A listener's questions, history, account and reminder setting, whether they may hear an excerpt, and whether an answer is refused and why, would all be the same whatever the other ballots, the totals and the decisions were. Places and proposals are worked out from those alone.
+- A listener's questions, history, account and reminder setting, whether they may hear an excerpt, and whether an answer is refused and why, would all be the same whatever the other ballots, the totals, the decisions and the undos were. Places and proposals are worked out from those alone.
 - A programmer's planning, reports, song histories, library and playlist depend on the ballots only through the saved results and each week's turnout.
 - The compiler also checks that only three functions can look inside a ballot: the count at closing, the store's rules, and one that's proved to open only the given user's. The count can only be reached through "Close now" and the deadline's job, and no other code can call "Close now", as it might on a copy of the data.
 
@@ -76,6 +80,7 @@ A programmer can bring these about, by disabling listeners, by closing a week as
 - change the songs or the line-up for anyone but a programmer, or remove a song that's on a list
 - give a song a new or changed name that matches another song's. Which spellings match is only tested
 - make a decision for anyone but a programmer, edit one, or remove one except with its song
+- undo a decision for anyone but a programmer, or after a week has opened since, undo any but a song's newest, or remove an undo except with its song
 - open a week with a song that's dropped, or still sitting out its rest
 - set someone else's reminders or, for anyone but a programmer, their name
 
@@ -86,14 +91,14 @@ A programmer can bring these about, by disabling listeners, by closing a week as
 - Every rule in that list is also checked on each change as the server runs, except that results match the ballots.
 
 ## What's only tested
-- That no route at all, including one that's added later, tells an outsider what a listener answered, who took part, or, for a listener, the totals, a decision, the next line-up or a song's new name before a week asks about it. Those tests compare two runs in which a programmer's counts are the same, so they say nothing of what the counts give away.
+- That no route at all, including one that's added later, tells an outsider what a listener answered, who took part, or, for a listener, the totals, a decision, an undo, the next line-up or a song's new name before a week asks about it. Those tests compare two runs in which a programmer's counts are the same, so they say nothing of what the counts give away.
 - That listeners are refused the programmers' calls, and that only admins give roles.
 - That a listener's history has all of their answers, and that the library puts each song's advice beside that song.
 - Which names are shown in a listener's history, on a song's page and in the open week's list.
 - That the next week can be opened, and that a late "Open" gets its reason and sends no reminder.
 - That a song is due from its return week until it's retested, that due songs join as a week opens and in the right order, and that a song can be added by hand once its place allows. src/playlist_model.tests also runs random seasons against a plain model.
-- That no other programmer's call makes a decision, the lists of placed songs and of a song's decisions, their dates, and each refusal's reason.
-- That data from earlier releases still opens. test/upgrade.py and test/upgrade_playlist.py start the server on some.
+- That no other programmer's call makes or undoes a decision, when "Undo" is offered, the lists of placed songs and of a song's decisions, their dates, and each refusal's reason.
+- That data from earlier releases still opens. The three test/upgrade*.py scripts start the server on some, and one checks that its decisions can't be undone.
 - That a week is closed and counted when its deadline comes, and that the deadline is midnight in Paris.
 - Accounts, excerpts, mail, races, crashes and lost replies.
 - Everything on the page, including the wording of the reasons, which figure goes where, how long names wrap, the chart and the downloads. The tests can't play sound, so that was tried by hand in Chromium.
@@ -102,7 +107,7 @@ A programmer can bring these about, by disabling listeners, by closing a week as
 
 ## The code
 - share/ has the advice and the counting, as plain functions, and the places.
-- src/ is the server. Start at state.stet, which has the data, rules.stet, which says how it may change, and access.stet, which says who may see what. consistency.stet, true_results.stet and privacy.stet state what's proved about the rows and the replies, and never run. The playlist is in decisions.stet, rests.stet, proposals.stet and playlist.stet.
+- src/ is the server. Start at state.stet, which has the data, rules.stet, which says how it may change, and access.stet, which says who may see what. consistency.stet, true_results.stet, privacy.stet and undo_proofs.stet state what's proved about the rows and the replies, and never run. The playlist is in decisions.stet, rests.stet, proposals.stet and playlist.stet.
 - site/ is the page, which starts in site/src/app.stet. Its French is in site/catalogs/fr.json, and `stet build` lists any words that are missing there.
 
 The page uses Stet's look, data tables, dialogs, menus, combobox, toasts, tooltips and uploads. It leaves out extra/sortable, since each listener gets the songs in an order of their own, and widgets/tabs, since each section has its own address. The proposals are a list and not a data table, since each is a few sentences with its buttons, and "Accept all" mustn't take in rows on other pages. Stet has no part for charts, so the chart is drawn here.
