@@ -190,6 +190,8 @@ pub fn State.change_count(self, song_id: Str) -> Int {
 
 // The last one that hasn't been undone.
 pub fn State.last_decision(self, song_id: Str) -> Decision? {
+  claim if @undos.row(song_id) is none { result == @decisions.row(song_id)?.last() }
+
   last_standing(@decisions_on(song_id), @undos_on(song_id))
 }
 
