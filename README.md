@@ -42,9 +42,10 @@ A programmer can bring these about, by disabling listeners, by closing a week as
 
 ## What's proved
 **The advice**
-- For any totals, the advice is just what the table above says, and so is the choice of reason. "Nobody answered", "too few know it" and "no clear view" are each given exactly when they're true.
+- For any totals, the advice is just what the table above says, and the reason given for it is the true one.
 - More people not knowing a song can only leave its advice alone or turn it into "give it time". A song is never dropped if half of those who know it like it, or half are tired of it.
-- A percentage is the true share, rounded down, and is never on the wrong side of 50%, 30% or 60% for the reason that's given. A song is fading just when the rule above says so.
+- A percentage is the true share, rounded down, so it never contradicts the reason beside it.
+- A song counts as fading just when the rule above says so.
 
 **From the ballots to the programmer**
 - Each song of a closed week has a saved result. Each of its totals is the number of ballots with that answer. Each shift is the number of listeners who gave the one answer and then the other, since the song's last week with answers.
@@ -53,21 +54,23 @@ A programmer can bring these about, by disabling listeners, by closing a week as
 - A listener's answer for a listed song is accepted while the week is open, and at no other time. It's saved as it was given, changes no other answer, and is the one that's sent back with that week's question.
 
 **Weeks and their names**
-- When "Open week 1" succeeds, it has opened that week and no other, with the names that its songs have then.
+- When "Open week 1" succeeds, it has opened that week and no other, with the names that its songs have then. That its list is the whole line-up is only tested.
 - Each question, and each row of a report, has the name that its own song had when that week opened.
 
 **The playlist**
 - The server proposes a place just when the rule above says so, and gives the two weeks' saved totals with it. So nothing but Light rotation is proposed for a song that fewer than half knew in its latest closed week with answers.
 - A programmer's decision on a song is accepted unless there has been another, or an undo, since it was shown. It gives that song the chosen place and changes no other's. It takes the song off the line-up if it's rested or dropped, and leaves the line-up alone otherwise. A rest sits out the chosen number of weeks, or 4.
-- "Accept all" succeeds just when the proposals are those that were shown. Each of those songs then has its proposed place, with 4 weeks for a rest, and no other song gets a decision.
-- After an undo, a song has just the place, rest and proposal that it would have had without that decision, even if a week has closed in between. It's on the line-up if the decision took it off or it's there already, unless it's now dropped or sitting out its rest.
-- An undo is refused if a week has opened since the decision, or there has been a decision or an undo on that song since it was shown. Otherwise a song's newest decision can be undone once, unless an earlier release saved it, or it took the song off a line-up that's now full. An undo changes no week, answer or total, and nothing about another song.
+- "Accept all" succeeds just when the proposals are those that were shown. Each of those songs then has its proposed place, with 4 weeks for a rest, and no other song gets a decision. That the songs put in rotation stay on the line-up is only tested.
+- After an undo, a song has just the place, rest and proposal that it would have had without that decision, even if a week has closed in between. It's back on the line-up if the decision took it off. This is proved of the step that saves a decision, followed by an undo. That "Decide", "Accept" and "Accept all" each take that step once, and do nothing else that an undo would miss, is only tested.
+- An undo is refused if a week has opened since the decision, or there has been a decision or an undo on that song since it was shown. Otherwise a song's newest decision can be undone once, unless an earlier release saved it, or it took the song off a line-up that's now full.
+- An undo changes no week, answer or total, and nothing about another song. It only takes a song off the line-up if that song is now dropped or sitting out its rest.
 - Opening a week changes no place. The step that adds retests to the line-up adds only due songs, and leaves none waiting while there's room. Which songs are due, and their order, are only tested.
 
 **Secrecy**
-- A listener's questions, history, account and reminder setting, whether they may hear an excerpt, and whether an answer is refused and why, would all be the same whatever the other ballots, the totals, the decisions and the undos were. Places and proposals are worked out from those alone.
+- What a listener is sent doesn't depend on anyone else's answers, on any total, or on the saved decisions and undos. That covers their questions, history, account and reminder setting, whether they may hear an excerpt, and why an answer is refused.
+- Decisions and undos also change the line-up, and **that the line-up is hidden from listeners is only tested.** Once its week opens, they can see which songs have gone.
 - A programmer's planning, reports, song histories, library and playlist depend on the ballots only through the saved results and each week's turnout.
-- The compiler also checks that only three functions can look inside a ballot: the count at closing, the store's rules, and one that's proved to open only the given user's. The count can only be reached through "Close now" and the deadline's job, and no other code can call "Close now", as it might on a copy of the data.
+- Only three functions can look inside a ballot: the count at closing, the store's rules, and one that opens only the given user's. Only "Close now" or the deadline can start the count, so no other code can count an open week.
 
 **No change to the data, including any that's added later, can:**
 - give, change or remove an answer for someone else, or as a programmer or a visitor
@@ -86,9 +89,10 @@ A programmer can bring these about, by disabling listeners, by closing a week as
 
 ### Where the proofs stop
 - They take Stet's word for its store and for who is signed in. They say nothing of a call that panics, or of the page, beyond the functions in share/ that it calls.
+- The playlist's proofs are about what's saved. That each screen is sent a song's true place and rest is only tested. So is that the page tells the server what it had shown. The page may also stop a first press itself, if the screen has changed.
 - The secrecy proofs, in src/privacy.stet, cover only the calls that are listed above, so a new one needs its own. They don't cover timing, such as when the turnout goes up, or code that copies an answer or a total into another table.
-- Six things are proved of a server that started empty and has only run proved code: that results match the ballots, that every closed week has them, that answers are for listed songs, that a week opens with its songs' present names, that it has no song that's dropped or sitting out its rest, and that listed songs exist. In data from an older release, a start checks only the second and the last.
-- Every rule in that list is also checked on each change as the server runs, except that results match the ballots.
+- Six things are only proved of a server that started empty and has run nothing but proved code. In data from an older release, two of them are checked at the start: that every closed week has its results, and that listed songs exist. The other four aren't checked then: that results match the ballots, that answers are for listed songs, that a week opens with its songs' present names, and that it has no song that's dropped or sitting out its rest.
+- The rules under "No change to the data" are also checked on each change as the server runs, except that results match the ballots.
 
 ## What's only tested
 - That no route at all, including one that's added later, tells an outsider what a listener answered, who took part, or, for a listener, the totals, a decision, an undo, the next line-up or a song's new name before a week asks about it. Those tests compare two runs in which a programmer's counts are the same, so they say nothing of what the counts give away.
