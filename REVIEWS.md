@@ -31,3 +31,37 @@ I planted these slips in a copy, and `stet prove` still passed. None is in the p
 - A listener's questions tell which songs are on the line-up, and so give away a drop or an undo at once.
 - The library, the playlist and a song's page give every song the same place.
 - A week lists only the first song of the line-up.
+
+## 2027-01-09, a second review, at dab702e
+I looked where the review above didn't: getting around the page, replacing excerpts, accounts, mail, a large panel and damaged data. I found three bugs, all on the page. I found no wrong total or shift, and nobody could see or change what isn't theirs.
+
+### What I tried
+- **The page, in Chromium on the built server:** each screen as a visitor, a listener and an admin. Searching and paging the tables in French, a chart of 30 weeks, two programmers editing one deadline or name, and a week's download with quotes, separators and line breaks in its titles.
+- **A listener's phone:** 50 quick answers on a slow link were all saved. In a 48-second outage, each answer that was lost got a notice. When someone else signed in, nothing carried over to them.
+- **Accounts:** invitations that were used twice, withdrawn or taken over by a lower role, a password reset, addresses with capitals and accents, odd names, and a programmer demoted or disabled with a page open.
+- **A panel of 2,000,** on the release build: 4 weeks of 40 songs, with 284,000 answers. Every total and shift matched a recount, and a week closed in under 0.1 s. With 80 mailboxes refusing, the other 1,920 each had one reminder within 4 s. Answers stayed quick while 500 listeners' scripts followed changes as the page does.
+- **Stored data:** the server refuses to start on a journal that's cut short, altered or missing, or on a folder that's in use. A week also closes at midnight in Paris on the day that summer time ends.
+- **Not tried:** backups, since this machine lacks the tool that `stet deploy docker` needs.
+
+### Bugs
+**1. A listener's "This week" tab doesn't work.** This affects every listener, and on a phone it's one of their two tabs.
+- *Input:* sign in as a listener, press "My answers", and then press "This week", or "Cette semaine" in French.
+- *Right answer:* the week's songs are shown, since that tab is how a listener goes back to answering.
+- *What it did:* it stayed on "My answers", with no message. The page panicked with "this link has data that doesn't fit in its address, such as an empty part of its path". The tab has no address on any of a listener's screens. The logo and a programmer's tabs do work. I saw this at 390 and 1,280 pixels, on the release build too, and in a scene, where `joined("ann").open_tab("/history").click("This week")` panics.
+
+**2. An excerpt that was chosen by mistake can overwrite the one that corrected it.**
+- *Input:* on a link that uploads 250 KB a second, a programmer chooses a 4 MB file on a song's page. Three seconds later, while that's still being sent, they press "Add an excerpt" again and choose the right one, of 160 KB.
+- *Right answer:* the song keeps the file that was chosen last, since NOTES.md says that an excerpt "can be replaced at any time". Or else the page refuses the second file.
+- *What it did:* it saved the second file, and showed its player. The first upload and its "Cancel" disappeared from the page, but it went on. When it ended it replaced the second, with no message, so the song was left with the wrong recording.
+
+**3. A replaced excerpt goes on playing the old recording.** The server has the new one, and a reload mends it.
+- *Input:* a song in the open week has a 10-second excerpt, which a programmer and a listener have each played. The programmer presses "Remove the excerpt", and adds one of 20 seconds. Both press play again, without reloading.
+- *Right answer:* both hear the new one, by the same rule in NOTES.md.
+- *What it did:* both got the old 10 seconds in Chromium. So to the programmer the replacement seems to have failed, and the listener may answer about the wrong recording. In another try, leaving the screen and coming back didn't help either of them. The listener's page did play the new one when I tried again a minute later.
+
+### For the owner to decide
+I saw each of these. No rule forbids them, but they could hurt someone.
+1. **A disabled admin's invitations still work.** An admin invited a second address as an admin, and was then disabled. That link still made a working admin, who can disable the others. The Panel screen lists the invitation, but not who sent it.
+2. **Listeners are sent an excerpt's file name.** One that was uploaded as "Minuit - à retirer S12.wav" is sent to them under that name. Nothing warns the programmer, whose file names may hold notes on the playlist.
+3. **"Remove the excerpt" can remove a colleague's new one.** While one programmer was being asked to confirm, another replaced the excerpt. The new one was removed, with no word that it had changed.
+4. **A stranger's long name pushes the Panel screen's columns out of view.** After someone joined with a name of 100 W's, everyone's address, role and menu could only be reached by scrolling the table sideways, even at 1,280 pixels.
