@@ -6,6 +6,7 @@ Who may do what:
 - A **listener** answers the open week's songs, and sees their own answers. They never see anyone else's, nor any total, advice, place, proposal, decision or undo, nor a song that hasn't been put to the panel.
 - A **programmer** keeps the songs, opens and closes weeks, reads the totals and the advice, decides each song's place or undoes that, and invites or disables listeners. They don't answer. They get counts and no names, and while a week is open, only its turnout.
 - An **admin** is a programmer who also gives out roles.
+- Every tab and link that someone is shown leads to its screen, whatever their role.
 
 Songs:
 - No new or changed name matches another song's.

@@ -77,7 +77,11 @@ pub view Shell(children: view()) in Layout {
 view Tab(section: Str, children: view()) {
   live is_current = (router.segments().first() else "") == section
 
-  <a href="/{section}" aria-current={if @is_current { "page" }}>
+  // An empty segment can't be put in an address, so the first screen's is written out.
+  <a
+    href={if section.is_empty() { "/" } else { "/{section}" }}
+    aria-current={if @is_current { "page" }}
+  >
     children()
   </a>
 }
