@@ -1,4 +1,5 @@
 // What becomes of open invitations when an admin is disabled or demoted.
+import random
 import server/scenarios { TestClient, anonymous, checkpoint, kill, start }
 import ./account { mailed_code, signed_in }
 import ./main { play }
@@ -53,5 +54,89 @@ test "disabling or demoting an admin withdraws every invitation but the listener
 
     expect role_from("di", di) == :listener
     expect role_from("flo", invite(admin, "flo", :programmer)) == :programmer
+  })
+}
+
+// ## Against a plain model, which is written from NOTES.md
+
+type Stage = absent | open | joined
+
+// `is_old` means that their invitation was open when an admin was disabled or demoted.
+data ModelPerson {
+  name: Text,
+  id: Text = "",
+  stage: Stage = :absent,
+  role: Role = :listener,
+  is_disabled: Bool = false,
+  code: Text? = none,
+  is_link_good: Bool = false,
+  is_old: Bool = false,
+}
+
+fn ModelPerson.is_joined_admin(self) -> Bool { @stage is :joined and @role is :admin }
+
+fn lose_an_admin(edit model: List<ModelPerson>) {
+  for edit person in model {
+    if person.stage is not :open { continue }
+    person.is_old = true
+    if person.role is not :listener { (person.stage, person.is_disabled) = (:absent, false) }
+  }
+}
+
+fn take_step(admin: TestClient, edit model: List<ModelPerson>, edit rng: random.Rng) {
+  (who, role, step) = (rng.below(model.size), Role.all[rng.below(3)], rng.below(8))
+  person = copy model[who]
+  if person.stage is :absent or (step == 0 and person.stage is :open and not person.is_disabled) {
+    sender = if model[0].is_joined_admin() and not model[0].is_disabled { "bo" } else { "admin" }
+    code = invite(signed_in(sender), person.name, role)
+    id = id_of(admin, person.name)
+    model[who] = ModelPerson { name: person.name, id, stage: :open, role, code, is_link_good: true }
+  } else if step <= 3 {
+    is_allowed = not (person.stage is :open and person.is_old and role is not :listener)
+    expect admin.post_call(Server.people.set_role(person.id, role)).status()
+      == if is_allowed { 200 } else { 400 }
+    if is_allowed { model[who].role = role }
+    if person.is_joined_admin() and role is not :admin { lose_an_admin(edit model) }
+  } else if step <= 6 {
+    _ = admin.send(Server.people.set_disabled(person.id, not person.is_disabled))
+    (model[who].is_disabled, model[who].is_link_good) = (not person.is_disabled, false)
+    if person.is_joined_admin() and not person.is_disabled { lose_an_admin(edit model) }
+  } else {
+    open_link(edit model[who])
+  }
+}
+
+fn open_link(edit person: ModelPerson) {
+  given = role_from(person.name, person.code.take() else return)
+  if person.is_old { expect given is none | some(:listener) }
+  expect given == if person.stage is :open and person.is_link_good { person.role } else { none }
+  if given is not none { person.stage = :joined }
+}
+
+test "no invitation that was open when an admin was lost makes a programmer or an admin" {
+  set_time_limit(5m)
+  play(() => {
+    admin = signed_in("admin")
+    var rng = random.new(each(1..=16))
+    var model = ["bo", "cy", "di", "ed", "flo"].map(name => ModelPerson { name })
+    for edit person in model[..2] {
+      person = ModelPerson {
+        ..person,
+        id: invited(person.name, :admin).1,
+        stage: :joined,
+        role: :admin,
+      }
+    }
+
+    for _ in 0..each(10, 40) {
+      take_step(admin, edit model, edit rng)
+      listed = admin.send(Server.people.list())[1..].sorted_by(it => it.name[..])
+      expect listed.map(it => (it.name, it.role, it.is_invited, it.is_disabled))
+        == model
+          .filter(it => it.stage is not :absent)
+          .map(it => (it.name, it.role, it.stage is :open, it.is_disabled))
+    }
+
+    for edit person in model { open_link(edit person) }
   })
 }
