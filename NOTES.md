@@ -1,11 +1,15 @@
 # Notes
 
+## Open questions
+- **Should an admin be able to raise the role of a listener's invitation that was open when another admin was disabled or demoted?** Listeners' invitations stay, but none that was open then may make a programmer or an admin. So that's refused for now, and the admin is told to invite them again, which sends a new link.
+
 ## Rules that always hold
 Who may do what:
 - A **visitor** can join or sign in, and sees nothing else.
 - A **listener** answers the open week's songs, and sees their own answers. They never see anyone else's, nor any total, advice, place, proposal, decision or undo, nor a song that hasn't been put to the panel.
 - A **programmer** keeps the songs, opens and closes weeks, reads the totals and the advice, decides each song's place or undoes that, and invites or disables listeners. They don't answer. They get counts and no names, and while a week is open, only its turnout.
 - An **admin** is a programmer who also gives out roles.
+- No invitation that was open when an admin who had joined was disabled or demoted can make anyone a programmer or an admin.
 - Every tab and link that someone is shown leads to its screen, whatever their role.
 
 Songs:
@@ -39,6 +43,7 @@ The playlist:
 ## Other rules that a user would notice
 - Anyone may join with an email address that's theirs, so one person with two addresses has two voices.
 - A listener can be disabled but not erased. A disabled account's answers still count.
+- Disabling or demoting an admin who has joined withdraws every open invitation to be a programmer or an admin, whoever sent it, even one that has expired or is disabled. That also goes for demoting an admin who is already disabled. Whoever did it is shown those addresses, and can invite them again. Listeners' invitations stay, as do the roles of people who have accepted.
 - No count is held back, however small its group, so listeners are told that their answers could sometimes be worked out. README.md says how.
 - The line-up holds up to 40 songs. It carries over to the next week until a programmer changes it, apart from the songs that join it for a retest. No week opens by itself.
 - A week closes at midnight in Paris at the end of its last day, which is at most 28 days ahead. That day can be moved until the week closes.

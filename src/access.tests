@@ -281,7 +281,7 @@ fn set_up_users(name: Str) -> Customer {
   undo_last(admin, mistaken)
   slip = SongName { title: "Slip of {name}", artist: "Les Ondes" }
   admin.send(Server.songs.delete(admin.send(Server.songs.add(slip)), Seen.of(slip)))
-  admin.send(Server.people.set_role(invited("promoted-{name}").1, :programmer))
+  _ = admin.send(Server.people.set_role(invited("promoted-{name}").1, :programmer))
 
   song = (admin.send(Server.answering.latest()) else panic("a week is open")).questions[0]
   user.send(Server.answering.set(song.song_id, 2, :like))

@@ -1,6 +1,8 @@
 // What becomes of open invitations when an admin is disabled or demoted.
 import random
-import server/scenarios { TestClient, anonymous, checkpoint, kill, start }
+import tasks
+import test_tabs { css }
+import server/scenarios { TestClient, anonymous, checkpoint, kill, start, wait }
 import ./account { mailed_code, signed_in }
 import ./main { play }
 import ./people { id_of, invited }
@@ -40,20 +42,85 @@ test "disabling or demoting an admin withdraws every invitation but the listener
       (Server.people.set_role(bo_id, :programmer), Server.people.set_role(bo_id, :admin))
     }
 
-    _ = admin.send(removing)
+    expect admin.send(removing) == ["cy@example.com", "ed@example.com", "flo@example.com"]
     for stage in ["at once", "after a restart", "once Bo is back"] {
       if stage == "after a restart" {
         kill()
         start([])
       }
 
-      if stage == "once Bo is back" { _ = admin.send(restoring) }
+      if stage == "once Bo is back" { expect admin.send(restoring) == [] }
       expect (stage, role_from("cy", cy), role_from("ed", ed), role_from("flo", flo))
         == (stage, none, none, none)
     }
 
     expect role_from("di", di) == :listener
     expect role_from("flo", invite(admin, "flo", :programmer)) == :programmer
+  })
+}
+
+test "a listener's invitation that outlasted an admin only gets a higher role by being sent again" {
+  play(() => {
+    (admin, (bo, bo_id)) = (signed_in("admin"), invited("bo", :admin))
+    old_link = invite(bo, "di", :listener)
+    expect admin.send(Server.people.set_disabled(bo_id, true)) == []
+    kill()
+    start([])
+    expect admin.send(
+      Server.people.set_role(id_of(admin, "di"), each(Role.programmer, Role.admin))
+    ) fails e and e.message.ends_with("To give that role, invite them again.")
+
+    new_link = invite(admin, "di", :programmer)
+    expect role_from("di", old_link) is none and role_from("di", new_link) == :programmer
+  })
+}
+
+test "an invitation that races with its sender's disabling is withdrawn, or was accepted first" {
+  set_time_limit(5m)
+  play(() => {
+    (admin, (bo, bo_id)) = (signed_in("admin"), invited("bo", :admin))
+    code = invite(bo, "cy", :admin)
+    simulate(only: [], () => {
+      replies = tasks.map_index(3, i => match i {
+        0 => admin.post_call(Server.people.set_disabled(bo_id, true))
+        1 => bo.post_call(Server.people.invite("ed", "ed@example.com", :admin))
+        else => anonymous().post_call(Server.reset.set_password(code, "a-password"))
+      })
+
+      has_accepted = replies[2].status() == 200
+      expect replies[0].status() == 200
+      expect replies[0].contains("ed@example.com") == (replies[1].status() == 200)
+      expect replies[0].contains("cy@example.com") != has_accepted
+      expect admin.send(Server.people.list()).map(it => (it.name, it.is_invited))[2..]
+        == if has_accepted { [("cy", false)] } else { [] }
+    })
+  })
+}
+
+test "the page says which invitations were withdrawn, even if the reply is lost" with test_tabs {
+  set_time_limit(5m)
+  play(() => {
+    (admin, _, _) = (signed_in("admin"), invited("bo", :admin), invited("al", :admin))
+    for (name, role) in [("cy", Role.admin), ("di", :listener), ("ed", :programmer)] {
+      _ = invite(admin, name, role)
+    }
+
+    tab = admin.open_tab("/people")
+    tab.set_network(:lost_reply(1))
+    tab.click("Manage bo@example.com")
+    tab.click(each("Disable the account", test_tabs.role(:menuitemradio, "Programmer")))
+    wait(20s)
+    expect tab.is_visible(
+      "2 open invitations to be a programmer or an admin were withdrawn. You can send them again: cy@example.com, ed@example.com"
+    )
+    expect tab.texts(css("td")).filter(cell => cell.has('@'))
+      == ["admin", "al", "bo", "di"].map(name => "{name}@example.com")
+
+    // With none to withdraw, it says nothing.
+    tab.reload()
+    tab.click("Manage al@example.com")
+    tab.click("Disable the account")
+    expect not tab.has_text(css("body"), "withdrawn")
   })
 }
 

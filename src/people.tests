@@ -59,7 +59,7 @@ test "a programmer can't give a role, or change their equals or an admin" with s
 test "an admin can disable another, even the first, but not themselves" with scenarios {
   play(() => {
     ((ann, ann_id), first) = (invited("ann", :admin), signed_in("admin"))
-    ann.send(Server.people.set_disabled(id_of(ann, "admin"), true))
+    _ = ann.send(Server.people.set_disabled(id_of(ann, "admin"), true))
     expect first.send(Server.people.list()) fails e and e.kind is :signed_out
     expect ann.send(Server.people.set_disabled(ann_id, true)) fails e and e.kind is :forbidden
   })
@@ -108,7 +108,7 @@ test "whoever is refused a change to any kind of account is told why in French" 
     admin = signed_in("admin")
     ((ann, _), (pia, _), (_, left_id)) =
       (invited("ann"), invited("pia", :programmer), invited("left"))
-    admin.send(Server.people.set_disabled(left_id, true))
+    _ = admin.send(Server.people.set_disabled(left_id, true))
     for role in Role.all {
       admin.send(Server.people.invite("New", "new-{role.name}@example.com", role))
     }
@@ -120,10 +120,10 @@ test "whoever is refused a change to any kind of account is told why in French" 
       untranslated(() => _ = caller.send(Server.people.list())),
       untranslated(() => caller.send(Server.account.sign_in(email, "a-wrong-one"))),
       untranslated(() => caller.send(Server.people.invite("Again", email, :listener))),
-      untranslated(() => caller.send(Server.people.set_role(id, :programmer))),
-      untranslated(() => caller.send(Server.people.set_disabled(id, true))),
+      untranslated(() => _ = caller.send(Server.people.set_role(id, :programmer))),
+      untranslated(() => _ = caller.send(Server.people.set_disabled(id, true))),
       untranslated(() => anonymous().send(Server.account.sign_in(email, "a-password"))),
-      untranslated(() => caller.send(Server.people.set_disabled(id, false))),
+      untranslated(() => _ = caller.send(Server.people.set_disabled(id, false))),
       untranslated(() => caller.send(Server.people.withdraw(id))),
     ]
     expect missing.filter_map(message => message) == []

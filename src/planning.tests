@@ -73,7 +73,7 @@ test "the turnout follows the panel, which doesn't include programmers or those 
   play(() => {
     (admin, panel, _, (_, leaver)) =
       (signed_in("admin"), panel_of(3), invited("pia", :programmer), invited("left"))
-    admin.send(Server.people.set_disabled(leaver, true))
+    _ = admin.send(Server.people.set_disabled(leaver, true))
     admin.send(Server.people.invite("Late", "late@example.com", :listener))
     ids = line_up(admin, ["Minuit", "Aube"])
     open_week(admin)
@@ -94,7 +94,7 @@ test "the turnout leaves out the panel's size once more have answered than are o
     tab = admin.open_tab("/planning")
     expect tab.texts(css(".studio strong")) == ["2 listeners have answered, of 2 on the panel"]
 
-    admin.send(Server.people.set_disabled(ann_id, true))
+    _ = admin.send(Server.people.set_disabled(ann_id, true))
     wait(3s)
     expect tab.texts(css(".studio strong")) == ["2 listeners have answered"]
     tab.click("Français")
@@ -128,9 +128,9 @@ test "however the panel shrinks, the turnout is never a part of something smalle
     (tab, is_promoted) = (admin.open_tab("/planning"), each(false, true))
     for i, (_, id) in members {
       if is_promoted {
-        admin.send(Server.people.set_role(id, :programmer))
+        _ = admin.send(Server.people.set_role(id, :programmer))
       } else {
-        admin.send(Server.people.set_disabled(id, true))
+        _ = admin.send(Server.people.set_disabled(id, true))
       }
 
       wait(3s)

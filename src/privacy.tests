@@ -36,7 +36,7 @@ fn Station.run(self, letters: Str) -> SongResult {
 }
 
 fn Station.disable(self, ids: [Text]) {
-  for id in ids { @programmer.send(Server.people.set_disabled(id, true)) }
+  for id in ids { _ = @programmer.send(Server.people.set_disabled(id, true)) }
 }
 
 fn shifts_of(song: SongResult) -> Shifts {

@@ -34,8 +34,8 @@ test "no reminder goes to someone who didn't ask, has left, or has become a prog
     (admin, _, (bo, bo_id), (cy, cy_id)) =
       (signed_in("admin"), joined("ann"), invited("bo"), invited("cy"))
     for listener in [bo, cy] { listener.send(Server.reminders.set_wanted(true)) }
-    admin.send(Server.people.set_disabled(bo_id, true))
-    admin.send(Server.people.set_role(cy_id, :programmer))
+    _ = admin.send(Server.people.set_disabled(bo_id, true))
+    _ = admin.send(Server.people.set_role(cy_id, :programmer))
     _ = line_up(admin, ["Minuit"])
     since = checkpoint()
     open_week(admin)

@@ -98,8 +98,8 @@ test "answers still count once their listener is disabled, or has become a progr
     song = line_up(admin, ["Minuit"])[0]
     open_week(admin)
     give_answers([ann, copy bo], 1, song, "LT")
-    admin.send(Server.people.set_disabled(ann_id, true))
-    admin.send(Server.people.set_role(bo_id, :programmer))
+    _ = admin.send(Server.people.set_disabled(ann_id, true))
+    _ = admin.send(Server.people.set_role(bo_id, :programmer))
     expect bo.send(Server.answering.set(song, 1, none)) fails e and e.kind is :forbidden
 
     bo.send(Server.weeks.close_now(1))

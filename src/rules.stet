@@ -10,7 +10,19 @@ pub State is saved_state.Stored {
   // This runs after every change, whichever mutation, job or sign-up made it. If a rule is broken,
   // nothing is saved. Each `proved require` has `stet prove` show that no change can break one.
   fn rules(before: State, after: State, edit tx: saved_state.Tx) {
-    State { names, songs, lineup, weeks, ballots, results, reminders, decisions, undos } = after
+    State {
+      names,
+      songs,
+      lineup,
+      weeks,
+      ballots,
+      results,
+      reminders,
+      decisions,
+      undos,
+      old_invitations,
+    } = after
+
     is_programmer = tx.role >= Role.programmer.rank()
 
     // ## People
@@ -23,6 +35,11 @@ pub State is saved_state.Stored {
     only_own_reminder = reminders.all_changes(before.reminders, (id, _, _) => id == tx.user_id)
     kept_reminders = tx.keeps_rule("nobody can ask for someone else's reminders", only_own_reminder)
     proved require kept_reminders
+
+    same_invitations = old_invitations.all_changes(before.old_invitations, (_, _, _) => false)
+    kept_invitations =
+      tx.keeps_rule("only a programmer can renew an invitation", same_invitations or is_programmer)
+    proved require kept_invitations
 
     // ## Songs
 

@@ -128,6 +128,9 @@ pub type State {
   pub reminders: store.Table<Text, ()> = store.Table(),  // the ids of those who want them
   pub decisions: store.Table<Text, List<Decision>> = store.Table(),  // by song, from the oldest
   pub undos: store.Table<Text, List<Int>> = store.Table(),  // the numbers of a song's undone ones
+
+  // The ids of the listeners whose invitations were open when an admin was disabled or demoted.
+  pub old_invitations: store.Table<Text, ()> = store.Table(),
 }
 
 // The number of the last week that opened, or 0 if none has.

@@ -32,6 +32,7 @@ fn sample_state() -> State {
   }
 
   sample.undos.insert("undone", [2])
+  sample.old_invitations.insert("di", ())
   sample
 }
 
@@ -83,6 +84,12 @@ test "nobody can ask for someone else's reminders" {
   rule = "nobody can ask for someone else's reminders"
   expect is_allowed("ann", db => db.reminders.put("ann", ()))
   expect breaks(rule, each("bo", "pia"), db => db.reminders.put("ann", ()))
+}
+
+test "only a programmer can renew an invitation" {
+  rule = "only a programmer can renew an invitation"
+  expect is_allowed("pia", db => db.old_invitations.remove("di"))
+  expect breaks(rule, each("di", ""), db => db.old_invitations.remove("di"))
 }
 
 test "only a programmer can change the songs" {

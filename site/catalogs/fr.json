@@ -143,6 +143,7 @@
   "site/src/people_screen.Say.their_name: Their name": "Son nom",
   "site/src/people_screen.Say.their_role: Their role": "Son rôle",
   "site/src/people_screen.Say.withdraw: Withdraw the invitation": "Annuler l’invitation",
+  "site/src/people_screen.Say.withdrawn: {count, plural, one {# open invitation to be a programmer or an admin was withdrawn. You can send it again} other {# open invitations to be a programmer or an admin were withdrawn. You can send them again}}: {emails}": "{count, plural, one {# invitation en attente, comme programmateur ou administrateur, a été annulée. Vous pouvez la renvoyer} other {# invitations en attente, comme programmateur ou administrateur, ont été annulées. Vous pouvez les renvoyer}} : {emails}",
   "site/src/place_labels.Say.dropped: Dropped": "Retiré",
   "site/src/place_labels.Say.due: Due for a retest": "À retester",
   "site/src/place_labels.Say.heavy: Heavy rotation": "En forte rotation",
@@ -337,6 +338,7 @@
   "text: That didn't get through, and wasn't saved. Please try again.": "L’envoi a échoué, et rien n’a été enregistré. Veuillez réessayer.",
   "text: That didn't go through, because this has changed since you saw it. Please check it and try again.": "Rien n’a été fait, car ceci a changé depuis que vous l’avez vu. Vérifiez, puis réessayez.",
   "text: That email address already has an account. If it's yours, sign in.": "Cette adresse a déjà un compte. Si c’est le vôtre, connectez-vous.",
+  "text: That invitation was open when an admin was disabled or demoted. To give that role, invite them again.": "Cette invitation était en attente quand un administrateur a été désactivé ou rétrogradé. Pour donner ce rôle, invitez de nouveau cette personne.",
   "text: That isn't a valid email address.": "Cette adresse e-mail n’est pas valide.",
   "text: That isn't a valid name or email address.": "Ce nom ou cette adresse e-mail n’est pas valide.",
   "text: That isn't your current password.": "Ce n’est pas votre mot de passe actuel.",

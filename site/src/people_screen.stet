@@ -13,30 +13,31 @@ import ../../src/people { Person }
 import ../../src/roles { Role }
 import ./layout { Field, Shell }
 
-table Say             | text: Literal? {
-  panel               | `Panel`
-  about(count: Int)   | `{count, plural, one {# listener is} other {# listeners are}} on the panel. Answers are never shown by name.`
-  name                | `Name`
-  email               | `Email`
-  role                | `Role`
-  actions             | `Actions`
-  listener            | `Listener`
-  programmer          | `Programmer`
-  admin               | `Admin`
-  invited             | `Invited`
-  disabled            | `Disabled`
-  manage(email: Text) | `Manage {email}`
-  disable             | `Disable the account`
-  enable              | `Enable the account`
-  withdraw            | `Withdraw the invitation`
-  invite_someone      | `Invite someone`
-  their_name          | `Their name`
-  their_email         | `Their email`
-  their_role          | `Their role`
-  admin_warning       | `An admin can demote or disable any other admin, including you.`
-  invite              | `Invite`
-  cancel              | `Cancel`
-  sent                | `The invitation is on its way.`
+table Say                             | text: Literal? {
+  panel                               | `Panel`
+  about(count: Int)                   | `{count, plural, one {# listener is} other {# listeners are}} on the panel. Answers are never shown by name.`
+  name                                | `Name`
+  email                               | `Email`
+  role                                | `Role`
+  actions                             | `Actions`
+  listener                            | `Listener`
+  programmer                          | `Programmer`
+  admin                               | `Admin`
+  invited                             | `Invited`
+  disabled                            | `Disabled`
+  manage(email: Text)                 | `Manage {email}`
+  disable                             | `Disable the account`
+  enable                              | `Enable the account`
+  withdraw                            | `Withdraw the invitation`
+  invite_someone                      | `Invite someone`
+  their_name                          | `Their name`
+  their_email                         | `Their email`
+  their_role                          | `Their role`
+  admin_warning                       | `An admin can demote or disable any other admin, including you.`
+  invite                              | `Invite`
+  cancel                              | `Cancel`
+  sent                                | `The invitation is on its way.`
+  withdrawn(count: Int, emails: Text) | `{count, plural, one {# open invitation to be a programmer or an admin was withdrawn. You can send it again} other {# open invitations to be a programmer or an admin were withdrawn. You can send them again}}: {emails}`
 }
 
 Say is translated
@@ -108,18 +109,28 @@ view PersonMenu(person: Person, is_admin: Bool) {
     for role in Role.all if is_admin key role {
       <menus.RadioItem
         checked={role == person.role}
-        on.click={Server.people.set_role(person.id, role)}
+        on.click={tell_of_withdrawn(await Server.people.set_role(person.id, role))}
       >
         {role_label(role)}
       </menus.RadioItem>
     }
-    <menus.MenuItem on.click={Server.people.set_disabled(person.id, not person.is_disabled)}>
+    <menus.MenuItem
+      on.click={tell_of_withdrawn(
+        await Server.people.set_disabled(person.id, not person.is_disabled)
+      )}
+    >
       {if person.is_disabled { say(:enable) } else { say(:disable) }}
     </menus.MenuItem>
     if person.is_invited {
       <menus.MenuItem on.click={Server.people.withdraw(person.id)}>{say(:withdraw)}</menus.MenuItem>
     }
   </menus.Menu>
+}
+
+// This stays until it's dismissed, since the list no longer has those addresses.
+fn tell_of_withdrawn(emails: [Text]) {
+  if emails.is_empty() { return }
+  toasts.show(say(:withdrawn(emails.size, emails.join(", "))), kind: :warning, duration: 0s)
 }
 
 view InviteDialog(is_admin: Bool, on.close) {
