@@ -1,5 +1,5 @@
-import test_tabs { css }
-import server/scenarios { TestClient, anonymous }
+import test_tabs { BrowserTab, css }
+import server/scenarios { TestClient, anonymous, wait }
 import ./account { joined, signed_in }
 import ./main { play }
 import ./songs { add_song }
@@ -7,15 +7,16 @@ import ./weeks { line_up, open_week }
 
 with scenarios
 
-// Two seconds of silence, as a WAV file of 8,000 bytes a second.
-fn silence() -> List<u8> {
+// A WAV file of 8,000 bytes a second.
+fn silence(seconds: Int = 2) -> List<u8> {
+  size = 8_000 * seconds
   var wav = concat(["RIFF"])
-  wav.put_le32(16_036)
+  wav.put_le32(u32(size + 36))
   wav.extend("WAVEfmt ")
   for word in [u32(16), 0x0001_0001, 8_000, 8_000, 0x0008_0001] { wav.put_le32(word) }
   wav.extend("data")
-  wav.put_le32(16_000)
-  wav.grow_by(16_000, 128)
+  wav.put_le32(u32(size))
+  wav.grow_by(size, 128)
   wav
 }
 
@@ -74,5 +75,41 @@ test "a listener plays one excerpt at a time" with test_tabs {
       and tab.attribute(css("audio"), "src") == "/excerpts/{ids[1]}"
     tab.click("Stop Aube")
     expect tab.count(css("audio")) == 0
+  })
+}
+
+// ## Choosing another file while one is being sent
+
+fn seconds_of(recording: [u8]) -> Int { (recording.size - 44) / 8_000 }
+
+fn saved_seconds(programmer: TestClient, song_id: Str) -> Int? {
+  reply = programmer.get("/excerpts/{song_id}")
+  if reply.status() == 404 { none } else { seconds_of(reply.bytes()) }
+}
+
+fn choose_file(tab: BrowserTab, seconds: Int) {
+  tab.add_file("{seconds}.wav", "audio/wav", silence(seconds))
+  tab.type(css("input[type=file]"), "{seconds}.wav")
+}
+
+test "a song keeps the file that was chosen last, and another song's is saved too" with test_tabs {
+  set_time_limit(5m)
+  play(() => {
+    admin = signed_in("admin")
+    (song, other) = (add_song(admin, "Minuit"), add_song(admin, "Aube"))
+    tab = admin.open_tab("/songs/{other}")
+    tab.set_network(:late_request(10s))
+    choose_file(tab, 5)
+    tab.click("Songs")
+    tab.click(css("a", text: "Minuit Les Ondes"))
+
+    // These are 4 MB and 160 KB.
+    (first, last) = each((500, 20), (20, 500))
+    tab.set_network(:late_request(16s))
+    choose_file(tab, first)
+    wait(1s)
+    choose_file(tab, last)
+    wait(1m)
+    expect saved_seconds(admin, song) == last and saved_seconds(admin, other) == 5
   })
 }
