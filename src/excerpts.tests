@@ -1,3 +1,5 @@
+import random
+import test_server
 import test_tabs { BrowserTab, css }
 import server/scenarios { TestClient, anonymous, wait }
 import ./account { joined, signed_in }
@@ -111,5 +113,58 @@ test "a song keeps the file that was chosen last, and another song's is saved to
     choose_file(tab, last)
     wait(1m)
     expect saved_seconds(admin, song) == last and saved_seconds(admin, other) == 5
+  })
+}
+
+// What may become of an upload on its way.
+const links: [test_server.NetworkMode] = [
+  :ok,
+  :late_request(4s),
+  :late_request(20s),
+  :late_reply(10s),
+  :lost_request(2),
+  :lost_reply(2),
+]
+
+// Lets time pass on a song's page. Only an upload that it lists can be saved meanwhile.
+fn watch(admin: TestClient, tab: BrowserTab, song_id: Str, time: Duration) {
+  (before, listed) = (saved_seconds(admin, song_id), tab.texts(css(".uploads li")))
+  wait(time)
+  after = saved_seconds(admin, song_id)
+  if after != before {
+    expect after is some(seconds)
+      and listed.any(row => row.starts_with("{seconds}.wav") and row.contains("Cancel"))
+  }
+}
+
+test "whatever delays its uploads, a song ends up with the file that was chosen last"
+    with test_tabs {
+  set_time_limit(5m)
+  play(() => {
+    admin = signed_in("admin")
+    ids = ["A", "B"].map(title => add_song(admin, title))
+    tab = admin.open_tab("/songs/{ids[0]}")
+    var rng = random.new(each(1..=12)), shown = 0, chosen: List<Int?> = [none, none]
+    for seconds in 1..=8 {
+      if rng.below(3) == 0 {
+        shown = rng.below(2)
+        tab.click("Songs")
+        tab.click(css("a", text: "{["A", "B"][shown]} Les Ondes"))
+      }
+
+      if tab.is_visible("Remove the excerpt") {
+        tab.set_network(:ok)
+        tab.click("Remove the excerpt")
+        tab.click("Remove")
+      }
+
+      tab.set_network(links[rng.below(links.size)], optional: true)
+      choose_file(tab, seconds)
+      chosen[shown] = seconds
+      watch(admin, tab, ids[shown], [1s, 1s, 6s][rng.below(3)])
+    }
+
+    for _ in 1..=6 { watch(admin, tab, ids[shown], 10s) }
+    expect ids.map(id => saved_seconds(admin, id)) == chosen and tab.count(css(".uploads li")) == 0
   })
 }
