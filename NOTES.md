@@ -59,6 +59,7 @@ The playlist:
 - A song can always be renamed, which shows in the library, the line-up and the weeks that open later. Its shifts and its advice carry on. It can't be deleted once it's been on a week's list.
 - A song's page goes by its present name, and a listener's history by the last name under which they answered it. Both say "asked as …" for each week that they show that had another name, however slightly it differs.
 - An excerpt is a recording of up to 5 MB, and can be replaced at any time. A listener can hear it once its song has been on a week's list.
+- Choosing a file for a song cancels any earlier one that the tab is still sending for it, or that failed, so the song ends up with the one that was chosen last. An earlier one that had nearly all gone may be saved first. An upload that can still be saved stays on its song's page, with its "Cancel".
 - A listener who asks for reminders gets one mail when a week opens. If it's held up until that week is over, it isn't sent. Mail is in both French and English.
 - A listener who becomes a programmer can't answer any more, and the answers that they gave still count.
 - A closed week downloads as a CSV file of counts, with semicolons where the decimal mark is a comma.

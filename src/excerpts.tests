@@ -1,7 +1,7 @@
 import random
 import test_server
 import test_tabs { BrowserTab, css }
-import server/scenarios { TestClient, anonymous, wait }
+import server/scenarios { TestClient, anonymous, becomes_true, wait }
 import ./account { joined, signed_in }
 import ./main { play }
 import ./songs { add_song }
@@ -113,6 +113,39 @@ test "a song keeps the file that was chosen last, and another song's is saved to
     choose_file(tab, last)
     wait(1m)
     expect saved_seconds(admin, song) == last and saved_seconds(admin, other) == 5
+  })
+}
+
+test "a file that failed in an outage can't be tried again once another is chosen" with test_tabs {
+  play(() => {
+    admin = signed_in("admin")
+    song = add_song(admin, "Minuit")
+    tab = admin.open_tab("/songs/{song}")
+    tab.set_network(:offline)
+    choose_file(tab, 1)
+    expect becomes_true(2m, () => tab.has_text(css(".uploads"), "Try again"))
+    tab.set_network(:ok)
+    choose_file(tab, 2)
+    wait(1m)
+    expect saved_seconds(admin, song) == 2 and tab.count(css(".uploads li")) == 0
+  })
+}
+
+test "a file that's waiting stays in view, and can be canceled, after an earlier one is saved"
+    with test_tabs {
+  play(() => {
+    admin = signed_in("admin")
+    song = add_song(admin, "Minuit")
+    tab = admin.open_tab("/songs/{song}")
+    tab.set_network(:late_reply(20s))
+    choose_file(tab, 1)
+    choose_file(tab, 2)
+    wait(5s)
+    expect tab.is_visible("Remove the excerpt")
+    expect tab.texts(css(".uploads li")) == ["1.wav Cancel", "2.wav Cancel"]
+    tab.click(css(".uploads li:last-child button"))
+    wait(1m)
+    expect saved_seconds(admin, song) == 1 and tab.count(css(".uploads li")) == 0
   })
 }
 

@@ -62,7 +62,16 @@ pub view ExcerptEditor(song: LibrarySong) {
     overlap if running
 
     (song_id, file) = (song.id, files.first() else return)
-    _ = await uploads.send(file, () => await Server.excerpts.set(song_id, file), group: song_id)
+    earlier = uploads.queue.filter(entry => entry.group == song_id).map(entry => entry.id)
+    for id in earlier { uploads.cancel(id) }
+    _ = await uploads.send(file, group: song_id, work: () => {
+      // One that had nearly all gone is left to finish, and mustn't arrive after this one.
+      await until uploads.queue.all(
+        entry => not earlier.has(entry.id) or entry.stage is :failed(..)
+      )
+      for id in earlier { uploads.cancel(id) }  // This clears away any that failed as it ended.
+      await Server.excerpts.set(song_id, file)
+    })
   }
 
   action remove() {
@@ -85,7 +94,9 @@ pub view ExcerptEditor(song: LibrarySong) {
         {say(:add)}
       </uploads.FileButton>
       <small class="muted">{say(:why)}</small>
-      <uploads.UploadList group={song.id}/>
     </uploads.DropZone>
   }
+
+  // A file may still be on its way when the song has an excerpt.
+  <uploads.UploadList class="sending" group={song.id}/>
 }
