@@ -34,6 +34,8 @@ progress.lit::-webkit-progress-bar { background: none }
 .song-link:hover strong { text-decoration: underline }
 /* A dialog may quote a song's name, which can be one long word. */
 dialog { overflow-wrap: anywhere }
+/* The notice of withdrawn invitations may list any number of addresses. */
+.toast[data-kind=warning] { align-items: start; max-height: 50dvh; overflow-y: auto; overflow-wrap: anywhere }
 .asked-as { display: block; color: var(--muted-foreground); font-weight: 400; white-space: normal; overflow-wrap: anywhere }
 .eyebrow { color: var(--primary-text); font-size: .9rem; font-weight: 600 }
 

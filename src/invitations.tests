@@ -124,6 +124,22 @@ test "the page says which invitations were withdrawn, even if the reply is lost"
   })
 }
 
+test "a notice of many long addresses fits a phone" with test_tabs {
+  set_time_limit(5m)
+  play(() => {
+    (admin, _) = (signed_in("admin"), invited("bo", :admin))
+    for i in 0..20 { _ = invite(admin, "{"w".repeat(60)}{i}", :programmer) }
+    phone = admin.open_tab("/people")
+    phone.resize(390, 800)
+    phone.click("Manage bo@example.com")
+    phone.click("Disable the account")
+    expect phone.has_text(css(".toast"), "20 open invitations")
+    expect not phone.overflows_horizontally(css(".toast"))
+    expect phone.bounding_box(css(".toast")).height < 500.0
+    expect phone.is_focused("Manage bo@example.com")
+  })
+}
+
 // ## Against a plain model, which is written from NOTES.md
 
 type Stage = absent | open | joined
