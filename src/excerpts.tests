@@ -201,3 +201,55 @@ test "whatever delays its uploads, a song ends up with the file that was chosen 
     expect ids.map(id => saved_seconds(admin, id)) == chosen and tab.count(css(".uploads li")) == 0
   })
 }
+
+// ## Replacing an excerpt
+
+// A test can't play sound. This does what Chromium's player does, which is to fetch each address
+// once and keep what it got until the page is reloaded.
+data Ears { client: TestClient, tab: BrowserTab, kept: Map<Text, Int> = Map() }
+
+// How long the recording in the page's player is, if there's a player.
+fn Ears.hear(edit self) -> Int? {
+  if @tab.count(css("audio")) == 0 { return none }
+  address = @tab.attribute(css("audio"), "src") else panic("a player has an address")
+  if not @kept.has(address) { @kept[address] = seconds_of(@client.get(address).bytes()) }
+  @kept.get(address)
+}
+
+fn Ears.play_and_stop(edit self) -> Int? {
+  if not @tab.is_visible("Listen to Minuit") { return none }
+  @tab.click("Listen to Minuit")
+  heard = @hear()
+  @tab.click("Stop Minuit")
+  heard
+}
+
+fn ears_of(client: TestClient, address: Str) -> Ears {
+  Ears { client, tab: client.open_tab(address) }
+}
+
+fn set_excerpt(programmer: TestClient, song_id: Str, seconds: Int) {
+  programmer.send(Server.excerpts.set(song_id, calls.Upload { ..hook(), bytes: silence(seconds) }))
+}
+
+test "a page that has played an excerpt plays its replacement, with no reload" with test_tabs {
+  set_time_limit(5m)
+  play(() => {
+    admin = signed_in("admin")
+    song = line_up(admin, ["Minuit"])[0]
+    set_excerpt(admin, song, 10)
+    open_week(admin)
+    var desk = ears_of(admin, "/songs/{song}")
+    var ann = ears_of(joined("ann"), "/"), bo = ears_of(joined("bo"), "/")
+    expect desk.hear() == 10 and ann.play_and_stop() == 10 and bo.play_and_stop() == 10
+
+    bo.tab.click("My answers")
+    desk.tab.click("Remove the excerpt")
+    desk.tab.click("Remove")
+    desk.tab.add_file("hook.wav", "audio/wav", silence(20))
+    desk.tab.type(css("input[type=file]"), "hook.wav")
+    wait(10s)
+    bo.tab.click("This week")
+    expect desk.hear() == 20 and ann.play_and_stop() == 20 and bo.play_and_stop() == 20
+  })
+}
