@@ -253,3 +253,41 @@ test "a page that has played an excerpt plays its replacement, with no reload" w
     expect desk.hear() == 20 and ann.play_and_stop() == 20 and bo.play_and_stop() == 20
   })
 }
+
+// What a listener's page is doing as the excerpt changes. One that's `behind` plays it after the
+// change is saved, and before it has heard of that.
+type Doing = nothing | playing | elsewhere | behind
+
+test "once any change of excerpt has reached a page, it plays just what the song has"
+    with test_tabs {
+  set_time_limit(10m)
+  play(() => {
+    admin = signed_in("admin")
+    song = line_up(admin, ["Minuit"])[0]
+    open_week(admin)
+    var desk = ears_of(admin, "/songs/{song}"), ann = ears_of(joined("ann"), "/")
+    var rng = random.new(each(1..=4)), saved: Int? = none
+    for _ in 1..=10 {
+      doing = Doing.all[rng.below(4)]
+      if doing is :playing and saved is not none { ann.tab.click("Listen to Minuit") }
+      if doing is :elsewhere { ann.tab.click("My answers") }
+      if doing is :behind { ann.tab.set_network(:offline, optional: true) }
+
+      // With only two recordings, an earlier one often comes back.
+      saved = if saved is not none and rng.below(3) == 0 { none } else { some(1 + rng.below(2)) }
+      match saved {
+        some(seconds) => set_excerpt(admin, song, seconds)
+        none => admin.send(Server.excerpts.remove(song))
+      }
+
+      if doing is :behind and saved is not none { _ = ann.play_and_stop() }
+      ann.tab.set_network(:ok)
+      wait(10s)
+      if doing is :elsewhere { ann.tab.click("This week") }
+
+      // A listener's player starts as it's drawn, so none may be there until she asks.
+      expect ann.hear() is none
+      expect desk.hear() == saved and ann.play_and_stop() == saved
+    }
+  })
+}
