@@ -58,7 +58,7 @@ The playlist:
 - Songs that were saved before they counted as matching stay separate, and work like any others. One can only be renamed to a name that matches no other song, so not just to another case. Saving its name unchanged is accepted, and does nothing.
 - A song can always be renamed, which shows in the library, the line-up and the weeks that open later. Its shifts and its advice carry on. It can't be deleted once it's been on a week's list.
 - A song's page goes by its present name, and a listener's history by the last name under which they answered it. Both say "asked as …" for each week that they show that had another name, however slightly it differs.
-- An excerpt is a recording of up to 5 MB, and can be replaced at any time. A listener can hear it once its song has been on a week's list.
+- An excerpt is a recording of up to 5 MB, and can be replaced at any time. Once that has reached a page, its next play is the new recording, and one that was playing stops. A listener can hear it once its song has been on a week's list.
 - Choosing a file for a song cancels any earlier one that the tab is still sending for it, or that failed, so the song ends up with the one that was chosen last. An earlier one that had nearly all gone may be saved first. An upload that can still be saved stays on its song's page, with its "Cancel".
 - A listener who asks for reminders gets one mail when a week opens. If it's held up until that week is over, it isn't sent. Mail is in both French and English.
 - A listener who becomes a programmer can't answer any more, and the answers that they gave still count.

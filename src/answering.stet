@@ -9,7 +9,7 @@ import ./roles { Role }
 import ./state { BallotKey, SongName, State }
 import ./weeks { WeekDates }
 
-pub data Question { key song_id: Text, name: SongName, has_excerpt: Bool, answer: Answer? }
+pub data Question { key song_id: Text, name: SongName, excerpt_version: Int?, answer: Answer? }
 
 pub data Questionnaire { dates: WeekDates, is_closed: Bool, questions: List<Question> }
 
@@ -42,7 +42,7 @@ export query latest(user: User, db: State) -> Questionnaire? {
     Question {
       song_id: id,
       name: song.name_in(number),
-      has_excerpt: song.excerpt is not none,
+      excerpt_version: song.excerpt_version(),
       answer: ballot.answers.get(id),
     }
   })

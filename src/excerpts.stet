@@ -14,7 +14,7 @@ NewExcerpt is backend_uploads.Change {
   fn save(self, staff: Staff, edit db: State, edit _tx: Tx, file: SavedFile) {
     song = access.song(db, staff, @song_id)
     if not file.is_recording() { fail calls.invalid("Choose a sound file, such as an MP3.") }
-    db.songs.put(@song_id, Song { ..song, excerpt: file })
+    db.songs.put(@song_id, Song { ..song, excerpt: file, upload_count: song.upload_count + 1 })
   }
 }
 

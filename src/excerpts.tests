@@ -56,7 +56,7 @@ test "a programmer adds an excerpt, but not one that only has a sound's name" wi
 
     tab.add_file("hook.wav", "audio/wav", silence())
     tab.drop_files(css(".excerpt"), ["hook.wav"])
-    expect tab.attribute(css("audio"), "src") == "/excerpts/{song}"
+    expect tab.attribute(css("audio"), "src") == "/excerpts/{song}?v=1"
     tab.click("Remove the excerpt")
     tab.click("Remove")
     expect admin.get("/excerpts/{song}").status() == 404
@@ -74,7 +74,7 @@ test "a listener plays one excerpt at a time" with test_tabs {
     tab.click("Listen to Minuit")
     tab.click("Listen to Aube")
     expect tab.count(css("audio")) == 1
-      and tab.attribute(css("audio"), "src") == "/excerpts/{ids[1]}"
+      and tab.attribute(css("audio"), "src") == "/excerpts/{ids[1]}?v=1"
     tab.click("Stop Aube")
     expect tab.count(css("audio")) == 0
   })

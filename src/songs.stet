@@ -12,7 +12,7 @@ import ./state { FormerName, Song, SongName, State }
 pub data LibrarySong {
   key id: Text,
   name: SongName,
-  has_excerpt: Bool,
+  excerpt_version: Int?,
   is_in_lineup: Bool,
   place: Place,
   times_asked: Int,
@@ -35,7 +35,7 @@ pub fn describe(db: State, id: Str, song: Song) -> LibrarySong {
   LibrarySong {
     id,
     name: song.name(),
-    has_excerpt: song.excerpt is not none,
+    excerpt_version: song.excerpt_version(),
     is_in_lineup: db.lineup.has(id),
     place: db.place_of(id),
     times_asked: db.times_asked(id),

@@ -38,10 +38,14 @@ pub data Song {
   title: Title,
   artist: Artist,
   excerpt: SavedFile? = none,
+  upload_count: Int = 0,
   former_names: List<FormerName> = [],
 }
 
 pub fn Song.name(self) -> SongName { SongName { title: @title, artist: @artist } }
+
+// Each upload gives the song a new one, even of a file that it has had before.
+pub fn Song.excerpt_version(self) -> Int? { @excerpt.map(_ => @upload_count) }
 
 // For a week that lists the song, this is the name that it had when that week opened.
 pub fn Song.name_in(self, week: Int) -> SongName {

@@ -82,7 +82,7 @@ with running_server():
     for song_id in song_ids:
         listener.call("answering/set", song_id=song_id, number=2, answer="tired")
     questions = listener.call("answering/latest")["questions"]
-    assert [(it["has_excerpt"], it["answer"]) for it in questions] == [(True, "tired")] * 2, questions
+    assert [(it["excerpt_version"], it["answer"]) for it in questions] == [(1, "tired")] * 2, questions
 
     assert is_refused_as_a_match(lambda: admin.call("songs/add", name=by_zaz("L‘amour fou")))
     for song_id, title in zip(song_ids, TWINS):

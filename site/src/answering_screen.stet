@@ -96,8 +96,8 @@ view OpenQuestion(question: Question, week: Int) {
   <li tabindex="-1">
     <div class="asked">
       <SongLabel name={question.name}/>
-      if question.has_excerpt {
-        <PlayButton song_id={question.song_id} title={question.name.title}/>
+      if question.excerpt_version is some(version) {
+        <PlayButton song_id={question.song_id} version={version} title={question.name.title}/>
       }
     </div>
     <div class="choices">
@@ -117,7 +117,9 @@ view OpenQuestion(question: Question, week: Int) {
         <Icon name={icons.x}/>
       </button>
     }
-    <Player song_id={question.song_id}/>
+    if question.excerpt_version is some(version) {
+      <Player song_id={question.song_id} version={version} key={version}/>
+    }
   </li>
 }
 

@@ -19,16 +19,19 @@ table Say             | text: Literal? {
 
 Say is translated
 
-// The id of the song that's playing, so that starting one stops another.
-var playing: Text? = none
+// A browser keeps what it has played from an address, so each recording needs one of its own.
+fn address_of(song_id: Str, version: Int) -> Url { "/excerpts/{song_id}?v={version}" }
 
-pub view PlayButton(song_id: Str, title: Str) {
-  live is_playing = @playing == song_id
+// The song and version that's playing, so that starting one stops another, as does replacing it.
+var playing: (Text, Int)? = none
+
+pub view PlayButton(song_id: Str, version: Int, title: Str) {
+  live is_playing = @playing == (Text(song_id), version)
 
   <button
     class="icon play"
     aria-label={if @is_playing { say(:stop(title)) } else { say(:listen(title)) }}
-    on.click={@playing = if @is_playing { none } else { Text(song_id) }}
+    on.click={@playing = if @is_playing { none } else { (Text(song_id), version) }}
   >
     if @is_playing { <Icon name={icons.square}/> } else { <Icon name={icons.play}/> }
   </button>
@@ -36,13 +39,13 @@ pub view PlayButton(song_id: Str, title: Str) {
 
 // The browser's controls are shown too, since some phones won't start a sound by themselves. They
 // stay when it ends, or the buttons below would move just as someone reached for one.
-pub view Player(song_id: Str) {
+pub view Player(song_id: Str, version: Int) {
   var has_failed = false
 
-  if @playing == song_id {
+  if @playing == (Text(song_id), version) {
     <div class="player">
       <audio
-        src="/excerpts/{song_id}"
+        src={address_of(song_id, version)}
         controls
         autoplay
         on.playing={@has_failed = false}
@@ -82,9 +85,9 @@ pub view ExcerptEditor(song: LibrarySong) {
     }
   }
 
-  if song.has_excerpt {
+  if song.excerpt_version is some(version) {
     <div class="row">
-      <audio src="/excerpts/{song.id}" controls preload="none"></audio>
+      <audio src={address_of(song.id, version)} controls preload="none"></audio>
       <button class="ghost" on.click={remove()}>{say(:remove_excerpt)}</button>
     </div>
   } else {

@@ -36,7 +36,7 @@ view LineupRow(song: LibrarySong) {
   <li>
     <a class="song-link" href="/songs/{song.id}"><SongLabel name={song.name}/></a>
     <span class="chips">
-      if not song.has_excerpt {
+      if song.excerpt_version is none {
         <a class="button ghost small" href="/songs/{song.id}">{say(:add_excerpt)}</a>
       }
       if song.is_fading { <FadingMark/> }
