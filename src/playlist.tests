@@ -3,12 +3,12 @@ import test_tabs { BrowserTab, css }
 import server/scenarios { TestClient, anonymous, kill, start, wait }
 import ../share/places { Place, RestLength }
 import ./account { joined, signed_in }
-import ./decisions { all_places, choose, decisions_on, give_place }
+import ./decisions { all_places, choose, decisions_on, give_place, undo_last }
 import ./lineup { lined_up, refusal_to_add }
 import ./main { play }
-import ./proposals { proposed, run_totals, run_two_weeks }
+import ./proposals { proposed, run_totals, run_two_weeks, totaling }
 import ./rests { Rest }
-import ./results { panel_of, run_week }
+import ./results { give_answers, panel_of, run_week }
 import ./songs { add_song, rename_song }
 import ./weeks { line_up, open_week }
 
@@ -245,6 +245,49 @@ test "a press that's held up while a colleague decides is refused with the reaso
     expect tab.has_text(css("body"), refusal)
     expect all_places(admin) == [:light, :unplaced, :unplaced, :unplaced, :unplaced]
     expect tab.texts(css(".proposal strong")) == ["B", "C", "D"]
+  })
+}
+
+test "an Accept that's held up while a week closes only goes through if its proposal stands"
+    with test_tabs {
+  set_time_limit(5m)
+  play(() => {
+    (admin, panel) = (signed_in("admin"), panel_of(10))
+    ids = line_up(admin, ["A", "B", "C"])
+    for _ in 1..=2 {
+      run_totals(admin, panel, ids, ["0/8/1/1", "0/5/4/1", "0/2/1/7"])
+    }
+
+    open_week(admin)
+    give_answers(panel, 3, ids[0], totaling("0/8/1/1"))
+    give_answers(panel, 3, ids[2], totaling("9/0/0/1"))
+
+    // A tab's later presses wait behind its first.
+    tab = admin.open_tab("/playlist")
+    tab.set_network(:late_request(5s))
+    for title in each(["A", "B", "C"], ["C", "B", "A"]) {
+      tab.click("Accept the proposal for {title}")
+    }
+
+    admin.send(Server.weeks.close_now(3))
+    wait(10s)
+    expect all_places(admin) == [:unplaced, :resting, :unplaced] and lined_up(admin) == ["A", "C"]
+    expect rest_of(admin, ids[1])?.return_week == 8
+    expect tab.has_text(css("body"), "That song no longer has that proposal")
+    expect tab.has_text(css("body"), "That song's proposal now rests on other weeks")
+
+    tab.set_network(:lost_reply(1))
+    tab.click("Accept the proposal for A")
+    wait(10s)
+    expect decisions_on(admin, ids[0]).map(made => made.place) == [:heavy]
+    undo_last(admin, ids[0])
+    expect proposed(admin) == ["A heavy 2 3"]
+
+    tab.visit("/songs/{ids[2]}")
+    tab.click("Decide")
+    choose(tab, :dropped)
+    tab.click("Save the decision")
+    expect all_places(admin) == [:unplaced, :resting, :dropped]
   })
 }
 
