@@ -27,6 +27,40 @@ export query get(_: Staff, db: State) -> Playlist {
   Playlist { proposed, placed: placed_ids.map(id => decisions.standing(db, id)) }
 }
 
+// `seen_count` is the song's `change_count` when `shown` was, as for any other decision.
+export mutation accept(
+  staff: Staff,
+  edit db: State,
+  edit tx: Tx,
+  seen_count: Seen<Int>,
+  shown: Proposal,
+) {
+  // It's accepted just when the song still has that proposal, whatever other songs have.
+  claim succeeds
+    == ((old db).songs.row(shown.song_id) is not none
+      and (old db).change_count(shown.song_id) == seen_count.value
+      and proposals.proposal_for(old db, shown.song_id) == shown)
+  claim if fails { identical(db, old db) }
+
+  // A song that few know is never rested, dropped or played heavily by it.
+  claim if succeeds and proposals.is_little_known(old db, shown.song_id) {
+    db.place_of(shown.song_id) == :light
+  }
+
+  // It's one decision, on that song alone.
+  claim if succeeds {
+    db.last_decision(shown.song_id) is some(made)
+      and made.place == shown.place
+      and made.next_week == db.weeks.count_in(:all) + 1
+      and (made.place != :resting or made.rest_weeks == 4)
+      and db.change_count(shown.song_id) == seen_count.value + 1
+      and identical(db.undos, (old db).undos)
+      and db.decisions.differs_only_at((old db).decisions, shown.song_id)
+  }
+
+  decisions.decide(staff, edit db, edit tx, shown.song_id, seen_count, shown.place, none)
+}
+
 // A colleague's decision ends a song's proposal, and a later one has other weeks, so comparing the
 // proposals catches that too. If that decision was undone, the song is again as it was shown.
 export mutation accept_all(_: Staff, edit db: State, edit tx: Tx, seen: Seen<List<Proposal>>) {

@@ -121,7 +121,7 @@ view ProposalRow(song: Standing, proposal: Proposal, on.decide: Deciding) {
       <button
         class="small"
         aria-label={say(:accept_for(song.name.title))}
-        on.click={await Server.decisions.decide(song.id, @decision.seen, proposal.place, none)}
+        on.click={await Server.playlist.accept(@decision.seen, proposal)}
       >
         {say(:accept)}
       </button>
