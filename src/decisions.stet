@@ -126,7 +126,7 @@ fn is_newest_undone(db: State, song_id: Str) -> Bool {
   db.undos_on(song_id).has(db.decisions_on(song_id).size)
 }
 
-fn check_unchanged(db: State, song_id: Str, seen_count: Seen<Int>) {
+pub fn check_unchanged(db: State, song_id: Str, seen_count: Seen<Int>) {
   count = db.change_count(song_id)
   if is_newest_undone(db, song_id) {
     seen_count.check_unchanged(

@@ -2,6 +2,7 @@
 import calls { Seen }
 import server/backend { Staff, Tx }
 import ../share/places { usual_rest_weeks }
+import ./access
 import ./decisions { Standing }
 import ./proposals { Proposal }
 import ./state { State }
@@ -58,7 +59,18 @@ export mutation accept(
       and db.decisions.differs_only_at((old db).decisions, shown.song_id)
   }
 
-  decisions.decide(staff, edit db, edit tx, shown.song_id, seen_count, shown.place, none)
+  _ = access.song(db, staff, shown.song_id)
+  decisions.check_unchanged(db, shown.song_id, seen_count)
+  current = proposals.proposal_for(db, shown.song_id)
+  if current?.place != shown.place {
+    fail calls.invalid("That song no longer has that proposal, so nothing was decided.")
+  }
+
+  if current != shown {
+    fail calls.invalid("That song's proposal now rests on other weeks. Check it, and try again.")
+  }
+
+  decisions.record(edit db, shown.song_id, shown.place, usual_rest_weeks, tx.now)
 }
 
 // A colleague's decision ends a song's proposal, and a later one has other weeks, so comparing the

@@ -22,6 +22,13 @@ pub fn accept_every_proposal(programmer: TestClient) {
   programmer.send(Server.playlist.accept_all(shown_proposals(programmer)))
 }
 
+// Gives the reason if it's refused.
+fn refusal_to_accept(programmer: TestClient, shown: ProposedSong) -> Text? {
+  accepting = Server.playlist.accept(Seen.of(shown.song.change_count), shown.proposal)
+  programmer.send(accepting) catch e { return e.message }
+  none
+}
+
 pub fn rest_of(programmer: TestClient, song_id: Str) -> Rest? {
   programmer.send(Server.playlist.get()).placed.first_where(song => song.id == song_id)?.rest
 }
@@ -99,6 +106,57 @@ test "Accept all isn't stopped by a new name, a new week or a decision on anothe
   })
 }
 
+test "Accept isn't stopped by a new name or other songs' proposals, but is by an undo on its song" {
+  play(() => {
+    (admin, panel) = (signed_in("admin"), panel_of(10))
+    ids = run_two_weeks(admin, panel)
+    shown = admin.send(Server.playlist.get()).proposed
+    rename_song(admin, ids[0], "Aube")
+    run_totals(admin, panel, ids[3..], ["0/8/1/1", "0/5/4/1"])
+    give_place(admin, ids[1], :light)
+    undo_last(admin, ids[1])
+    expect refusal_to_accept(admin, shown[0]) is none
+    expect refusal_to_accept(admin, shown[1])?.starts_with("Someone has undone") == true
+    expect all_places(admin) == [:heavy, :unplaced, :unplaced, :unplaced, :unplaced]
+  })
+}
+
+test "Accept is refused once a week of any size shows that few know the song" {
+  set_time_limit(5m)
+  play(() => {
+    (admin, panel) = (signed_in("admin"), panel_of(10))
+    ids = run_two_weeks(admin, panel)
+    shown = admin.send(Server.playlist.get()).proposed
+    run_totals(admin, panel, ids, List.filled(4, "2/0/0/1"))
+    refusal = "That song no longer has that proposal, so nothing was decided."
+    expect shown.map(it => refusal_to_accept(admin, it)) == [refusal, refusal, refusal, none]
+    expect all_places(admin) == [:unplaced, :unplaced, :unplaced, :light, :unplaced]
+  })
+}
+
+test "when two Accepts race with the week's closing, at most one is made" {
+  set_time_limit(5m)
+  play(() => {
+    (desks, panel) = (List.filled_by(3, _ => signed_in("admin")), panel_of(10))
+    ids = line_up(desks[0], ["C"])
+    for _ in 1..=2 { run_totals(desks[0], panel, ids, ["0/2/1/7"]) }
+    open_week(desks[0])
+    give_answers(panel, 3, ids[0], "?")
+    accepting = Server.playlist.accept(Seen.of(0), shown_proposals(desks[0]).value[0])
+    simulate(only: [], () => {
+      replies = tasks.map_index(3, i => {
+        if i > 0 { return desks[i].post_call(accepting) }
+        desks[0].post_call(Server.weeks.close_now(3))
+      })
+
+      made = replies[1..].count(reply => reply.status() == 200)
+      expect replies[0].status() == 200 and made <= 1
+      expect decisions_on(desks[0], ids[0]).size == made
+      expect made == 1 or replies[1..].all(reply => reply.contains("no longer has that proposal"))
+    })
+  })
+}
+
 test "when two Accept alls race with a single decision, only one of the three is made" {
   set_time_limit(5m)
   play(() => {
@@ -138,12 +196,14 @@ test "a listener or a visitor can't read the playlist, or accept its proposals" 
     admin = signed_in("admin")
     _ = run_two_weeks(admin, panel_of(10))
     accepting = Server.playlist.accept_all(shown_proposals(admin))
+    accepting_one = Server.playlist.accept(Seen.of(0), shown_proposals(admin).value[0])
     refusals: [(TestClient, calls.CallErrorKind)] = [
       (joined("ann"), :forbidden), (anonymous(), :signed_out),
     ]
     for (outsider, kind) in refusals {
       expect outsider.send(Server.playlist.get()) fails e and e.kind == kind
       expect outsider.send(accepting) fails e and e.kind == kind
+      expect outsider.send(accepting_one) fails e and e.kind == kind
     }
 
     expect all_places(admin) == unplaced_five

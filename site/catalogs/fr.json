@@ -352,6 +352,8 @@
   "text: That song is resting. It can return in week {week}.": "Ce titre est au repos. Il pourra revenir en semaine {week}.",
   "text: That song isn't in the library.": "Ce titre n’est pas dans la discothèque.",
   "text: That song isn't on this week's list.": "Ce titre n’est pas dans la liste de cette semaine.",
+  "text: That song no longer has that proposal, so nothing was decided.": "Cette proposition n’a plus cours pour ce titre, et rien n’a donc été décidé.",
+  "text: That song's proposal now rests on other weeks. Check it, and try again.": "La proposition pour ce titre repose désormais sur d’autres semaines. Vérifiez-la, puis réessayez.",
   "text: That was saved, but the server's reply was lost. Please reload the page.": "C’est enregistré, mais la réponse du serveur s’est perdue. Veuillez recharger la page.",
   "text: That was saved, but this page couldn't be brought up to date. {reason}": "C’est enregistré, mais la page n’a pas pu être mise à jour. {reason}",
   "text: That was saved, but this page is out of date. Please reload it.": "C’est enregistré, mais cette page n’est plus à jour. Veuillez la recharger.",
