@@ -1,6 +1,6 @@
 import tasks
 import test_tabs { BrowserTab, css }
-import server/scenarios { TestClient, anonymous, kill, start, wait }
+import server/scenarios { TestClient, anonymous, kill, move_clock, start, wait }
 import ../share/places { Place, RestLength }
 import ./account { joined, signed_in }
 import ./decisions { all_places, choose, decisions_on, give_place, undo_last }
@@ -10,7 +10,7 @@ import ./proposals { proposed, run_totals, run_two_weeks, totaling }
 import ./rests { Rest }
 import ./results { give_answers, panel_of, run_week }
 import ./songs { add_song, rename_song }
-import ./weeks { line_up, open_week }
+import ./weeks { line_up, march, open_week }
 
 with scenarios
 
@@ -131,6 +131,28 @@ test "Accept is refused once a week of any size shows that few know the song" {
     refusal = "That song no longer has that proposal, so nothing was decided."
     expect shown.map(it => refusal_to_accept(admin, it)) == [refusal, refusal, refusal, none]
     expect all_places(admin) == [:unplaced, :unplaced, :unplaced, :light, :unplaced]
+  })
+}
+
+test "no proposal is accepted between a week's deadline and its count" {
+  set_time_limit(5m)
+  play(() => {
+    (admin, panel) = (signed_in("admin"), panel_of(10))
+    ids = run_two_weeks(admin, panel)
+    open_week(admin, march(1))
+    give_answers(panel, 3, ids[2], totaling("9/0/0/1"))
+    (shown, all_shown) = (admin.send(Server.playlist.get()).proposed, shown_proposals(admin))
+
+    // The server takes up to two seconds to notice this.
+    move_clock(15h)
+    refusal = "A week has just closed and is being counted. Check the proposals, and try again."
+    expect refusal_to_accept(admin, shown[2]) == refusal
+    expect admin.send(Server.playlist.accept_all(all_shown)) fails e and e.message == refusal
+    expect all_places(admin) == unplaced_five
+
+    wait(3s)
+    expect refusal_to_accept(admin, shown[0]) is none
+    expect proposed(admin) == ["B resting 1 2", "D light 1 2"]
   })
 }
 
