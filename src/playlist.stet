@@ -28,6 +28,11 @@ export query get(_: Staff, db: State) -> Playlist {
   Playlist { proposed, placed: placed_ids.map(id => decisions.standing(db, id)) }
 }
 
+// Only the latest week can be uncounted, and it's counted just after its deadline.
+spec fn is_count_up_to_date(db: State, now: Moment) -> Bool {
+  db.weeks.row(db.weeks.count_in(:all)) is not some(week) or week.is_closed or now < week.closes_at
+}
+
 // `seen_count` is the song's `change_count` when `shown` was, as for any other decision.
 export mutation accept(
   staff: Staff,
@@ -40,7 +45,8 @@ export mutation accept(
   claim succeeds
     == ((old db).songs.row(shown.song_id) is not none
       and (old db).change_count(shown.song_id) == seen_count.value
-      and proposals.proposal_for(old db, shown.song_id) == shown)
+      and proposals.proposal_for(old db, shown.song_id) == shown
+      and is_count_up_to_date(old db, old tx.now))
   claim if fails { identical(db, old db) }
 
   // A song that few know is never rested, dropped or played heavily by it.
@@ -76,7 +82,8 @@ export mutation accept(
 // A colleague's decision ends a song's proposal, and a later one has other weeks, so comparing the
 // proposals catches that too. If that decision was undone, the song is again as it was shown.
 export mutation accept_all(_: Staff, edit db: State, edit tx: Tx, seen: Seen<List<Proposal>>) {
-  claim succeeds == (seen.value == proposals.all_proposals(old db))
+  claim succeeds
+    == (seen.value == proposals.all_proposals(old db) and is_count_up_to_date(old db, old tx.now))
   claim identical(db.undos, (old db).undos)
   claim if succeeds {
     (every shown in seen.value { db.place_of(shown.song_id) == shown.place }) and every id: Text {
