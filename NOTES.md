@@ -39,6 +39,7 @@ The playlist:
 - No week opens with a song that's dropped, or still sitting out its rest.
 - Weeks go on counting toward a proposal however old they are, since a proposal shows their numbers.
 - Nothing but Light rotation is proposed for a song that fewer than half knew in its latest closed week with answers, however few those were.
+- "Accept" only ever carries out a proposal that still stands, so it never rests, drops or plays heavily a song that fewer than half knew in its latest closed week with answers.
 
 ## Other rules that a user would notice
 - Anyone may join with an email address that's theirs, so one person with two addresses has two voices.
@@ -73,4 +74,6 @@ The playlist:
 - Just after each week opens, due songs join the line-up while there's room: earliest return week first, and then longest in the library. The others wait for the next opening, or can be added by hand. One that's taken off before its retest is still due, so it joins again.
 - A week *counts* for a song if it has closed, has at least 10 answers for that song, and opened after the song's last decision. When the last two that count gave the same advice, the matching place is proposed, with both weeks' reasons. "Give it time" matches Light rotation. A song's present place isn't proposed, except for another rest.
 - "Accept" and "Accept all" rest a song for 4 weeks. "Accept all" makes every decision or none. It's refused if the proposals aren't those that were shown, or one now rests on other weeks. It isn't refused because a song was renamed, or because a proposal went and an undo brought it back.
+- "Accept" is also refused, with the reason, unless its song still has the proposal that was shown, on the same weeks. Other songs' proposals don't matter to it. "Decide" and "Decide otherwise" need no proposal.
+- "Accept" and "Accept all" are refused in the moment between a week's deadline and its count.
 - The playlist downloads as a CSV file like a week's. Each song that isn't Unplaced has a row, with its present title and artist, its place, the date of its last decision and, if it's Resting, its return week, even once that has passed.

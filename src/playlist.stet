@@ -28,11 +28,6 @@ export query get(_: Staff, db: State) -> Playlist {
   Playlist { proposed, placed: placed_ids.map(id => decisions.standing(db, id)) }
 }
 
-// Only the latest week can be uncounted, and it's counted just after its deadline.
-spec fn is_count_up_to_date(db: State, now: Moment) -> Bool {
-  db.weeks.row(db.weeks.count_in(:all)) is not some(week) or week.is_closed or now < week.closes_at
-}
-
 // `seen_count` is the song's `change_count` when `shown` was, as for any other decision.
 export mutation accept(
   staff: Staff,
@@ -67,6 +62,7 @@ export mutation accept(
 
   _ = access.song(db, staff, shown.song_id)
   decisions.check_unchanged(db, shown.song_id, seen_count)
+  check_counted(db, tx.now)
   current = proposals.proposal_for(db, shown.song_id)
   if current?.place != shown.place {
     fail calls.invalid("That song no longer has that proposal, so nothing was decided.")
@@ -100,6 +96,7 @@ export mutation accept_all(_: Staff, edit db: State, edit tx: Tx, seen: Seen<Lis
     }
   }
 
+  check_counted(db, tx.now)
   current = proposals.all_proposals(db)
   seen.check_unchanged(
     current,
@@ -109,4 +106,20 @@ export mutation accept_all(_: Staff, edit db: State, edit tx: Tx, seen: Seen<Lis
   for proposal in current {
     decisions.record(edit db, proposal.song_id, proposal.place, usual_rest_weeks, tx.now)
   }
+}
+
+// A week is counted just after its deadline, and its answers may then end a proposal.
+fn check_counted(db: State, now: Moment) {
+  if db.weeks.get(db.latest_week()) is some(week)
+      and not week.is_closed
+      and not week.is_open_at(now) {
+    fail calls.invalid(
+      "A week has just closed and is being counted. Check the proposals, and try again."
+    )
+  }
+}
+
+// Only the latest week can be uncounted.
+spec fn is_count_up_to_date(db: State, now: Moment) -> Bool {
+  db.weeks.row(db.weeks.count_in(:all)) is not some(week) or week.is_closed or now < week.closes_at
 }

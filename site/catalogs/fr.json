@@ -288,6 +288,7 @@
   "text: A password has to be 1 to 4,096 bytes.": "Un mot de passe doit faire de 1 à 4 096 octets.",
   "text: A rest lasts 1 to 12 weeks.": "Un repos dure de 1 à 12 semaines.",
   "text: A service that this site needs isn't available. Please try again.": "Un service nécessaire à ce site est indisponible. Veuillez réessayer.",
+  "text: A week has just closed and is being counted. Check the proposals, and try again.": "Une semaine vient de se clore, et son dépouillement est en cours. Vérifiez les propositions, puis réessayez.",
   "text: A week has opened since that decision, so it can't be undone.": "Une semaine s’est ouverte depuis cette décision, qui ne peut donc plus être révoquée.",
   "text: A week is already open. Close it before you open the next.": "Une semaine est déjà ouverte. Il faut la clore avant d’ouvrir la suivante.",
   "text: Cancel": "Annuler",
