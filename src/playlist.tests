@@ -23,7 +23,7 @@ pub fn accept_every_proposal(programmer: TestClient) {
 }
 
 // Gives the reason if it's refused.
-fn refusal_to_accept(programmer: TestClient, shown: ProposedSong) -> Text? {
+pub fn refusal_to_accept(programmer: TestClient, shown: ProposedSong) -> Text? {
   accepting = Server.playlist.accept(Seen.of(shown.song.change_count), shown.proposal)
   programmer.send(accepting) catch e { return e.message }
   none

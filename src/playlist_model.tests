@@ -9,7 +9,7 @@ import ./account { signed_in }
 import ./decisions { all_places, give_place, refusal_to_undo }
 import ./lineup { lined_up, refusal_to_add }
 import ./main { play }
-import ./playlist { accept_every_proposal }
+import ./playlist { ProposedSong, accept_every_proposal, refusal_to_accept }
 import ./proposals { totaling }
 import ./results { give_answers, panel_of }
 import ./weeks { line_up, open_week }
@@ -143,6 +143,25 @@ fn hold_meeting(
   }
 }
 
+// Some presses of "Accept" arrive after the week has closed. `earlier` is the model as it was
+// shown.
+fn accept_late(
+  admin: TestClient,
+  edit model: List<ModelSong>,
+  edit rng: random.Rng,
+  earlier: [ModelSong],
+  shown: [ProposedSong],
+) {
+  for i in 0..model.size {
+    pressed = shown.first_where(it => it.song.id == earlier[i].id) else continue
+    if rng.below(2) == 0 { continue }
+    stands =
+      model[i].counted == earlier[i].counted and model[i].proposal() == pressed.proposal.place
+    expect (refusal_to_accept(admin, pressed) is none) == stands
+    if stands { model[i].decide(pressed.proposal.place, 4) }
+  }
+}
+
 test "the playlist agrees with a plain model through random seasons" {
   set_time_limit(5m)
   play(() => {
@@ -158,6 +177,7 @@ test "the playlist agrees with a plain model through random seasons" {
       open_week(admin)
       for edit song in model { song.open_week() }
       hold_meeting(admin, edit model, edit rng, has_slips)
+      (earlier, shown) = (copy model, admin.send(Server.playlist.get()).proposed)
       for i in 0..model.size {
         if not was_listed[i] { continue }
         if rng.below(4) == 0 { moods[i] = Mood.all[rng.below(5)] }
@@ -167,6 +187,7 @@ test "the playlist agrees with a plain model through random seasons" {
       }
 
       admin.send(Server.weeks.close_now(week))
+      accept_late(admin, edit model, edit rng, earlier, shown)
       hold_meeting(admin, edit model, edit rng, has_slips)
     }
   })

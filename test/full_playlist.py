@@ -1,6 +1,7 @@
 #!/usr/bin/env python3
 """Rests a full line-up of the longest names with one "Accept all", on the built server, undoes
-it all and does it again. Then runs weeks until they're all due and one has no room."""
+it all and does it again, and then once more by single "Accept"s. Then runs weeks until they're all
+due and one has no room."""
 from concurrent.futures import ThreadPoolExecutor
 
 from built_server import ADMIN, Person, in_three_days, join, running_server
@@ -45,6 +46,10 @@ with running_server():
         admin.call("decisions/undo", song_id=song_id, seen_count=1)
     assert lineup() == rested and proposals() == shown
     admin.call("playlist/accept_all", seen=shown)
+    assert lineup() == []
+    for proposal in shown:
+        admin.call("decisions/undo", song_id=proposal["song_id"], seen_count=3)
+        admin.call("playlist/accept", seen_count=4, shown=proposal)
     assert lineup() == []
 
     admin.call("lineup/add_new_song", name={"title": "Refrain", "artist": "Zaz"})
