@@ -44,7 +44,7 @@ The playlist:
 ## Other rules that a user would notice
 - Anyone may join with an email address that's theirs, so one person with two addresses has two voices.
 - A listener can be disabled but not erased. A disabled account's answers still count.
-- Disabling or demoting an admin who has joined withdraws every open invitation to be a programmer or an admin, whoever sent it, even one that has expired or is disabled. That also goes for demoting an admin who is already disabled. Whoever did it is shown those addresses, and can invite them again. Listeners' invitations stay, as do the roles of people who have accepted.
+- Disabling or demoting an admin who has joined withdraws every open invitation to be a programmer or an admin, whoever sent it, even one that has expired or is disabled. That also goes for demoting an admin who is already disabled. Whoever did it is shown those addresses, and can invite them again. Listeners' invitations stay, as do the roles of people who have accepted. Nothing is withdrawn for an admin whom an earlier release disabled or demoted.
 - No count is held back, however small its group, so listeners are told that their answers could sometimes be worked out. README.md says how.
 - The line-up holds up to 40 songs. It carries over to the next week until a programmer changes it, apart from the songs that join it for a retest. No week opens by itself.
 - A week closes at midnight in Paris at the end of its last day, which is at most 28 days ahead. That day can be moved until the week closes.
@@ -73,7 +73,7 @@ The playlist:
 - A rest sits out the next 1 to 12 weeks to open, or 4 if no length is chosen. The week after those is its *return week*. Until that's next to open, adding the song to the line-up is refused, naming that week. From then it's *due for a retest*, until a week that lists it opens. It stays Resting until the next decision, which ends the rest or starts it afresh.
 - Just after each week opens, due songs join the line-up while there's room: earliest return week first, and then longest in the library. The others wait for the next opening, or can be added by hand. One that's taken off before its retest is still due, so it joins again.
 - A week *counts* for a song if it has closed, has at least 10 answers for that song, and opened after the song's last decision. When the last two that count gave the same advice, the matching place is proposed, with both weeks' reasons. "Give it time" matches Light rotation. A song's present place isn't proposed, except for another rest.
-- "Accept" and "Accept all" rest a song for 4 weeks. "Accept all" makes every decision or none. It's refused if the proposals aren't those that were shown, or one now rests on other weeks. It isn't refused because a song was renamed, or because a proposal went and an undo brought it back.
+- "Accept" and "Accept all" rest a song for 4 weeks. "Accept all" makes every decision or none. It's refused if the proposals aren't those that were shown, or one now rests on other weeks. The server doesn't refuse it because a song was renamed, or because a proposal went and an undo brought it back, though the page may then ask for a second press.
 - "Accept" is also refused, with the reason, unless its song still has the proposal that was shown, on the same weeks. Other songs' proposals don't matter to it. "Decide" and "Decide otherwise" need no proposal.
 - "Accept" and "Accept all" are refused in the moment between a week's deadline and its count.
 - The playlist downloads as a CSV file like a week's. Each song that isn't Unplaced has a row, with its present title and artist, its place, the date of its last decision and, if it's Resting, its return week, even once that has passed.

@@ -6,7 +6,7 @@ A radio station's listener panel, in French and English. Each week the programme
 
 Open http://127.0.0.1:8081, sign in, add some songs and open the first week. To answer as a listener, create an account in a private window. The mail with its code is printed in the terminal. This needs Node 22.15 or later.
 
-Listeners join by themselves, unless share/joining.stet says otherwise. Programmers can invite and disable them. Admins also give roles, and can demote or disable each other. NOTES.md has the rules.
+Listeners join by themselves, unless share/joining.stet says otherwise. Programmers can invite and disable them. Admins also give roles, and can demote or disable each other, which withdraws every open invitation to be a programmer or an admin. NOTES.md has the rules.
 
 ## The advice
 A song gets the first of these that fits.
@@ -24,11 +24,20 @@ A song is also marked as *fading* when at least one in five of the listeners who
 ## The playlist
 Every song has one place: Unplaced, Light rotation, Heavy rotation, Resting or Dropped. A programmer's *decision* changes it, on the Playlist screen or the song's page. Nothing else does, apart from "Undo".
 
-A place is proposed when a song's last two closed weeks with at least 10 answers, among those that opened since its last decision, gave the same advice. Its present place isn't proposed, except for another rest. Nor is anything but Light rotation, if fewer than half knew it in its latest closed week with answers.
+A place is proposed when a song's last two closed weeks with at least 10 answers, among those that opened since its last decision, gave the same advice. Its present place isn't proposed, except for another rest. Nor is anything but Light rotation, if fewer than half knew it in its latest closed week with answers. "Accept" only carries out a proposal that still stands.
 
 Resting or dropping a song takes it off the line-up. A rested one sits out 1 to 12 weeks, and then joins the line-up again for a retest.
 
 Until the next week opens, a song's page offers "Undo" for its last decision. The song gets back its place, its rest and its proposal, and returns to the line-up if the decision took it off. The decision stays in the song's list, marked "Undone", and no longer counts.
+
+## Known limits
+- Addresses that differ only after a "+" are separate listeners.
+- Listeners can see an excerpt's file name.
+- "Remove the excerpt" removes whichever one the song has by then. Between two programmers' uploads, the last to arrive is kept, and so it is between one programmer's two tabs.
+- Deleting a song also deletes its place, even one that was just given.
+- Downloads put an apostrophe before a name that a spreadsheet would misread, such as -M-.
+- A very long name can make the Panel screen's table scroll sideways.
+- After a colleague's decision and undo, the page may ask for "Accept all" to be pressed again.
 
 ## Where secrecy stops
 A listener is sent nothing about anyone else's answers. A programmer is sent each week's turnout and, once it has closed, each song's totals and *shifts*. The shifts say how many listeners went from each answer to each other since the song's last week with answers. None of that names anyone, but **a programmer who knows who took part can work out one listener's answers, even in a week that the whole panel answered:**
@@ -60,7 +69,8 @@ A programmer can bring these about, by disabling listeners, by closing a week as
 **The playlist**
 - The server proposes a place just when the rule above says so, and gives the two weeks' saved totals with it. So nothing but Light rotation is proposed for a song that fewer than half knew in its latest closed week with answers.
 - A programmer's decision on a song is accepted unless there has been another, or an undo, since it was shown. It gives that song the chosen place and changes no other's. It takes the song off the line-up if it's rested or dropped, and leaves the line-up alone otherwise. A rest sits out the chosen number of weeks, or 4.
-- "Accept all" succeeds just when the proposals are those that were shown. Each of those songs then has its proposed place, with 4 weeks for a rest, and no other song gets a decision. That the songs put in rotation stay on the line-up is only tested.
+- "Accept" succeeds just when its song still has the proposal that was shown, on the same weeks, has had no decision or undo since, and no week is past its deadline and waiting to be counted. It then makes one decision, which gives that song the proposed place, with 4 weeks for a rest. So it never rests, drops or plays heavily a song that fewer than half knew in its latest closed week with answers. A refusal changes nothing. What it does to the line-up is only tested.
+- "Accept all" succeeds just when the proposals are those that were shown, and no week is waiting to be counted. Each of those songs then has its proposed place, with 4 weeks for a rest, and no other song gets a decision. That the songs put in rotation stay on the line-up is only tested.
 - After an undo, a song has just the place, rest and proposal that it would have had without that decision, even if a week has closed in between. It's back on the line-up if the decision took it off. This is proved of the step that saves a decision, followed by an undo. That "Decide", "Accept" and "Accept all" each take that step once, and do nothing else that an undo would miss, is only tested.
 - An undo is refused if a week has opened since the decision, or there has been a decision or an undo on that song since it was shown. Otherwise a song's newest decision can be undone once, unless an earlier release saved it, or it took the song off a line-up that's now full.
 - An undo changes no week, answer or total, and nothing about another song. It only takes a song off the line-up if that song is now dropped or sitting out its rest.
@@ -97,15 +107,18 @@ A programmer can bring these about, by disabling listeners, by closing a week as
 ## What's only tested
 - That no route at all, including one that's added later, tells an outsider what a listener answered, who took part, or, for a listener, the totals, a decision, an undo, the next line-up or a song's new name before a week asks about it. Those tests compare two runs in which a programmer's counts are the same, so they say nothing of what the counts give away.
 - That listeners are refused the programmers' calls, and that only admins give roles.
+- That no invitation that was open when an admin was disabled or demoted makes a programmer or an admin. src/invitations.tests runs random steps against a plain model.
+- That every tab and link leads to its screen. src/navigation.tests follows them all, as a visitor and in each role.
+- That a song ends up with the file that was chosen last, and that a page plays an excerpt's replacement.
 - That a listener's history has all of their answers, and that the library puts each song's advice beside that song.
 - Which names are shown in a listener's history, on a song's page and in the open week's list.
 - That the next week can be opened, and that a late "Open" gets its reason and sends no reminder.
 - That a song is due from its return week until it's retested, that due songs join as a week opens and in the right order, and that a song can be added by hand once its place allows. src/playlist_model.tests also runs random seasons against a plain model.
 - That no other programmer's call makes or undoes a decision, when "Undo" is offered, the lists of placed songs and of a song's decisions, their dates, and each refusal's reason.
-- That data from earlier releases still opens. The three test/upgrade*.py scripts start the server on some, and one checks that its decisions can't be undone.
+- That data from earlier releases still opens. The four test/upgrade*.py scripts start the server on some, and one checks that its decisions can't be undone.
 - That a week is closed and counted when its deadline comes, and that the deadline is midnight in Paris.
 - Accounts, excerpts, mail, races, crashes and lost replies.
-- Everything on the page, including the wording of the reasons, which figure goes where, how long names wrap, the chart and the downloads. The tests can't play sound, so that was tried by hand in Chromium.
+- Everything on the page, including the wording of the reasons, which figure goes where, how long names wrap, the chart and the downloads. The tests can't play sound or slow a link down, so those were tried by hand in Chromium.
 
 `stet prove --thorough` checks the proofs, and `stet test --thorough --scripts` runs the tests, which need Chromium and Python.
 
