@@ -3,7 +3,7 @@ import server/access_test { Customer }
 import server/request_search
 import server/scenarios { Reply, TestClient, anonymous, checkpoint }
 import server/two_worlds
-import ../share/answers { Answer }
+import ../share/answers { Answer, Tally }
 import ../share/places { Place }
 import ./account { joined, mailed_code, signed_in }
 import ./answering
@@ -13,6 +13,7 @@ import ./main { play }
 import ./people { invited }
 import ./planning
 import ./playlist
+import ./proposals { CountedWeek, Proposal }
 import ./reset
 import ./results { run_week }
 import ./songs { add_song }
@@ -237,11 +238,14 @@ fn make_remaining_calls(outsiders: [TestClient]) {
   song = add_song(admin, "Refrain")
   overview = admin.send(Server.planning.overview())
   open = overview.open_week?.dates.number else 1
+  week = CountedWeek { number: 1, tally: Tally {} }
+  proposal = Proposal { song_id: song, place: :dropped, earlier: week, later: week }
   for i, outsider in outsiders {
     _ = outsider.post_call(Server.weeks.open(overview.next_number, Seen.of([]), march(7)))
     _ = outsider.post_call(Server.weeks.set_last_day(open, Edit.of(march(7), march(8))))
     _ = outsider.post_call(Server.excerpts.set(song, hook()))
     _ = outsider.post_call(Server.playlist.accept_all(Seen.of([])))
+    _ = outsider.post_call(Server.playlist.accept(Seen.of(0), proposal))
 
     since = checkpoint()
     admin.send(Server.people.invite("Guest", "guest{i}@example.com", :listener))
