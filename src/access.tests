@@ -5,20 +5,22 @@ import server/scenarios { Reply, TestClient, anonymous, checkpoint }
 import server/two_worlds
 import ../share/answers { Answer, Tally }
 import ../share/places { Place }
-import ./account { joined, mailed_code, signed_in }
 import ./answering
-import ./decisions { give_place, undo_last }
-import ./excerpts { add_excerpt, hook }
+import ./decisions
+import ./excerpts
+import ./helpers {
+  add_excerpt, add_song, give_place, hook, invited, joined, line_up, mailed_code, march, open_week,
+  run_week, signed_in, undo_last,
+}
 import ./main { play }
-import ./people { invited }
+import ./people
 import ./planning
 import ./playlist
 import ./proposals { CountedWeek, Proposal }
 import ./reset
-import ./results { run_week }
-import ./songs { add_song }
+import ./songs
 import ./state { SongName }
-import ./weeks { line_up, march, open_week }
+import ./weeks
 import ./lineup
 
 // This fails if a user can see or change what's another's, or use what's only for staff. It finds

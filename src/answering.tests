@@ -1,18 +1,11 @@
 import test_tabs { css }
 import server/scenarios { TestClient, anonymous, kill, start, wait }
-import ./account { joined, signed_in }
+import ./helpers { add_song, answer_of, joined, line_up, march, open_week, signed_in }
 import ./main { play }
-import ./songs { add_song }
-import ./weeks { line_up, march, open_week }
+import ./weeks
 import ./planning
 
 with scenarios
-
-// The listener's answer for a song in the latest week.
-pub fn answer_of(listener: TestClient, song_id: Str) -> Answer? {
-  questionnaire = try listener.send(Server.answering.latest())
-  questionnaire.questions.first_where(question => question.song_id == song_id)?.answer
-}
 
 fn turnout(programmer: TestClient) -> Int? {
   programmer.send(Server.planning.overview()).open_week?.turnout

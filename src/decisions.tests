@@ -1,44 +1,16 @@
 import json
 import tasks
-import test_tabs { BrowserTab, css }
-import server/scenarios { TestClient, anonymous, kill, start, wait }
-import ./account { joined, signed_in }
+import test_tabs { css }
+import server/scenarios { anonymous, kill, start, wait }
+import ./helpers {
+  add_song, all_places, choose, decisions_on, give_place, joined, line_up, march, open_week,
+  signed_in, table_rows,
+}
 import ./main { play }
-import ./results { table_rows }
-import ./song_history
-import ./songs { add_song }
+import ./songs
 import ./state { SongName }
-import ./weeks { line_up, march, open_week }
 
 with scenarios
-
-pub fn decisions_on(programmer: TestClient, song_id: Str) -> List<PastDecision> {
-  programmer.send(Server.song_history.get(song_id)).decisions
-}
-
-pub fn shown_count(programmer: TestClient, song_id: Str) -> Seen<Int> {
-  Seen.of(programmer.send(Server.song_history.get(song_id)).standing.change_count)
-}
-
-pub fn give_place(programmer: TestClient, song_id: Str, place: Place, weeks: RestLength? = none) {
-  programmer.send(Server.decisions.decide(song_id, shown_count(programmer, song_id), place, weeks))
-}
-
-// The reason that the song's decision can't be undone, or none if it has been.
-pub fn refusal_to_undo(programmer: TestClient, song_id: Str) -> Text? {
-  seen = shown_count(programmer, song_id)
-  programmer.send(Server.decisions.undo(song_id, seen)) catch e { return e.message }
-  none
-}
-
-pub fn undo_last(programmer: TestClient, song_id: Str) {
-  expect refusal_to_undo(programmer, song_id) is none
-}
-
-// Each song's place, from the one that has been longest in the library.
-pub fn all_places(programmer: TestClient) -> List<Place> {
-  programmer.send(Server.songs.library()).map(song => song.place)
-}
 
 test "a song starts unplaced, and can go from any place to any other" {
   play(() => {
@@ -150,9 +122,6 @@ test "a listener or a visitor can't decide" {
 }
 
 // ## Through the page
-
-// For when the dialog is open.
-pub fn choose(tab: BrowserTab, place: Place) { tab.click(css("dialog [value={place.name}]")) }
 
 test "a song's page makes decisions, and lists them from the newest" with test_tabs {
   play(() => {

@@ -2,33 +2,10 @@ import random
 import test_server
 import test_tabs { BrowserTab, css }
 import server/scenarios { TestClient, anonymous, becomes_true, wait }
-import ./account { joined, signed_in }
+import ./helpers { add_excerpt, add_song, hook, joined, line_up, open_week, signed_in, silence }
 import ./main { play }
-import ./songs { add_song }
-import ./weeks { line_up, open_week }
 
 with scenarios
-
-// A WAV file of 8,000 bytes a second.
-fn silence(seconds: Int = 2) -> List<u8> {
-  size = 8_000 * seconds
-  var wav = concat(["RIFF"])
-  wav.put_le32(u32(size + 36))
-  wav.extend("WAVEfmt ")
-  for word in [u32(16), 0x0001_0001, 8_000, 8_000, 0x0008_0001] { wav.put_le32(word) }
-  wav.extend("data")
-  wav.put_le32(u32(size))
-  wav.grow_by(size, 128)
-  wav
-}
-
-pub fn hook() -> calls.Upload<max_excerpt_bytes> {
-  calls.Upload { client_file_name: "hook.wav", client_content_type: "audio/wav", bytes: silence() }
-}
-
-pub fn add_excerpt(programmer: TestClient, song_id: Str) {
-  programmer.send(Server.excerpts.set(song_id, hook()))
-}
 
 test "a listener can only hear a song once it has been put to the panel" {
   play(() => {

@@ -1,30 +1,20 @@
 import calls { Seen }
 import tasks
 import test_tabs { css }
-import server/scenarios { TestClient }
+import server/scenarios
 import ../share/answers { Tally }
 import ../share/places { Place }
-import ./account { signed_in }
-import ./decisions { give_place }
+import ./decisions
+import ./helpers {
+  add_song, decisions_on, give_answers, give_place, line_up, lined_up, march, open_week, panel_of,
+  refusal_to_add, run_week, signed_in,
+}
 import ./main { play }
 import ./planning
-import ./results { give_answers, panel_of, run_week }
-import ./songs { add_song }
-import ./weeks { line_up, march, open_week }
+import ./results
+import ./weeks
 
 with scenarios
-
-// The line-up's titles, from the song that has been longest in the library.
-pub fn lined_up(programmer: TestClient) -> List<Text> {
-  listed = programmer.send(Server.songs.library()).filter(song => song.is_in_lineup)
-  listed.map(song => Text(song.name.title))
-}
-
-// The reason that the song can't be added to the line-up, or none if it has been.
-pub fn refusal_to_add(programmer: TestClient, song_id: Str) -> Text? {
-  programmer.send(Server.lineup.set_listed(song_id, true)) catch e { return e.message }
-  none
-}
 
 test "only resting or dropping a song changes the line-up" {
   play(() => {
@@ -97,7 +87,7 @@ test "when resting a song races with adding it and opening a week, it sits out a
       expect lined_up(desks[0]) == ["Refrain"]
 
       // The week only opens if it came before the rest, which then starts with week 2.
-      rest = decisions.decisions_on(desks[0], ids[1])[0]
+      rest = decisions_on(desks[0], ids[1])[0]
       expect (replies[2].status(), rest.next_week) is (200, 2) | (400, 1)
     })
   })

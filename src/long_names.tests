@@ -2,15 +2,13 @@
 import test_tabs { BrowserTab, css }
 import server/scenarios
 import ../share/places { Place }
-import ./account { joined, signed_in }
-import ./decisions { all_places, choose, give_place }
-import ./excerpts { add_excerpt }
+import ./helpers {
+  add_excerpt, add_song, all_places, choose, give_answers, give_place, joined, line_up, open_week,
+  panel_of, rename_song, run_totals, run_week, signed_in,
+}
 import ./lineup
 import ./main { play }
-import ./proposals { run_totals }
-import ./results { give_answers, panel_of, run_week }
-import ./songs { add_song, rename_song }
-import ./weeks { line_up, open_week }
+import ./weeks
 
 with scenarios, test_tabs
 

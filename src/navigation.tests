@@ -1,14 +1,12 @@
 // Getting from one screen to another.
 import test_tabs { BrowserTab, css }
 import server/scenarios { anonymous }
-import ./account { joined, signed_in }
-import ./decisions { give_place }
+import ./helpers {
+  give_place, invited, joined, line_up, open_week, panel_of, run_totals, signed_in,
+}
 import ./main { play }
-import ./people { invited }
-import ./proposals { run_totals }
-import ./results { panel_of }
 import ./roles { Role }
-import ./weeks { line_up, open_week }
+import ./weeks
 
 with scenarios, test_tabs
 

@@ -1,9 +1,7 @@
 import test_tabs { css }
 import server/scenarios
-import ./account { joined, signed_in }
+import ./helpers { joined, line_up, panel_of, run_week, signed_in, table_rows }
 import ./main { play }
-import ./results { panel_of, run_week, table_rows }
-import ./weeks { line_up }
 
 with scenarios, test_tabs
 

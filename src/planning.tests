@@ -1,12 +1,14 @@
 import test_tabs { css }
 import server/scenarios { wait }
 import ../share/answers { Tally }
-import ./account { signed_in }
+import ./helpers {
+  add_song, give_answers, invited, line_up, open_week, panel_of, run_week, signed_in,
+}
 import ./main { play }
-import ./people { invited }
-import ./results { give_answers, panel_of, run_week }
-import ./songs { add_song }
-import ./weeks { line_up, open_week }
+import ./people
+import ./results
+import ./songs
+import ./weeks
 import ./song_history
 
 with scenarios, test_tabs

@@ -2,36 +2,19 @@ import tasks
 import test_tabs { BrowserTab, css }
 import server/scenarios { TestClient, anonymous, kill, move_clock, start, wait }
 import ../share/places { Place, RestLength }
-import ./account { joined, signed_in }
-import ./decisions { all_places, choose, decisions_on, give_place, undo_last }
-import ./lineup { lined_up, refusal_to_add }
+import ./decisions
+import ./helpers {
+  accept_every_proposal, all_places, choose, decisions_on, give_answers, give_place, joined,
+  line_up, lined_up, march, open_week, panel_of, proposed, refusal_to_accept, refusal_to_add,
+  rename_song, rest_of, run_totals, run_two_weeks, run_week, shown_proposals, signed_in, totaling,
+  undo_last,
+}
 import ./main { play }
-import ./proposals { proposed, run_totals, run_two_weeks, totaling }
 import ./rests { Rest }
-import ./results { give_answers, panel_of, run_week }
-import ./songs { add_song, rename_song }
-import ./weeks { line_up, march, open_week }
+import ./results
+import ./weeks
 
 with scenarios
-
-pub fn shown_proposals(programmer: TestClient) -> Seen<List<Proposal>> {
-  Seen.of(programmer.send(Server.playlist.get()).proposed.map(it => it.proposal))
-}
-
-pub fn accept_every_proposal(programmer: TestClient) {
-  programmer.send(Server.playlist.accept_all(shown_proposals(programmer)))
-}
-
-// Gives the reason if it's refused.
-pub fn refusal_to_accept(programmer: TestClient, shown: ProposedSong) -> Text? {
-  accepting = Server.playlist.accept(Seen.of(shown.song.change_count), shown.proposal)
-  programmer.send(accepting) catch e { return e.message }
-  none
-}
-
-pub fn rest_of(programmer: TestClient, song_id: Str) -> Rest? {
-  programmer.send(Server.playlist.get()).placed.first_where(song => song.id == song_id)?.rest
-}
 
 const unplaced_five = List.filled(5, Place.unplaced)
 const accepted_five: List<Place> = [:heavy, :resting, :dropped, :light, :unplaced]

@@ -5,14 +5,14 @@
 import random
 import server/scenarios { TestClient }
 import ../share/places { Place, RestLength }
-import ./account { signed_in }
-import ./decisions { all_places, give_place, refusal_to_undo }
-import ./lineup { lined_up, refusal_to_add }
+import ./helpers {
+  accept_every_proposal, give_answers, give_place, line_up, open_week, panel_of, refusal_to_accept,
+  refusal_to_add, refusal_to_undo, signed_in, totaling,
+}
+import ./lineup
 import ./main { play }
-import ./playlist { ProposedSong, accept_every_proposal, refusal_to_accept }
-import ./proposals { totaling }
-import ./results { give_answers, panel_of }
-import ./weeks { line_up, open_week }
+import ./playlist { ProposedSong }
+import ./weeks
 import ./song_history
 import ./songs
 

@@ -5,11 +5,10 @@ import test_tabs { css }
 import server/scenarios { TestClient }
 import ../share/answers { Tally }
 import ../share/shifts { Shifts }
-import ./account { signed_in }
+import ./helpers { invited, line_up, open_week, run_week, signed_in }
 import ./main { play }
-import ./people { invited }
-import ./results { SongResult, run_week }
-import ./weeks { line_up, open_week }
+import ./people
+import ./results { SongResult }
 
 with scenarios
 

@@ -1,44 +1,13 @@
-import server/scenarios { TestClient }
-import ./account { signed_in }
-import ./decisions { all_places, give_place }
+import server/scenarios
+import ./helpers {
+  all_places, give_answers, give_place, line_up, open_week, panel_of, proposed, run_totals,
+  run_two_weeks, signed_in, totaling,
+}
 import ./main { play }
 import ./playlist
-import ./results { give_answers, panel_of, run_week }
-import ./weeks { line_up, open_week }
+import ./weeks
 
 with scenarios
-
-// The letters for `give_answers` that make totals such as "0/8/1/1", which are don't know, like,
-// tired and dislike.
-pub fn totaling(totals: Str) -> Text {
-  counts = totals.split('/').list().map(count => count.to_int() else panic("that isn't a count"))
-  List.filled_by(4, i => ["?", "L", "T", "D"][i].repeat(counts[i])).join("")
-}
-
-// Runs a week in which each song gets these totals.
-pub fn run_totals(programmer: TestClient, panel: [TestClient], song_ids: [Text], totals: [Str]) {
-  letters = totals.map(song_totals => totaling(song_totals))
-  run_week(programmer, panel, song_ids, letters.map(song_letters => song_letters[..]))
-}
-
-// Each is written as "F dropped 1 3", with the two weeks that it rests on.
-pub fn proposed(programmer: TestClient) -> List<Text> {
-  programmer.send(Server.playlist.get()).proposed.map(it => {
-    Proposal { place, earlier, later, .. } = copy it.proposal
-    "{it.song.name.title} {place.name} {earlier.number} {later.number}"
-  })
-}
-
-// Runs two weeks for the songs A to E, and returns their ids. A is loved, B worn out, C disliked
-// and D unknown, and E's weeks disagree.
-pub fn run_two_weeks(programmer: TestClient, panel: [TestClient]) -> List<Text> {
-  ids = line_up(programmer, ["A", "B", "C", "D", "E"])
-  for last in ["0/8/1/1", "0/5/4/1"] {
-    run_totals(programmer, panel, ids, ["0/8/1/1", "0/5/4/1", "0/2/1/7", "6/0/0/4", last])
-  }
-
-  ids
-}
 
 test "two weeks with the same advice propose its place, and change none" {
   play(() => {

@@ -1,9 +1,9 @@
 import test_tabs
 import server/scenarios { TestClient, checkpoint, kill, last_as_reply, set_peer, start, wait }
-import ./account { joined, signed_in }
+import ./helpers { invited, joined, line_up, march, open_week, signed_in }
 import ./main { play }
-import ./people { invited }
-import ./weeks { line_up, march, open_week }
+import ./people
+import ./weeks
 
 with scenarios
 

@@ -1,12 +1,12 @@
 import server/scenarios { TestClient, kill, start }
-import ./account { signed_in }
-import ./decisions { all_places, give_place }
-import ./lineup { lined_up, refusal_to_add }
+import ./helpers {
+  add_song, all_places, give_place, line_up, lined_up, open_week, refusal_to_add, run_week,
+  signed_in,
+}
+import ./lineup
 import ./main { play }
 import ./planning
-import ./results { run_week }
-import ./songs { add_song }
-import ./weeks { line_up, open_week }
+import ./weeks
 
 with scenarios
 

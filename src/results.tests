@@ -1,44 +1,17 @@
 import tasks
-import test_tabs { BrowserTab, css }
+import test_tabs { css }
 import server/scenarios { TestClient, kill, start, wait }
-import ../share/answers { Answer, Tally }
-import ./account { joined, signed_in }
-import ./answering { answer_of }
+import ../share/answers { Tally }
+import ./answering
+import ./helpers {
+  answer_of, give_answers, invited, joined, line_up, march, open_week, panel_of, run_week,
+  signed_in, table_rows,
+}
 import ./main { play }
-import ./people { invited }
-import ./weeks { line_up, march, open_week }
-import ./planning
+import ./people
+import ./weeks
 
 with scenarios
-
-pub fn panel_of(size: Int) -> List<TestClient> {
-  List.filled_by(size, number => joined("listener{number}"))
-}
-
-// Has the panel answer one song. `letters` has one for each listener, as in "LLT?D-", where a dash
-// skips the song.
-pub fn give_answers(panel: [TestClient], week: Int, song_id: Str, letters: Str) {
-  for i, letter in letters.bytes {
-    if letter != '-' {
-      panel[i].send(Server.answering.set(song_id, week, answer_for(letter)))
-    }
-  }
-}
-
-table answer_for(letter: u8) -> Answer {
-  'L'  => :like
-  'T'  => :tired
-  'D'  => :dislike
-  else => :unknown
-}
-
-// Opens a week, has the panel answer each song as `give_answers` does, and closes it.
-pub fn run_week(programmer: TestClient, panel: [TestClient], song_ids: [Text], letters: [Str]) {
-  number = programmer.send(Server.planning.overview()).next_number
-  open_week(programmer)
-  for i, song_letters in letters { give_answers(panel, number, song_ids[i], song_letters) }
-  programmer.send(Server.weeks.close_now(number))
-}
 
 fn results_of(programmer: TestClient, week: Int) -> List<SongResult> {
   counted = programmer.send(Server.results.report(week)) else panic("a week was named")
@@ -141,12 +114,6 @@ test "a week is counted once and in full, even if the server crashes or its disk
 }
 
 // ## Through the page
-
-// Each row of the screen's table, with its cells joined by bars.
-pub fn table_rows(tab: BrowserTab) -> List<Text> {
-  cells = tab.texts(css("tbody td"))
-  cells.chunks(tab.count(css("thead th"))).map(row => row.join(" | "))
-}
 
 test "each song is under its advice, with the reason and the figures" with test_tabs {
   play(() => {

@@ -1,11 +1,9 @@
 import random
 import test_tabs { BrowserTab, css }
 import server/scenarios
-import ./account { signed_in }
+import ./helpers { add_song, line_up, panel_of, run_week, signed_in, table_rows }
 import ./main { play }
-import ./results { panel_of, run_week, table_rows }
-import ./songs { add_song }
-import ./weeks { line_up }
+import ./songs
 
 with scenarios, test_tabs
 

@@ -3,28 +3,20 @@ import sim
 import tasks
 import test_tabs { css }
 import server/scenarios { TestClient }
-import ./account { joined, signed_in }
 import ./answering
+import ./helpers {
+  add_song, give_answers, joined, line_up, open_week, panel_of, rename_song, run_week, signed_in,
+  table_rows,
+}
 import ./main { play }
 import ./own_history
 import ./planning
-import ./results { give_answers, panel_of, run_week, table_rows }
+import ./results
 import ./song_history
-import ./weeks { line_up, open_week }
+import ./weeks
 import ./lineup
 
 with scenarios
-
-// Returns the song's id.
-pub fn add_song(programmer: TestClient, title: Str, artist: Str = "Les Ondes") -> Text {
-  programmer.send(Server.songs.add(SongName { title, artist }))
-}
-
-pub fn rename_song(programmer: TestClient, id: Str, title: Str, artist: Str = "Les Ondes") {
-  song = programmer.send(Server.songs.library()).first_where(it => it.id == id)
-    else panic("that song isn't in the library")
-  _ = programmer.send(Server.songs.rename(id, Edit.of(song.name, SongName { title, artist })))
-}
 
 test "a programmer adds a song, but can't add it again in another spelling" with test_tabs {
   play(() => {

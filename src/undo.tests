@@ -4,19 +4,21 @@ import tasks
 import test_tabs { css }
 import server/scenarios { TestClient, anonymous, kill, start, wait }
 import ../share/places { Place }
-import ./account { joined, signed_in }
-import ./decisions { all_places, choose, give_place, refusal_to_undo, shown_count, undo_last }
-import ./lineup { lined_up, refusal_to_add }
+import ./decisions
+import ./helpers {
+  accept_every_proposal, add_song, all_places, choose, give_answers, give_place, invited, joined,
+  line_up, lined_up, march, open_week, panel_of, proposed, refusal_to_add, refusal_to_undo, rest_of,
+  run_totals, run_week, shown_count, shown_proposals, signed_in, table_rows, totaling, undo_last,
+}
+import ./lineup
 import ./main { play }
-import ./people { invited }
 import ./planning
-import ./playlist { accept_every_proposal, rest_of, shown_proposals }
-import ./proposals { proposed, run_totals, totaling }
+import ./playlist
 import ./rests { Rest }
-import ./results { give_answers, panel_of, run_week, table_rows }
-import ./songs { add_song }
+import ./results
+import ./songs
 import ./state { SongName }
-import ./weeks { line_up, march, open_week }
+import ./weeks
 
 with scenarios
 

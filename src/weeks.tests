@@ -1,31 +1,14 @@
 import tasks
 import test_tabs { css }
 import server/scenarios { TestClient, checkpoint, kill, start, wait }
-import ./account { joined, signed_in }
+import ./helpers { invited, joined, line_up, march, open_week, signed_in }
 import ./lineup
 import ./main { play }
-import ./people { invited }
 import ./planning
-import ./songs { add_song }
+import ./songs
 import ./state { SongName }
 
 with scenarios
-
-// A scene starts on Monday, March 1.
-pub fn march(day: Int) -> time.Date { time.Date.of(2027, 3, day) else panic("that's not in March") }
-
-// Adds the songs to the library and the line-up, and returns their ids.
-pub fn line_up(programmer: TestClient, titles: [Str]) -> List<Text> {
-  ids = titles.map(title => add_song(programmer, title))
-  for id in ids { programmer.send(Server.lineup.set_listed(id, true)) }
-  ids
-}
-
-pub fn open_week(programmer: TestClient, last_day: time.Date = march(7)) {
-  listed = programmer.send(Server.songs.library()).filter(song => song.is_in_lineup)
-  number = programmer.send(Server.planning.overview()).next_number
-  programmer.send(Server.weeks.open(number, Seen.of(listed.map(song => song.id)), last_day))
-}
 
 fn open_dates(programmer: TestClient) -> WeekDates? {
   programmer.send(Server.planning.overview()).open_week?.dates
