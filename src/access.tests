@@ -1,7 +1,7 @@
 import calls { Edit, Seen }
 import server/access_test { Customer }
 import server/request_search
-import server/scenarios { Reply, TestClient, anonymous, checkpoint }
+import server/scenarios { Reply, TestClient, anonymous }
 import server/two_worlds
 import ../share/answers { Answer, Tally }
 import ../share/places { Place }
@@ -9,8 +9,8 @@ import ./answering
 import ./decisions
 import ./excerpts
 import ./helpers {
-  add_excerpt, add_song, give_place, hook, invited, joined, line_up, mailed_code, march, open_week,
-  run_week, signed_in, undo_last,
+  add_song, give_place, invite, invited, joined, line_up, march, open_week, run_week, set_excerpt,
+  signed_in, silent_upload, undo_last,
 }
 import ./main { play }
 import ./people
@@ -245,13 +245,11 @@ fn make_remaining_calls(outsiders: [TestClient]) {
   for i, outsider in outsiders {
     _ = outsider.post_call(Server.weeks.open(overview.next_number, Seen.of([]), march(7)))
     _ = outsider.post_call(Server.weeks.set_last_day(open, Edit.of(march(7), march(8))))
-    _ = outsider.post_call(Server.excerpts.set(song, hook()))
+    _ = outsider.post_call(Server.excerpts.set(song, silent_upload()))
     _ = outsider.post_call(Server.playlist.accept_all(Seen.of([])))
     _ = outsider.post_call(Server.playlist.accept(Seen.of(0), proposal))
 
-    since = checkpoint()
-    admin.send(Server.people.invite("Guest", "guest{i}@example.com", :listener))
-    outsider.send(Server.reset.set_password(mailed_code("guest{i}", since), "a-password"))
+    outsider.send(Server.reset.set_password(invite(admin, "guest{i}", :listener), "a-password"))
   }
 }
 
@@ -265,7 +263,7 @@ fn play_with_open_week(scene: fn()) {
   play(() => {
     admin = signed_in("admin")
     ids = line_up(admin, ["Minuit"])
-    add_excerpt(admin, ids[0])
+    set_excerpt(admin, ids[0])
     run_week(admin, [], ids, [])
     open_week(admin)
     scene()
@@ -280,7 +278,7 @@ fn set_up_users(name: Str) -> Customer {
   ((clerk, _), (leaver, leaver_id)) =
     (invited("clerk-{name}", :programmer), invited("left-{name}", :programmer))
 
-  add_excerpt(leaver, add_song(leaver, "Song of {name}"))
+  set_excerpt(leaver, add_song(leaver, "Song of {name}"))
   give_place(admin, add_song(admin, "Rest of {name}"), :resting, 1)
   mistaken = add_song(admin, "Mistake of {name}")
   give_place(admin, mistaken, :dropped)

@@ -3,7 +3,7 @@ import tasks
 import test_tabs { css }
 import server/scenarios { anonymous, kill, start, wait }
 import ./helpers {
-  add_song, all_places, choose, decisions_on, give_place, joined, line_up, march, open_week,
+  add_song, all_places, choose_place, decisions_on, give_place, joined, line_up, march, open_week,
   signed_in, table_rows,
 }
 import ./main { play }
@@ -133,7 +133,7 @@ test "a song's page makes decisions, and lists them from the newest" with test_t
     open_week(admin)
     for place in [Place.dropped, :light, :resting] {
       tab.click("Decide")
-      choose(tab, place)
+      choose_place(tab, place)
       tab.click("Save the decision")
     }
 
@@ -157,7 +157,7 @@ test "the dialog takes a rest of 1 to 12 weeks, and says so in either language" 
 
     tab = admin.open_tab("/songs/{song}?lang={language}")
     tab.click(decide)
-    choose(tab, :resting)
+    choose_place(tab, :resting)
     for weeks in [0, 13, 12] {
       tab.type(css("[name=rest_weeks]"), "{weeks}")
       tab.click(save)
@@ -174,7 +174,7 @@ test "a colleague's decision stops one whose dialog was already open" with test_
     song = add_song(admin, "A")
     tab = admin.open_tab("/songs/{song}?lang=fr")
     tab.click("Décider")
-    choose(tab, :dropped)
+    choose_place(tab, :dropped)
     give_place(admin, song, :light)
     wait(3s)
     tab.click("Enregistrer la décision")
@@ -182,7 +182,7 @@ test "a colleague's decision stops one whose dialog was already open" with test_
     expect all_places(admin) == [:light] and tab.count(css("dialog")) == 0
 
     tab.click("Décider")
-    choose(tab, :dropped)
+    choose_place(tab, :dropped)
     tab.click("Enregistrer la décision")
     expect all_places(admin) == [:dropped]
   })
@@ -193,7 +193,7 @@ test "a decision whose reply is lost, and which is sent again, is listed once" w
     admin = signed_in("admin")
     tab = admin.open_tab("/songs/{add_song(admin, "A")}")
     tab.click("Decide")
-    choose(tab, :heavy)
+    choose_place(tab, :heavy)
     tab.set_network(:lost_reply(1), only: "/_calls/decisions/decide")
     tab.click("Save the decision")
     wait(30s)

@@ -2,7 +2,7 @@ import random
 import test_server
 import test_tabs { BrowserTab, css }
 import server/scenarios { TestClient, anonymous, becomes_true, wait }
-import ./helpers { add_excerpt, add_song, hook, joined, line_up, open_week, signed_in, silence }
+import ./helpers { add_song, joined, line_up, open_week, set_excerpt, signed_in, silence }
 import ./main { play }
 
 with scenarios
@@ -11,14 +11,14 @@ test "a listener can only hear a song once it has been put to the panel" {
   play(() => {
     (admin, ann) = (signed_in("admin"), joined("ann"))
     song = line_up(admin, ["Minuit"])[0]
-    add_excerpt(admin, song)
+    set_excerpt(admin, song)
     expect admin.get("/excerpts/{song}").status() == 200
     expect ann.get("/excerpts/{song}").status() == 404
 
     open_week(admin)
     expect ann.get("/excerpts/{song}").bytes() == silence()
     expect anonymous().get("/excerpts/{song}").status() == 401
-    expect add_excerpt(ann, song) fails e and e.kind is :forbidden
+    expect set_excerpt(ann, song) fails e and e.kind is :forbidden
   })
 }
 
@@ -44,7 +44,7 @@ test "a listener plays one excerpt at a time" with test_tabs {
   play(() => {
     admin = signed_in("admin")
     ids = line_up(admin, ["Minuit", "Aube", "Midi"])
-    for id in ids[..2] { add_excerpt(admin, id) }
+    for id in ids[..2] { set_excerpt(admin, id) }
     open_week(admin)
     tab = joined("ann").open_tab("/")
     expect not tab.is_visible("Listen to Midi")
@@ -203,10 +203,6 @@ fn Ears.play_and_stop(edit self) -> Int? {
 
 fn ears_of(client: TestClient, address: Str) -> Ears {
   Ears { client, tab: client.open_tab(address) }
-}
-
-fn set_excerpt(programmer: TestClient, song_id: Str, seconds: Int) {
-  programmer.send(Server.excerpts.set(song_id, calls.Upload { ..hook(), bytes: silence(seconds) }))
 }
 
 test "a page that has played an excerpt plays its replacement, with no reload" with test_tabs {

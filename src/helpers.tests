@@ -1,7 +1,8 @@
 // The helpers that scenes share. One that only a single file needs stays in that file.
 //
 // `Server.FILE.NAME(…)` makes the call that the page would. A client's `send` sends it and returns
-// the result, or fails as it would on the page. `post_call` returns the whole reply.
+// the result, or fails as it would on the page. `post_call` returns the whole reply. A helper fails
+// if its call is refused, which a test checks as in `expect undo_last(admin, id) fails e and …`.
 import calls { Edit, Seen }
 import test_tabs { BrowserTab, css }
 import time
@@ -58,11 +59,17 @@ pub fn signed_in(name: Str) -> TestClient {
   as_user(name).with_login(anonymous().post_call(signing_in))
 }
 
-// Returns someone whom the admin has invited, and their account's id.
+// Returns the code in their link.
+pub fn invite(sender: TestClient, name: Str, role: Role) -> Text {
+  since = checkpoint()
+  sender.send(Server.people.invite(name, "{name}@example.com", role))
+  mailed_code(name, since)
+}
+
+// Returns someone who has accepted the admin's invitation, and their account's id.
 pub fn invited(name: Str, role: Role = :listener) -> (TestClient, Text) {
-  (admin, since) = (signed_in("admin"), checkpoint())
-  admin.send(Server.people.invite(name, "{name}@example.com", role))
-  anonymous().send(Server.reset.set_password(mailed_code(name, since), "a-password"))
+  admin = signed_in("admin")
+  anonymous().send(Server.reset.set_password(invite(admin, name, role), "a-password"))
   (signed_in(name), id_of(admin, name))
 }
 
@@ -101,18 +108,23 @@ pub fn silence(seconds: Int = 2) -> List<u8> {
   wav
 }
 
-pub fn hook() -> calls.Upload<max_excerpt_bytes> {
-  calls.Upload { client_file_name: "hook.wav", client_content_type: "audio/wav", bytes: silence() }
+pub fn silent_upload(seconds: Int = 2) -> calls.Upload<max_excerpt_bytes> {
+  bytes = silence(seconds)
+  calls.Upload { client_file_name: "hook.wav", client_content_type: "audio/wav", bytes }
 }
 
-pub fn add_excerpt(programmer: TestClient, song_id: Str) {
-  programmer.send(Server.excerpts.set(song_id, hook()))
+pub fn set_excerpt(programmer: TestClient, song_id: Str, seconds: Int = 2) {
+  programmer.send(Server.excerpts.set(song_id, silent_upload(seconds)))
+}
+
+pub fn add_to_lineup(programmer: TestClient, song_id: Str) {
+  programmer.send(Server.lineup.set_listed(song_id, true))
 }
 
 // Adds the songs to the library and the line-up, and returns their ids.
 pub fn line_up(programmer: TestClient, titles: [Str]) -> List<Text> {
   ids = titles.map(title => add_song(programmer, title))
-  for id in ids { programmer.send(Server.lineup.set_listed(id, true)) }
+  for id in ids { add_to_lineup(programmer, id) }
   ids
 }
 
@@ -120,12 +132,6 @@ pub fn line_up(programmer: TestClient, titles: [Str]) -> List<Text> {
 pub fn lined_up(programmer: TestClient) -> List<Text> {
   listed = programmer.send(Server.songs.library()).filter(song => song.is_in_lineup)
   listed.map(song => Text(song.name.title))
-}
-
-// The reason that the song can't be added to the line-up, or none if it has been.
-pub fn refusal_to_add(programmer: TestClient, song_id: Str) -> Text? {
-  programmer.send(Server.lineup.set_listed(song_id, true)) catch e { return e.message }
-  none
 }
 
 // ## Weeks and answers
@@ -183,14 +189,24 @@ pub fn run_totals(programmer: TestClient, panel: [TestClient], song_ids: [Text],
   run_week(programmer, panel, song_ids, letters.map(song_letters => song_letters[..]))
 }
 
-// Runs two weeks for the songs A to E, and returns their ids. A is loved, B worn out, C disliked
-// and D unknown, and E's weeks disagree.
-pub fn run_two_weeks(programmer: TestClient, panel: [TestClient]) -> List<Text> {
-  ids = line_up(programmer, ["A", "B", "C", "D", "E"])
-  for last in ["0/8/1/1", "0/5/4/1"] {
-    run_totals(programmer, panel, ids, ["0/8/1/1", "0/5/4/1", "0/2/1/7", "6/0/0/4", last])
-  }
+// What a panel of ten says of each of these songs in `run_two_weeks`.
+pub table SampleSong | title: Str | first_week: Str | second_week: Str {
+  loved              | "A"        | "0/8/1/1"       | "0/8/1/1"
+  worn_out           | "B"        | "0/5/4/1"       | "0/5/4/1"
+  disliked           | "C"        | "0/2/1/7"       | "0/2/1/7"
+  unknown            | "D"        | "6/0/0/4"       | "6/0/0/4"
+  tiring             | "E"        | "0/8/1/1"       | "0/5/4/1"
+}
 
+// Lines up the songs, runs two weeks and returns their ids. Each but E then has a proposal.
+pub fn run_two_weeks(
+  programmer: TestClient,
+  panel: [TestClient],
+  samples: [SampleSong] = SampleSong.all,
+) -> List<Text> {
+  ids = line_up(programmer, samples.map(song => song.title))
+  run_totals(programmer, panel, ids, samples.map(song => song.first_week))
+  run_totals(programmer, panel, ids, samples.map(song => song.second_week))
   ids
 }
 
@@ -217,15 +233,8 @@ pub fn give_place(programmer: TestClient, song_id: Str, place: Place, weeks: Res
   programmer.send(Server.decisions.decide(song_id, shown_count(programmer, song_id), place, weeks))
 }
 
-// The reason that the song's decision can't be undone, or none if it has been.
-pub fn refusal_to_undo(programmer: TestClient, song_id: Str) -> Text? {
-  seen = shown_count(programmer, song_id)
-  programmer.send(Server.decisions.undo(song_id, seen)) catch e { return e.message }
-  none
-}
-
 pub fn undo_last(programmer: TestClient, song_id: Str) {
-  expect refusal_to_undo(programmer, song_id) is none
+  programmer.send(Server.decisions.undo(song_id, shown_count(programmer, song_id)))
 }
 
 // Each is written as "F dropped 1 3", with the two weeks that it rests on.
@@ -244,11 +253,8 @@ pub fn accept_every_proposal(programmer: TestClient) {
   programmer.send(Server.playlist.accept_all(shown_proposals(programmer)))
 }
 
-// Gives the reason if it's refused.
-pub fn refusal_to_accept(programmer: TestClient, shown: ProposedSong) -> Text? {
-  accepting = Server.playlist.accept(Seen.of(shown.song.change_count), shown.proposal)
-  programmer.send(accepting) catch e { return e.message }
-  none
+pub fn accept_proposal(programmer: TestClient, shown: ProposedSong) {
+  programmer.send(Server.playlist.accept(Seen.of(shown.song.change_count), shown.proposal))
 }
 
 // ## On a page
@@ -259,8 +265,8 @@ pub fn sign_in_by_form(tab: BrowserTab, name: Str, password: Str) {
   tab.click("Sign in")
 }
 
-// For when the dialog is open.
-pub fn choose(tab: BrowserTab, place: Place) { tab.click(css("dialog [value={place.name}]")) }
+// For when a decision's dialog is open.
+pub fn choose_place(tab: BrowserTab, place: Place) { tab.click(css("dialog [value={place.name}]")) }
 
 // Each row of the screen's table, with its cells joined by bars.
 pub fn table_rows(tab: BrowserTab) -> List<Text> {

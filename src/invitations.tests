@@ -2,22 +2,15 @@
 import random
 import tasks
 import test_tabs { css }
-import server/scenarios { TestClient, anonymous, checkpoint, kill, start, wait }
+import server/scenarios { TestClient, anonymous, kill, start, wait }
 import ./account
-import ./helpers { id_of, invited, mailed_code, signed_in }
+import ./helpers { id_of, invite, invited, signed_in }
 import ./main { play }
 import ./people
 import ./reset
 import ./roles { Role }
 
 with scenarios
-
-// Returns the code in their link.
-fn invite(sender: TestClient, name: Str, role: Role) -> Text {
-  since = checkpoint()
-  sender.send(Server.people.invite(name, "{name}@example.com", role))
-  mailed_code(name, since)
-}
 
 // The role that a link gives them, or none if it's refused.
 fn role_from(name: Str, code: Str) -> Role? {

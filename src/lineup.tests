@@ -6,8 +6,8 @@ import ../share/answers { Tally }
 import ../share/places { Place }
 import ./decisions
 import ./helpers {
-  add_song, decisions_on, give_answers, give_place, line_up, lined_up, march, open_week, panel_of,
-  refusal_to_add, run_week, signed_in,
+  add_song, add_to_lineup, decisions_on, give_answers, give_place, line_up, lined_up, march,
+  open_week, panel_of, run_week, signed_in,
 }
 import ./main { play }
 import ./planning
@@ -47,11 +47,12 @@ test "a dropped song can't be added until it has another place, which doesn't ad
     admin = signed_in("admin")
     song = line_up(admin, ["H"])[0]
     give_place(admin, song, :dropped)
-    expect refusal_to_add(admin, song)
-      == "That song has been dropped. Give it another place before you add it."
+    expect add_to_lineup(admin, song) fails e
+      and e.message == "That song has been dropped. Give it another place before you add it."
     give_place(admin, song, :light)
     expect lined_up(admin) == []
-    expect refusal_to_add(admin, song) is none and lined_up(admin) == ["H"]
+    add_to_lineup(admin, song)
+    expect lined_up(admin) == ["H"]
   })
 }
 
@@ -61,14 +62,16 @@ test "a resting song can't be added until its return week is next, or its rest i
     ids = line_up(admin, ["Refrain", "Minuit", "Aube"])
     for id in ids[1..] { give_place(admin, id, :resting, 2) }
     run_week(admin, [], ids, [])
-    expect refusal_to_add(admin, ids[1]) == "That song is resting. It can return in week 3."
+    expect add_to_lineup(admin, ids[1]) fails e
+      and e.message == "That song is resting. It can return in week 3."
 
     give_place(admin, ids[2], :resting, 2)
     open_week(admin)
-    expect refusal_to_add(admin, ids[1]) is none
-    expect refusal_to_add(admin, ids[2]) == "That song is resting. It can return in week 4."
+    add_to_lineup(admin, ids[1])
+    expect add_to_lineup(admin, ids[2]) fails e
+      and e.message == "That song is resting. It can return in week 4."
     give_place(admin, ids[2], :unplaced)
-    expect refusal_to_add(admin, ids[2]) is none
+    add_to_lineup(admin, ids[2])
   })
 }
 

@@ -3,10 +3,9 @@ import test_tabs { BrowserTab, css }
 import server/scenarios
 import ../share/places { Place }
 import ./helpers {
-  add_excerpt, add_song, all_places, choose, give_answers, give_place, joined, line_up, open_week,
-  panel_of, rename_song, run_totals, run_week, signed_in,
+  add_song, add_to_lineup, all_places, choose_place, give_answers, give_place, joined, line_up,
+  open_week, panel_of, rename_song, run_totals, run_week, set_excerpt, signed_in,
 }
-import ./lineup
 import ./main { play }
 import ./weeks
 
@@ -36,8 +35,8 @@ test "the longest names wrap on every screen that shows them" {
     (admin, panel, artist) = (signed_in("admin"), panel_of(1), "W".repeat(120))
     [song, unlisted] =
       ["a", "b"].map(letter => add_song(admin, letter.repeat(120), artist)) else never
-    add_excerpt(admin, song)
-    admin.send(Server.lineup.set_listed(song, true))
+    set_excerpt(admin, song)
+    add_to_lineup(admin, song)
     run_week(admin, panel, [song], ["L"])
     rename_song(admin, song, "c".repeat(120), artist)
     open_week(admin)
@@ -84,7 +83,7 @@ test "the playlist can be reached and used on a phone, in French, with the longe
     (admin, panel, artist) = (signed_in("admin"), panel_of(10), "W".repeat(120))
     titles = ["a", "b"].map(letter => letter.repeat(120))
     [proposed, resting] = titles.map(title => add_song(admin, title, artist)) else never
-    admin.send(Server.lineup.set_listed(proposed, true))
+    add_to_lineup(admin, proposed)
     for _ in 1..=2 { run_totals(admin, panel, [proposed], ["0/5/4/1"]) }
     give_place(admin, resting, :resting, 12)
 
@@ -108,7 +107,7 @@ test "the playlist can be reached and used on a phone, in French, with the longe
 
     phone.click("Décider pour {titles[1]}")
     expect not is_too_wide(phone)
-    choose(phone, :light)
+    choose_place(phone, :light)
     phone.click("Enregistrer la décision")
     phone.click("Accepter la proposition pour {titles[0]}")
     expect all_places(admin) == [:resting, :light] and not is_too_wide(phone)

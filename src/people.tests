@@ -3,7 +3,7 @@ import json
 import test_tabs
 import server/scenarios { anonymous, checkpoint, wait }
 import ./account
-import ./helpers { id_of, invited, mailed_code, signed_in }
+import ./helpers { id_of, invite, invited, mailed_code, signed_in }
 import ./main { play }
 import ./people
 import ./reset
@@ -56,9 +56,8 @@ test "an admin can disable another, even the first, but not themselves" with sce
 test "a withdrawn invitation can't be used, and one that was accepted can't be withdrawn"
     with scenarios {
   play(() => {
-    ((pia, _), (_, bo_id), since) = (invited("pia", :programmer), invited("bo"), checkpoint())
-    pia.send(Server.people.invite("Ann", "ann@example.com", :listener))
-    accepting = Server.reset.set_password(mailed_code("ann", since), "a-password")
+    ((pia, _), (_, bo_id)) = (invited("pia", :programmer), invited("bo"))
+    accepting = Server.reset.set_password(invite(pia, "ann", :listener), "a-password")
     pia.send(Server.people.withdraw(id_of(pia, "ann")))
     expect anonymous().send(accepting) fails e and e.kind is :invalid
     expect pia.send(Server.people.withdraw(bo_id)) fails e and e.code == "in_use"

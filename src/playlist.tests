@@ -4,8 +4,8 @@ import server/scenarios { TestClient, anonymous, kill, move_clock, start, wait }
 import ../share/places { Place, RestLength }
 import ./decisions
 import ./helpers {
-  accept_every_proposal, all_places, choose, decisions_on, give_answers, give_place, joined,
-  line_up, lined_up, march, open_week, panel_of, proposed, refusal_to_accept, refusal_to_add,
+  accept_every_proposal, accept_proposal, add_to_lineup, all_places, choose_place, decisions_on,
+  give_answers, give_place, joined, line_up, lined_up, march, open_week, panel_of, proposed,
   rename_song, rest_of, run_totals, run_two_weeks, run_week, shown_proposals, signed_in, totaling,
   undo_last,
 }
@@ -41,8 +41,10 @@ test "a rested song sits out four weeks, is retested, and then gets a new propos
     [a, b, c, ..] = run_two_weeks(admin, panel) else never
     accept_every_proposal(admin)
     for week in 3..=6 {
-      expect refusal_to_add(admin, b) == "That song is resting. It can return in week 7."
-      expect refusal_to_add(admin, c) is not none
+      expect add_to_lineup(admin, b) fails e
+        and e.message == "That song is resting. It can return in week 7."
+      expect add_to_lineup(admin, c) fails e
+        and e.message.starts_with("That song has been dropped.")
       run_totals(admin, panel, [a], ["0/8/1/1"])
       asked = admin.send(Server.results.report(week))?.songs.map(song => song.name.title)
       expect asked == ["A", "D", "E"] and proposed(admin) == []
@@ -98,8 +100,8 @@ test "Accept isn't stopped by a new name or other songs' proposals, but is by an
     run_totals(admin, panel, ids[3..], ["0/8/1/1", "0/5/4/1"])
     give_place(admin, ids[1], :light)
     undo_last(admin, ids[1])
-    expect refusal_to_accept(admin, shown[0]) is none
-    expect refusal_to_accept(admin, shown[1])?.starts_with("Someone has undone") == true
+    accept_proposal(admin, shown[0])
+    expect accept_proposal(admin, shown[1]) fails e and e.message.starts_with("Someone has undone")
     expect all_places(admin) == [:heavy, :unplaced, :unplaced, :unplaced, :unplaced]
   })
 }
@@ -112,7 +114,12 @@ test "Accept is refused once a week of any size shows that few know the song" {
     shown = admin.send(Server.playlist.get()).proposed
     run_totals(admin, panel, ids, List.filled(4, "2/0/0/1"))
     refusal = "That song no longer has that proposal, so nothing was decided."
-    expect shown.map(it => refusal_to_accept(admin, it)) == [refusal, refusal, refusal, none]
+    [a, b, c, d] = shown else never
+    for it in [a, b, c] {
+      expect accept_proposal(admin, it) fails e and e.message == refusal
+    }
+
+    accept_proposal(admin, d)
     expect all_places(admin) == [:unplaced, :unplaced, :unplaced, :light, :unplaced]
   })
 }
@@ -129,12 +136,12 @@ test "no proposal is accepted between a week's deadline and its count" {
     // The server takes up to two seconds to notice this.
     move_clock(15h)
     refusal = "A week has just closed and is being counted. Check the proposals, and try again."
-    expect refusal_to_accept(admin, shown[2]) == refusal
+    expect accept_proposal(admin, shown[2]) fails e and e.message == refusal
     expect admin.send(Server.playlist.accept_all(all_shown)) fails e and e.message == refusal
     expect all_places(admin) == unplaced_five
 
     wait(3s)
-    expect refusal_to_accept(admin, shown[0]) is none
+    accept_proposal(admin, shown[0])
     expect proposed(admin) == ["B resting 1 2", "D light 1 2"]
   })
 }
@@ -143,8 +150,7 @@ test "when two Accepts race with the week's closing, at most one is made" {
   set_time_limit(5m)
   play(() => {
     (desks, panel) = (List.filled_by(3, _ => signed_in("admin")), panel_of(10))
-    ids = line_up(desks[0], ["C"])
-    for _ in 1..=2 { run_totals(desks[0], panel, ids, ["0/2/1/7"]) }
+    ids = run_two_weeks(desks[0], panel, [:disliked])
     open_week(desks[0])
     give_answers(panel, 3, ids[0], "?")
     accepting = Server.playlist.accept(Seen.of(0), shown_proposals(desks[0]).value[0])
@@ -262,10 +268,10 @@ test "a programmer's own single decisions don't stop their next ones" with test_
     tab.type("Weeks to sit out, from 1 to 12", "2")
     tab.click("Save the decision")
     tab.click("Decide otherwise on C")
-    choose(tab, :unplaced)
+    choose_place(tab, :unplaced)
     tab.click("Save the decision")
     tab.click("Decide on A")
-    choose(tab, :light)
+    choose_place(tab, :light)
     tab.click("Save the decision")
     tab.click("Accept all")
     expect placed_titles(tab) == "Heavy rotation 0, Light rotation 2, A, D, Resting 1, B, Dropped 0"
@@ -299,7 +305,7 @@ test "a press that's held up while a colleague decides is refused with the reaso
 
     if button == "Save the decision" {
       tab.click("Decide otherwise on A")
-      choose(tab, :dropped)
+      choose_place(tab, :dropped)
     }
 
     tab.set_network(:late_request(5s))
@@ -318,11 +324,7 @@ test "an Accept that's held up while a week closes only goes through if its prop
   set_time_limit(5m)
   play(() => {
     (admin, panel) = (signed_in("admin"), panel_of(10))
-    ids = line_up(admin, ["A", "B", "C"])
-    for _ in 1..=2 {
-      run_totals(admin, panel, ids, ["0/8/1/1", "0/5/4/1", "0/2/1/7"])
-    }
-
+    ids = run_two_weeks(admin, panel, [:loved, :worn_out, :disliked])
     open_week(admin)
     give_answers(panel, 3, ids[0], totaling("0/8/1/1"))
     give_answers(panel, 3, ids[2], totaling("9/0/0/1"))
@@ -350,7 +352,7 @@ test "an Accept that's held up while a week closes only goes through if its prop
 
     tab.visit("/songs/{ids[2]}")
     tab.click("Decide")
-    choose(tab, :dropped)
+    choose_place(tab, :dropped)
     tab.click("Save the decision")
     expect all_places(admin) == [:unplaced, :resting, :dropped]
   })

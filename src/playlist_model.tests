@@ -2,12 +2,13 @@
 // counts a rest down as weeks open, and forgets a song's weeks at each decision, where the server
 // works both out from week numbers. For an undo, the model keeps a copy of the song that never got
 // the decision. Don't share code between them.
+import calls
 import random
 import server/scenarios { TestClient }
 import ../share/places { Place, RestLength }
 import ./helpers {
-  accept_every_proposal, give_answers, give_place, line_up, open_week, panel_of, refusal_to_accept,
-  refusal_to_add, refusal_to_undo, signed_in, totaling,
+  accept_every_proposal, accept_proposal, add_to_lineup, give_answers, give_place, line_up,
+  open_week, panel_of, signed_in, totaling, undo_last,
 }
 import ./lineup
 import ./main { play }
@@ -80,6 +81,13 @@ fn ModelSong.proposal(self) -> Place? {
   if @is_little_known and later != :light { none } else { later }
 }
 
+type Outcome = made | refused
+
+fn attempt(change: fn() fails calls.CallError) -> Outcome {
+  change() catch _ { return :refused }
+  :made
+}
+
 fn compare(admin: TestClient, model: [ModelSong]) {
   library = admin.send(Server.songs.library())[..model.size]
   expect library.map(song => (song.place, song.is_in_lineup))
@@ -100,12 +108,14 @@ fn slip_up(admin: TestClient, edit song: ModelSong, edit rng: random.Rng) {
     place = Place.all[rng.below(5)]
     give_place(admin, song.id, place)
     song.decide(place, 4)
-    if rng.below(2) == 0 and refusal_to_add(admin, song.id) is none { song.is_lined_up = true }
+    if rng.below(2) == 0 and attempt(() => add_to_lineup(admin, song.id)) is :made {
+      song.is_lined_up = true
+    }
   }
 
   if rng.below(4) == 0 { return }
   expect admin.send(Server.song_history.get(song.id)).can_undo == (song.undecided is not none)
-  expect (refusal_to_undo(admin, song.id) is none) == (song.undecided is not none)
+  expect (attempt(() => undo_last(admin, song.id)) is :made) == (song.undecided is not none)
   song.undo()
 }
 
@@ -128,7 +138,7 @@ fn hold_meeting(
         song.is_lined_up = false
       }
       2..=6 => {
-        expect (refusal_to_add(admin, song.id) is none) == song.may_join()
+        expect (attempt(() => add_to_lineup(admin, song.id)) is :made) == song.may_join()
         if song.may_join() { song.is_lined_up = true }
       }
       else => {}
@@ -157,7 +167,7 @@ fn accept_late(
     if rng.below(2) == 0 { continue }
     stands =
       model[i].counted == earlier[i].counted and model[i].proposal() == pressed.proposal.place
-    expect (refusal_to_accept(admin, pressed) is none) == stands
+    expect (attempt(() => accept_proposal(admin, pressed)) is :made) == stands
     if stands { model[i].decide(pressed.proposal.place, 4) }
   }
 }

@@ -1,6 +1,6 @@
 import server/scenarios { TestClient, kill, start }
 import ./helpers {
-  add_song, all_places, give_place, line_up, lined_up, open_week, refusal_to_add, run_week,
+  add_song, add_to_lineup, all_places, give_place, line_up, lined_up, open_week, run_week,
   signed_in,
 }
 import ./lineup
@@ -33,9 +33,10 @@ test "due songs join while there's room, by return week and then by time in the 
     expect titles.size == 39 and titles.has("Y")
     expect lined_up_letters(admin) == ["Y", "Z"]
 
-    expect refusal_to_add(admin, x) == "The line-up is full at 40 songs. Take one off first."
+    expect add_to_lineup(admin, x) fails e
+      and e.message == "The line-up is full at 40 songs. Take one off first."
     admin.send(Server.lineup.set_listed(others[1], false))
-    expect refusal_to_add(admin, x) is none
+    add_to_lineup(admin, x)
     expect lined_up_letters(admin) == ["X", "Y", "Z"]
   })
 }
@@ -56,7 +57,7 @@ test "a song that's taken off joins again until it has been retested, and stays 
       admin.send(Server.lineup.set_listed(song, false))
     }
 
-    admin.send(Server.lineup.set_listed(song, true))
+    add_to_lineup(admin, song)
     run_week(admin, [], [], [])
     admin.send(Server.lineup.set_listed(song, false))
     run_week(admin, [], [], [])

@@ -5,8 +5,8 @@ import test_tabs { css }
 import server/scenarios { TestClient }
 import ./answering
 import ./helpers {
-  add_song, give_answers, joined, line_up, open_week, panel_of, rename_song, run_week, signed_in,
-  table_rows,
+  add_song, add_to_lineup, give_answers, joined, line_up, open_week, panel_of, rename_song,
+  run_week, signed_in, table_rows,
 }
 import ./main { play }
 import ./own_history
@@ -146,7 +146,7 @@ test "a closed week keeps the name that it asked about" with test_tabs {
   play(() => {
     (admin, panel) = (signed_in("admin"), panel_of(1))
     song = add_song(admin, "L'amour fou", "Zaz")
-    admin.send(Server.lineup.set_listed(song, true))
+    add_to_lineup(admin, song)
     run_week(admin, panel, [song], ["D"])
     rename_song(admin, song, "Minuit", "Autre")
 

@@ -6,9 +6,10 @@ import server/scenarios { TestClient, anonymous, kill, start, wait }
 import ../share/places { Place }
 import ./decisions
 import ./helpers {
-  accept_every_proposal, add_song, all_places, choose, give_answers, give_place, invited, joined,
-  line_up, lined_up, march, open_week, panel_of, proposed, refusal_to_add, refusal_to_undo, rest_of,
-  run_totals, run_week, shown_count, shown_proposals, signed_in, table_rows, totaling, undo_last,
+  accept_every_proposal, add_song, add_to_lineup, all_places, choose_place, give_answers,
+  give_place, invited, joined, line_up, lined_up, march, open_week, panel_of, proposed, rest_of,
+  run_totals, run_two_weeks, run_week, shown_count, shown_proposals, signed_in, table_rows,
+  totaling, undo_last,
 }
 import ./lineup
 import ./main { play }
@@ -22,14 +23,9 @@ import ./weeks
 
 with scenarios
 
-// Runs two weeks in which A is loved, B worn out, C disliked and D unknown, and accepts every
-// proposal. Returns the songs' ids.
-fn hold_first_meeting(programmer: TestClient) -> List<Text> {
-  (panel, ids) = (panel_of(10), line_up(programmer, ["A", "B", "C", "D"]))
-  for _ in 1..=2 {
-    run_totals(programmer, panel, ids, ["0/8/1/1", "0/5/4/1", "0/2/1/7", "6/0/0/4"])
-  }
-
+// Accepts the proposals for the songs A to D, and returns their ids.
+fn accept_four_proposals(programmer: TestClient) -> List<Text> {
+  ids = run_two_weeks(programmer, panel_of(10), [:loved, :worn_out, :disliked, :unknown])
   accept_every_proposal(programmer)
   ids
 }
@@ -37,12 +33,12 @@ fn hold_first_meeting(programmer: TestClient) -> List<Text> {
 test "a colleague undoes one decision of Accept all, once, and its proposal comes back" {
   play(() => {
     (admin, (colleague, _)) = (signed_in("admin"), invited("pia", :programmer))
-    c = hold_first_meeting(admin)[2]
+    c = accept_four_proposals(admin)[2]
     reports = [1, 2].map(week => admin.send(Server.results.report(week)))
     undo_last(colleague, c)
     kill()
     start([])
-    expect refusal_to_undo(admin, c) == "That decision has already been undone."
+    expect undo_last(admin, c) fails e and e.message == "That decision has already been undone."
     expect all_places(admin) == [:heavy, :resting, :unplaced, :light]
     expect proposed(admin) == ["C dropped 1 2"] and lined_up(admin) == ["A", "C", "D"]
     expect [1, 2].map(week => admin.send(Server.results.report(week))) == reports
@@ -53,7 +49,7 @@ test "a rest is as it was after an undo, whether the song is sitting out, due or
   set_time_limit(5m)
   play(() => {
     admin = signed_in("admin")
-    [_, b, c, _] = hold_first_meeting(admin) else never
+    [_, b, c, _] = accept_four_proposals(admin) else never
     undo_last(admin, c)
     for _ in 3..=4 { run_week(admin, [], [], []) }
     give_place(admin, b, :heavy)
@@ -89,8 +85,8 @@ test "the week that was open at the decision counts after an undo, unless the ne
     expect proposed(admin) == []
     if each(false, true) {
       open_week(admin)
-      expect refusal_to_undo(admin, g)
-        == "A week has opened since that decision, so it can't be undone."
+      expect undo_last(admin, g) fails e
+        and e.message == "A week has opened since that decision, so it can't be undone."
       expect all_places(admin) == [:light] and proposed(admin) == []
     } else {
       undo_last(admin, g)
@@ -106,7 +102,8 @@ test "an undo is refused while the line-up has no room for the song that it woul
     ids = List.filled_by(40, number => line_up(admin, ["Song {number}"])[0])
     give_place(admin, ids[0], :dropped)
     _ = line_up(admin, ["New"])
-    expect refusal_to_undo(admin, ids[0]) == "The line-up is full at 40 songs. Take one off first."
+    expect undo_last(admin, ids[0]) fails e
+      and e.message == "The line-up is full at 40 songs. Take one off first."
     expect all_places(admin)[0] == :dropped
 
     // These two need no room.
@@ -129,7 +126,7 @@ test "a song that was added under a mistaken place leaves the line-up if its old
     barring = each(Place.dropped, Place.resting)
     give_place(admin, h, barring)
     give_place(admin, h, :heavy)
-    expect refusal_to_add(admin, h) is none
+    add_to_lineup(admin, h)
     undo_last(admin, h)
     expect all_places(admin)[0] == barring
     open_week(admin)
@@ -155,13 +152,14 @@ test "an undo goes back one step, and passes over decisions that were undone bef
   play(() => {
     admin = signed_in("admin")
     j = add_song(admin, "J")
-    expect refusal_to_undo(admin, j) == "That song has no decision to undo."
+    expect undo_last(admin, j) fails e and e.message == "That song has no decision to undo."
     give_place(admin, j, :light)
     for slip in Place.all {
       give_place(admin, j, slip)
       expect all_places(admin) == [slip]
       undo_last(admin, j)
-      expect refusal_to_undo(admin, j) is not none and all_places(admin) == [:light]
+      expect undo_last(admin, j) fails e and e.message == "That decision has already been undone."
+      expect all_places(admin) == [:light]
     }
   })
 }
@@ -190,7 +188,7 @@ test "an undo or a decision is refused once someone else has decided or undone" 
 test "Accept all is refused if an undo has brought back a proposal that it wasn't shown" {
   play(() => {
     admin = signed_in("admin")
-    [a, _, c, _] = hold_first_meeting(admin) else never
+    [a, _, c, _] = accept_four_proposals(admin) else never
     undo_last(admin, a)
     seen = shown_proposals(admin)
     undo_last(admin, c)
@@ -291,7 +289,7 @@ test "a deleted song's undos go with it" {
 test "Undo on a song's page takes it off the playlist and its download" with test_tabs {
   play(() => {
     (admin, (colleague, _)) = (signed_in("admin"), invited("pia", :programmer))
-    tab = colleague.open_tab("/songs/{hold_first_meeting(admin)[2]}")
+    tab = colleague.open_tab("/songs/{accept_four_proposals(admin)[2]}")
     tab.click("Undo")
     expect tab.texts(css("header .place")) == ["Unplaced"] and not tab.is_visible("Undo")
     expect tab.is_checked("In the line-up")
@@ -318,7 +316,7 @@ test "Undo is offered from each decision until it's used or a week opens" with t
     for place in [Place.resting, :dropped, :heavy] {
       expect not tab.is_visible("Undo")
       tab.click("Decide")
-      choose(tab, place)
+      choose_place(tab, place)
       tab.click("Save the decision")
       if place != :heavy { tab.click("Undo") }
     }
