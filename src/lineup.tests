@@ -138,3 +138,17 @@ test "the library and the line-up say why a song can't be added, in either langu
     expect lined_up(admin) == []
   })
 }
+
+test "a new song that the line-up has no room for isn't left in the library" with test_tabs {
+  set_time_limit(5m)
+  play(() => {
+    admin = signed_in("admin")
+    ids = List.filled_by(40, number => line_up(admin, ["Song {number}"])[0])
+    tab = admin.open_tab("/planning")
+    tab.type("Title", "One more")
+    tab.type("Artist", "Zoé")
+    tab.click("Add song")
+    expect tab.is_visible("The line-up is full at 40 songs. Take one off first.")
+    expect admin.send(Server.songs.library()).map(song => song.id) == ids
+  })
+}

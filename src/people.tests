@@ -3,7 +3,7 @@ import json
 import test_tabs
 import server/scenarios { anonymous, checkpoint, wait }
 import ./account
-import ./helpers { id_of, invite, invited, mailed_code, signed_in }
+import ./helpers { id_of, invite, invited, joined, mailed_code, signed_in }
 import ./main { play }
 import ./people
 import ./reset
@@ -30,6 +30,26 @@ test "an admin invites someone as a programmer, demotes them, and disables them"
     office.click("Manage ann@example.com")
     office.click("Disable the account")
     expect ann.send(Server.people.list()) fails e and e.kind is :signed_out
+  })
+}
+
+test "the Panel screen counts the listeners who can sign in, as an admin changes them"
+    with scenarios, test_tabs {
+  play(() => {
+    (admin, _) = (signed_in("admin"), joined("ann"))
+    _ = invite(admin, "di", :listener)
+    office = admin.open_tab("/people")
+    office.click("Manage ann@example.com")
+    office.click("Disable the account")
+    expect office.has_text(test_tabs.css("hgroup"), "0 listeners are on the panel.")
+
+    office.click("Manage ann@example.com")
+    office.click("Enable the account")
+    office.click("Manage di@example.com")
+    office.click("Withdraw the invitation")
+    expect office.has_text(test_tabs.css("hgroup"), "1 listener is on the panel.")
+    expect not office.is_visible("di@example.com") and office.is_visible("ann@example.com")
+    expect signed_in("ann").send(Server.account.me()).name == "ann"
   })
 }
 

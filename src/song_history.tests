@@ -1,7 +1,9 @@
 import random
 import test_tabs { BrowserTab, css }
 import server/scenarios
-import ./helpers { add_song, line_up, panel_of, run_week, signed_in, table_rows }
+import ./helpers {
+  add_song, line_up, panel_of, proposed, run_totals, run_week, signed_in, table_rows,
+}
 import ./main { play }
 import ./songs
 
@@ -49,6 +51,24 @@ test "a song's screen follows its listeners from not knowing it, through liking 
 
     tab.click("Songs")
     expect table_rows(tab) == ["Minuit Les Ondes | Unplaced | Rest it Fading Few answers | 4 | "]
+  })
+}
+
+test "a week that nobody answers leaves a song its latest advice, its mark and its proposal" {
+  play(() => {
+    (admin, panel) = (signed_in("admin"), panel_of(10))
+    ids = line_up(admin, ["Minuit"])
+    for totals in ["0/10/0/0", "0/8/2/0", "0/0/0/0"] { run_totals(admin, panel, ids, [totals]) }
+    tab = admin.open_tab("/results?week=3")
+    expect tab.texts(css(".verdict:has(.entry) h2")) == ["Give it time 1"]
+    expect tab.texts(css(".entry p")) == ["Nobody answered."]
+
+    tab.visit("/songs/{ids[0]}")
+    expect tab.texts(css(".latest > *"))
+      == ["Play heavily", "Week 2 · Liked by 8 of the 10 who know it.", "Fading"]
+    tab.click("Songs")
+    expect tab.texts(css("tbody .chip")) == ["Play heavily", "Fading"]
+    expect proposed(admin) == ["Minuit heavy 1 2"]
   })
 }
 

@@ -5,8 +5,8 @@ import test_tabs { css }
 import server/scenarios { TestClient }
 import ./answering
 import ./helpers {
-  add_song, add_to_lineup, give_answers, joined, line_up, open_week, panel_of, rename_song,
-  run_week, signed_in, table_rows,
+  add_song, add_to_lineup, give_answers, give_place, joined, line_up, open_week, panel_of,
+  rename_song, run_week, set_excerpt, signed_in, silence, table_rows,
 }
 import ./main { play }
 import ./own_history
@@ -201,6 +201,24 @@ test "a correction during a week shows from the next, and the history carries on
     expect table_rows(phone)
       == ["Minuit Les Ondes | 1 2 Week 1: asked as “Minuti” by Les Ondes | Tired of it | 2"]
     expect phone.count(css(`.step[aria-label="Week 1: Like it"]`)) == 1
+  })
+}
+
+test "a correction is trimmed, and leaves alone the song's place and its excerpt" with test_tabs {
+  play(() => {
+    (admin, ann) = (signed_in("admin"), joined("ann"))
+    song = line_up(admin, ["Minit"])[0]
+    set_excerpt(admin, song)
+    give_place(admin, song, :light)
+    open_week(admin)
+    rename_song(admin, song, "  Minuit ")
+    expect admin.send(Server.songs.library()).map(it => (it.name.title, it.place))
+      == [("Minuit", :light)]
+
+    phone = ann.open_tab("/")
+    phone.click("Listen to Minit")
+    expect phone.attribute(css("audio"), "src") == "/excerpts/{song}?v=1"
+    expect ann.get("/excerpts/{song}?v=1").bytes() == silence()
   })
 }
 

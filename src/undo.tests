@@ -6,10 +6,10 @@ import server/scenarios { TestClient, anonymous, kill, start, wait }
 import ../share/places { Place }
 import ./decisions
 import ./helpers {
-  accept_every_proposal, add_song, add_to_lineup, all_places, choose_place, give_answers,
-  give_place, invited, joined, line_up, lined_up, march, open_week, panel_of, proposed, rest_of,
-  run_totals, run_two_weeks, run_week, shown_count, shown_proposals, signed_in, table_rows,
-  totaling, undo_last,
+  accept_every_proposal, accept_proposal, add_song, add_to_lineup, all_places, choose_place,
+  give_answers, give_place, invited, joined, line_up, lined_up, march, open_week, panel_of,
+  proposed, rest_of, run_totals, run_two_weeks, run_week, shown_count, shown_proposals, signed_in,
+  table_rows, totaling, undo_last,
 }
 import ./lineup
 import ./main { play }
@@ -119,6 +119,22 @@ test "an undo is refused while the line-up has no room for the song that it woul
   })
 }
 
+test "an undo that's too late, or is a second one, gets that reason even if the line-up is full" {
+  set_time_limit(5m)
+  play(() => {
+    admin = signed_in("admin")
+    [a, b, ..] = List.filled_by(40, number => line_up(admin, ["Song {number}"])[0]) else never
+    give_place(admin, a, :dropped)
+    give_place(admin, b, :heavy)
+    undo_last(admin, b)
+    _ = line_up(admin, ["New"])
+    open_week(admin)
+    expect undo_last(admin, a) fails e
+      and e.message == "A week has opened since that decision, so it can't be undone."
+    expect undo_last(admin, b) fails e and e.message == "That decision has already been undone."
+  })
+}
+
 test "a song that was added under a mistaken place leaves the line-up if its old one bars it" {
   play(() => {
     admin = signed_in("admin")
@@ -145,6 +161,20 @@ test "an undo leaves alone what else was done to the line-up" {
     }
 
     expect lined_up(admin) == ["Added"]
+  })
+}
+
+test "undoing each Accept brings back both proposals, and only the song that it took off" {
+  play(() => {
+    admin = signed_in("admin")
+    ids = run_two_weeks(admin, panel_of(10), [:loved, :disliked])
+    admin.send(Server.lineup.set_listed(ids[0], false))
+    for shown in admin.send(Server.playlist.get()).proposed { accept_proposal(admin, shown) }
+    expect all_places(admin) == [:heavy, :dropped] and lined_up(admin) == []
+    expect open_week(admin) fails e and e.message == "Put at least one song in the line-up."
+
+    for id in ids { undo_last(admin, id) }
+    expect proposed(admin) == ["A heavy 1 2", "C dropped 1 2"] and lined_up(admin) == ["C"]
   })
 }
 

@@ -1,12 +1,13 @@
 import tasks
 import test_tabs { css }
-import server/scenarios { TestClient, checkpoint, kill, start, wait }
+import server/scenarios { TestClient, checkpoint, kill, move_clock, start, wait }
 import ./helpers { invited, joined, line_up, march, open_week, signed_in }
 import ./lineup
 import ./main { play }
 import ./planning
 import ./songs
 import ./state { SongName }
+import ./results
 
 with scenarios
 
@@ -27,6 +28,21 @@ test "a week closes by itself at midnight in Paris, and only then can the next o
     expect open_dates(admin) is none
     open_week(admin)
     expect open_dates(admin) == WeekDates { number: 2, first_day: march(2), last_day: march(7) }
+  })
+}
+
+test "a week that ends as summer time begins closes at midnight in Paris, an hour earlier" {
+  play(() => {
+    admin = signed_in("admin")
+    _ = line_up(admin, ["Minuit"])
+    open_week(admin, march(28))
+    move_clock(24h * 27 + 12h)
+    wait((time.parse("2027-03-28T21:58:00Z") else never) - Clock.now())
+    expect open_dates(signed_in("admin"))?.number == 1
+
+    wait(3m)
+    expect signed_in("admin").send(Server.results.report(1))?.dates
+      == WeekDates { number: 1, first_day: march(1), last_day: march(28) }
   })
 }
 
