@@ -1,11 +1,8 @@
 #!/usr/bin/env python3
 """Starts the built server on before_playlist.zip, which was saved by the last release that had no
 playlist. It has the songs A to E, and two closed weeks with the totals below."""
-import os
-import pathlib
-import shutil
-
 from built_server import ADMIN, Person, running_server
+from earlier_data import check_library, unpack_data
 
 # These are don't know, like, tired and dislike.
 A_TO_D = [(0, 8, 1, 1), (0, 5, 4, 1), (0, 2, 1, 7), (6, 0, 0, 4)]
@@ -19,18 +16,11 @@ def check_totals():
         assert [(it["unknown"], it["like"], it["tired"], it["dislike"]) for it in tallies] == totals, tallies
 
 
-def check_library(places, lineup):
-    library = admin.call("songs/library")
-    assert [song["place"] for song in library] == places, library
-    assert "".join(song["name"]["title"] for song in library if song["is_in_lineup"]) == lineup, library
-
-
-os.umask(0o077)
-shutil.unpack_archive(pathlib.Path(__file__).with_name("before_playlist.zip"), "data")
+unpack_data("before_playlist.zip")
 with running_server():
     admin.call("account/sign_in", **ADMIN)
     check_totals()
-    check_library(["unplaced"] * 5, "ABCDE")
+    check_library(admin, ["unplaced"] * 5, "ABCDE")
     proposed = admin.call("playlist/get")["proposed"]
     assert [(it["song"]["name"]["title"], it["proposal"]["place"]) for it in proposed] == [
         ("A", "heavy"), ("B", "resting"), ("C", "dropped"), ("D", "light"),
@@ -40,6 +30,6 @@ with running_server():
 
 with running_server():
     check_totals()
-    check_library(["heavy", "resting", "dropped", "light", "unplaced"], "ADE")
+    check_library(admin, ["heavy", "resting", "dropped", "light", "unplaced"], "ADE")
     assert admin.call("playlist/get") == decided
     assert decided["proposed"] == [] and decided["placed"][1]["rest"]["return_week"] == 7, decided

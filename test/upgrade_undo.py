@@ -1,20 +1,12 @@
 #!/usr/bin/env python3
 """Starts the built server on before_undo.zip, which was saved by the last release that had no undo.
 It has the songs A, B and C. A was dropped from the line-up, and no week has opened since."""
-import os
-import pathlib
-import shutil
 import urllib.error
 
 from built_server import ADMIN, Person, running_server
+from earlier_data import check_library, unpack_data
 
 admin = Person()
-
-
-def check_library(places, lineup):
-    library = admin.call("songs/library")
-    assert [song["place"] for song in library] == places, library
-    assert "".join(song["name"]["title"] for song in library if song["is_in_lineup"]) == lineup, library
 
 
 def can_undo(song_id):
@@ -28,13 +20,12 @@ def refusal_to_undo(song_id, seen_count):
         return refusal.read().decode()
 
 
-os.umask(0o077)
-shutil.unpack_archive(pathlib.Path(__file__).with_name("before_undo.zip"), "data")
+unpack_data("before_undo.zip")
 with running_server():
     admin.call("account/sign_in", **ADMIN)
     a, b, _ = [song["id"] for song in admin.call("songs/library")]
     assert not can_undo(a) and "before there was a way to undo it" in refusal_to_undo(a, 1)
-    check_library(["dropped", "unplaced", "unplaced"], "BC")
+    check_library(admin, ["dropped", "unplaced", "unplaced"], "BC")
 
     # A new decision can be undone, back to the old one.
     admin.call("decisions/decide", song_id=a, seen_count=1, place="heavy")
@@ -42,9 +33,9 @@ with running_server():
     admin.call("decisions/decide", song_id=b, seen_count=0, place="resting")
 
 with running_server():
-    check_library(["dropped", "resting", "unplaced"], "C")
+    check_library(admin, ["dropped", "resting", "unplaced"], "C")
     assert can_undo(b) and refusal_to_undo(b, 1) is None
 
 with running_server():
-    check_library(["dropped", "unplaced", "unplaced"], "BC")
+    check_library(admin, ["dropped", "unplaced", "unplaced"], "BC")
     assert not can_undo(a) and not can_undo(b)

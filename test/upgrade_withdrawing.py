@@ -2,11 +2,8 @@
 """Starts the built server on before_withdrawing.zip, which was saved by the last release that let
 invitations outlast an admin. Al and Bo accepted as admins, Pia as a programmer and Lou as a
 listener. Bo invited Cy as an admin and Di as a listener, and neither has accepted."""
-import os
-import pathlib
-import shutil
-
 from built_server import ADMIN, Person, running_server
+from earlier_data import unpack_data
 
 admin = Person()
 
@@ -23,8 +20,7 @@ def disable(name):
     return admin.call("people/set_disabled", id=people()[name]["id"], is_disabled=True)
 
 
-os.umask(0o077)
-shutil.unpack_archive(pathlib.Path(__file__).with_name("before_withdrawing.zip"), "data")
+unpack_data("before_withdrawing.zip")
 with running_server():
     admin.call("account/sign_in", **ADMIN)
     assert disable("Lou") == [] and disable("Pia") == []

@@ -1,16 +1,14 @@
 #!/usr/bin/env python3
-"""Starts the built server on old_data.zip, which was saved by the last release that told ' from ’.
-It has "L'amour fou" and "L’amour fou" by Zaz, and a closed week in which one listener liked the
-first and disliked the second."""
+"""Starts the built server on before_name_matching.zip, which was saved by the last release that told
+' from ’. It has "L'amour fou" and "L’amour fou" by Zaz, and a closed week in which one listener
+liked the first and disliked the second."""
 import io
 import json
-import os
-import pathlib
-import shutil
 import urllib.error
 import wave
 
 from built_server import ADMIN, Person, in_three_days, running_server
+from earlier_data import unpack_data
 
 TWINS = ["L'amour fou", "L’amour fou"]
 LIVE = "L’amour fou (live)"
@@ -64,8 +62,7 @@ def check_first_week():
     assert [trail["answers"][0]["answer"] for trail in trails] == ["like", "dislike"], trails
 
 
-os.umask(0o077)
-shutil.unpack_archive(pathlib.Path(__file__).with_name("old_data.zip"), "data")
+unpack_data("before_name_matching.zip")
 with running_server():
     admin.call("account/sign_in", **ADMIN)
     listener.call("account/sign_in", email="0@example.com", password="a-long-password")
