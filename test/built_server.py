@@ -6,6 +6,7 @@ import os
 import re
 import subprocess
 import time
+import urllib.error
 import urllib.request
 import uuid
 
@@ -29,6 +30,15 @@ class Person:
         }
         request = urllib.request.Request(f"{URL}/_calls/{export}", body, headers)
         return json.loads(self.browser.open(request, timeout=30).read() or "null")
+
+
+def refusal_of(attempt):
+    """Runs `attempt`, which has to be refused, and returns the reason."""
+    try:
+        attempt()
+    except urllib.error.HTTPError as refusal:
+        return json.load(refusal)["message"]
+    raise AssertionError("the call wasn't refused")
 
 
 def wait_for(attempt):

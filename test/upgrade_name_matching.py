@@ -4,14 +4,14 @@
 liked the first and disliked the second."""
 import io
 import json
-import urllib.error
 import wave
 
-from built_server import ADMIN, Person, in_three_days, running_server
+from built_server import ADMIN, Person, in_three_days, refusal_of, running_server
 from earlier_data import unpack_data
 
 TWINS = ["L'amour fou", "L’amour fou"]
 LIVE = "L’amour fou (live)"
+MATCHES = "That song is already in the library."
 admin, listener = Person(), Person()
 
 
@@ -25,14 +25,6 @@ def titles(songs):
 
 def rename(song_id, was, now):
     admin.call("songs/rename", id=song_id, change={"was": by_zaz(was), "now": by_zaz(now)})
-
-
-def is_refused_as_a_match(attempt):
-    try:
-        attempt()
-    except urllib.error.HTTPError as refusal:
-        return json.load(refusal)["message"] == "That song is already in the library."
-    return False
 
 
 def add_excerpt(song_id):
@@ -81,9 +73,9 @@ with running_server():
     questions = listener.call("answering/latest")["questions"]
     assert [(it["excerpt_version"], it["answer"]) for it in questions] == [(1, "tired")] * 2, questions
 
-    assert is_refused_as_a_match(lambda: admin.call("songs/add", name=by_zaz("L‘amour fou")))
+    assert refusal_of(lambda: admin.call("songs/add", name=by_zaz("L‘amour fou"))) == MATCHES
     for song_id, title in zip(song_ids, TWINS):
-        assert is_refused_as_a_match(lambda: rename(song_id, title, title.upper()))
+        assert refusal_of(lambda: rename(song_id, title, title.upper())) == MATCHES
         rename(song_id, title, title)
     rename(song_ids[1], TWINS[1], LIVE)
 
