@@ -56,25 +56,25 @@ pub fn record(edit db: State, song_id: Str, place: Place, length: RestLength, no
   require not db.undos_on(song_id).has(db.decisions_on(song_id).size + 1)
 
   rest_weeks = if place is :resting { some(length) } else { none }
-  took_off_lineup = place is :resting | :dropped and db.lineup.has(song_id)
+  takes_off_lineup = place is :resting | :dropped and db.lineup.has(song_id)
   var made = db.decisions_on(song_id)
   made.push(Decision {
     place,
     rest_weeks,
     made_at: now,
     next_week: db.next_week(),
-    took_off_lineup,
+    undo_effect: if takes_off_lineup { :restores_place_and_lineup } else { :restores_place },
   })
 
   db.decisions.put(song_id, made)
-  if took_off_lineup { db.lineup.remove(song_id) }
+  if takes_off_lineup { db.lineup.remove(song_id) }
 }
 
 // The decision stays saved, and stops counting. The song's place, rest and proposal are all worked
 // out from the last one that does count, so they need no putting back.
 export mutation undo(staff: Staff, edit db: State, song_id: Text, seen_count: Seen<Int>) {
   spec newest_before = (old db).decisions_on(song_id).last()
-  spec puts_back = newest_before?.took_off_lineup == true
+  spec puts_back = newest_before?.undo_effect == :restores_place_and_lineup
 
   // Only the newest decision is undone, once, and before another week opens.
   claim if succeeds {
@@ -108,8 +108,10 @@ export mutation undo(staff: Staff, edit db: State, song_id: Text, seen_count: Se
   made = db.decisions_on(song_id)
   newest = made.last() else fail calls.invalid("That song has no decision to undo.")
   if is_newest_undone(db, song_id) { fail calls.invalid("That decision has already been undone.") }
-  took_off_lineup = newest.took_off_lineup
-    else fail calls.invalid("That decision was made before there was a way to undo it.")
+  if newest.undo_effect is :unavailable {
+    fail calls.invalid("That decision was made before there was a way to undo it.")
+  }
+
   if newest.next_week != db.next_week() {
     fail calls.invalid("A week has opened since that decision, so it can't be undone.")
   }
@@ -117,7 +119,7 @@ export mutation undo(staff: Staff, edit db: State, song_id: Text, seen_count: Se
   db.undos.put(song_id, db.undos_on(song_id) + [Int(made.size)])
   if not db.may_list(song_id, db.next_week()) {
     db.lineup.remove(song_id)  // It may have been added while the mistaken place allowed that.
-  } else if took_off_lineup {
+  } else if newest.undo_effect is :restores_place_and_lineup {
     lineup.add(edit db, song_id)
   }
 }

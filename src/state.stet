@@ -104,15 +104,47 @@ pub type BallotKey = (Int, Text)
 // What the panel said of one song in one week. It's saved as the week closes, and names nobody.
 pub data Result { tally: Tally, comparison: Comparison? = none }
 
+// What undoing a decision would do. It's `unavailable` for one that was made before there were
+// undos, since nothing says whether that took its song off the line-up.
+pub type UndoEffect = unavailable | restores_place | restores_place_and_lineup
+
 // A programmer gave a song this place, at a time when `next_week` was the next to open.
-// `took_off_lineup` is none if it was saved before decisions could be undone.
 pub data Decision {
+  place: Place,
+  rest_weeks: RestLength?,
+  made_at: Moment,
+  next_week: Int,
+  undo_effect: UndoEffect,
+} where (rest_weeks is not none) == (place == :resting)
+
+pub Decision is store.Row {
+  version = 2
+
+  fn upgrade(take old: DecisionV1) -> Decision {
+    Decision {
+      place: old.place,
+      rest_weeks: old.rest_weeks,
+      made_at: old.made_at,
+      next_week: old.next_week,
+      undo_effect: match old.took_off_lineup {
+        none => :unavailable
+        some(false) => :restores_place
+        some(true) => :restores_place_and_lineup
+      },
+    }
+  }
+}
+
+// This is a Decision as earlier releases saved it. Only `upgrade` reads one.
+data DecisionV1 {
   place: Place,
   rest_weeks: RestLength?,
   made_at: Moment,
   next_week: Int,
   took_off_lineup: Bool? = none,
 } where (rest_weeks is not none) == (place == :resting)
+
+pub DecisionV1 is store.Row
 
 // The week after those that a rest sits out.
 pub fn Decision.return_week(self) -> Int? {
@@ -223,7 +255,7 @@ pub fn State.can_undo(self, song_id: Str) -> Bool {
   made = @decisions_on(song_id)
   made.last() is some(newest)
     and not @undos_on(song_id).has(made.size)
-    and newest.took_off_lineup is not none
+    and newest.undo_effect != :unavailable
     and newest.next_week == @next_week()
 }
 

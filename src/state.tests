@@ -8,8 +8,16 @@ const deadline = start + 168h
 const open_week = Week { songs: ["minuit"], opened_at: start, closes_at: deadline }
 const closed_week = Week { ..open_week, is_closed: true }
 const one_fan = Result { tally: Tally { like: 1 } }
-const lightly = Decision { place: :light, rest_weeks: none, made_at: start, next_week: 1 }
-const undoable = Decision { ..lightly, next_week: 3, took_off_lineup: false }
+
+const lightly = Decision {
+  place: :light,
+  rest_weeks: none,
+  made_at: start,
+  next_week: 1,
+  undo_effect: :unavailable,
+}
+
+const undoable = Decision { ..lightly, next_week: 3, undo_effect: :restores_place }
 
 // Week 1 has closed, and week 2 is open.
 fn sample_state() -> State {
@@ -25,7 +33,7 @@ fn sample_state() -> State {
     ("slip", undoable),
     ("undone", undoable),
     ("overtaken", Decision { ..undoable, next_week: 2 }),
-    ("old", Decision { ..undoable, took_off_lineup: none }),
+    ("old", Decision { ..undoable, undo_effect: :unavailable }),
   ] {
     sample.songs.insert(id, Song { ..midnight, title: id })
     sample.decisions.insert(id, [lightly, newest])
