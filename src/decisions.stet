@@ -7,7 +7,7 @@ import ./access
 import ./lineup
 import ./paris
 import ./rests { Rest }
-import ./state { Decision, SongName, State }
+import ./state { Decision, DecisionLog, SongName, State }
 
 // `seen_count` is the song's `change_count` when it was shown. Its place wouldn't do, since a
 // colleague may have chosen the same one again. `rest_weeks` is only read for a rest.
@@ -53,7 +53,7 @@ export mutation decide(
 
 pub fn record(edit db: State, song_id: Str, place: Place, length: RestLength, now: Moment) {
   // This holds of consistent rows, where only a decision that's been made can have been undone.
-  require not db.undos_on(song_id).has(db.decisions_on(song_id).size + 1)
+  require db.decision_log(song_id).is_next_number_free()
 
   rest_weeks = if place is :resting { some(length) } else { none }
   takes_off_lineup = place is :resting | :dropped and db.lineup.has(song_id)
@@ -105,18 +105,9 @@ export mutation undo(staff: Staff, edit db: State, song_id: Text, seen_count: Se
 
   _ = access.song(db, staff, song_id)
   check_unchanged(db, song_id, seen_count)
-  made = db.decisions_on(song_id)
-  newest = made.last() else fail calls.invalid("That song has no decision to undo.")
-  if is_newest_undone(db, song_id) { fail calls.invalid("That decision has already been undone.") }
-  if newest.undo_effect is :unavailable {
-    fail calls.invalid("That decision was made before there was a way to undo it.")
-  }
-
-  if newest.next_week != db.next_week() {
-    fail calls.invalid("A week has opened since that decision, so it can't be undone.")
-  }
-
-  db.undos.put(song_id, db.undos_on(song_id) + [Int(made.size)])
+  log = db.decision_log(song_id)
+  newest = decision_to_undo(log, db.next_week())
+  db.undos.put(song_id, log.undone + [log.newest_number()])
   if not db.may_list(song_id, db.next_week()) {
     db.lineup.remove(song_id)  // It may have been added while the mistaken place allowed that.
   } else if newest.undo_effect is :restores_place_and_lineup {
@@ -124,13 +115,25 @@ export mutation undo(staff: Staff, edit db: State, song_id: Text, seen_count: Se
   }
 }
 
-fn is_newest_undone(db: State, song_id: Str) -> Bool {
-  db.undos_on(song_id).has(db.decisions_on(song_id).size)
+// This repeats the conditions of `State.can_undo` on purpose, to give each its reason. The claims
+// above check one against the other, so don't merge the two.
+fn decision_to_undo(log: DecisionLog, next_week: Int) -> Decision {
+  newest = log.made.last() else fail calls.invalid("That song has no decision to undo.")
+  if log.is_newest_undone() { fail calls.invalid("That decision has already been undone.") }
+  if newest.undo_effect is :unavailable {
+    fail calls.invalid("That decision was made before there was a way to undo it.")
+  }
+
+  if newest.next_week != next_week {
+    fail calls.invalid("A week has opened since that decision, so it can't be undone.")
+  }
+
+  newest
 }
 
 pub fn check_unchanged(db: State, song_id: Str, seen_count: Seen<Int>) {
   count = db.change_count(song_id)
-  if is_newest_undone(db, song_id) {
+  if db.decision_log(song_id).is_newest_undone() {
     seen_count.check_unchanged(
       count,
       message: "Someone has undone that song's decision since it was shown. Check its place.",
@@ -177,13 +180,19 @@ pub data PastDecision {
 
 // They go from the oldest.
 pub fn history(db: State, song_id: Str) -> List<PastDecision> {
-  (made, undone) = (db.decisions_on(song_id), db.undos_on(song_id))
-  List.filled_by(made.size, i => PastDecision {
-    number: i + 1,
-    place: made[i].place,
-    day: paris.day_of(made[i].made_at),
-    next_week: made[i].next_week,
-    rest_weeks: made[i].rest_weeks,
-    is_undone: undone.has(i + 1),
-  })
+  log = db.decision_log(song_id)
+  var past = List<PastDecision>()
+  for number in 1..=log.newest_number() {
+    made = log.decision(number)
+    past.push(PastDecision {
+      number,
+      place: made.place,
+      day: paris.day_of(made.made_at),
+      next_week: made.next_week,
+      rest_weeks: made.rest_weeks,
+      is_undone: log.is_undone(number),
+    })
+  }
+
+  past
 }

@@ -52,7 +52,11 @@ pub fn add_due_songs(edit db: State) {
   }
 }
 
+// This repeats the conditions of `State.may_list` on purpose, to give each its reason. The claim
+// checks one against the other, so don't merge the two.
 fn check_place_allows(db: State, song_id: Str) {
+  claim succeeds == db.may_list(song_id, db.next_week())
+
   last = db.last_decision(song_id) else return
   if last.place is :dropped {
     fail calls.invalid("That song has been dropped. Give it another place before you add it.")

@@ -2,6 +2,7 @@
 // the reply is sent. rules.stet says how they may change.
 part consistency
 part rules
+part song_decisions
 part true_results
 part true_results_proofs
 
@@ -163,7 +164,7 @@ pub type State {
   pub results: store.Table<(Text, Int), Result> = store.Table(),  // by song and week
   pub reminders: store.Table<Text, ()> = store.Table(),  // the ids of those who want them
   pub decisions: store.Table<Text, List<Decision>> = store.Table(),  // by song, from the oldest
-  pub undos: store.Table<Text, List<Int>> = store.Table(),  // the numbers of a song's undone ones
+  pub undos: store.Table<Text, List<Int>> = store.Table(),  // by song, as in a DecisionLog
 
   // The ids of the listeners whose invitations were open when an admin was disabled or demoted.
   pub old_invitations: store.Table<Text, ()> = store.Table(),
@@ -215,57 +216,6 @@ pub fn State.times_asked(self, song_id: Str) -> Int { @weeks.count_by(it => it.s
 // Their numbers, from the first.
 pub fn State.weeks_asked(self, song_id: Str) -> List<Int> {
   @weeks.all_with_key(it => it.song, song_id).keys()
-}
-
-// They're numbered from 1, and include those that were undone.
-pub fn State.decisions_on(self, song_id: Str) -> List<Decision> { @decisions.get(song_id) else [] }
-
-pub fn State.undos_on(self, song_id: Str) -> List<Int> { @undos.get(song_id) else [] }
-
-// This only ever goes up, so it tells whether a song's place was touched since it was shown.
-pub fn State.change_count(self, song_id: Str) -> Int {
-  @decisions_on(song_id).size + @undos_on(song_id).size
-}
-
-// The last one that hasn't been undone.
-pub fn State.last_decision(self, song_id: Str) -> Decision? {
-  claim if @undos.row(song_id) is none { result == @decisions.row(song_id)?.last() }
-
-  last_standing(@decisions_on(song_id), @undos_on(song_id))
-}
-
-fn last_standing(made: [Decision], undone: [Int]) -> Decision? {
-  // The rules and the code both rely on this, so only these claims would notice a mistake in it.
-  claim (result is none) == every i in 0..made.size { undone.has(i + 1) }
-  claim result is none or any i in 0..made.size {
-    result == made[i]
-      and not undone.has(i + 1)
-      and every later in i + 1..made.size { undone.has(later + 1) }
-  }
-
-  for i, decision in reverse made {
-    if not undone.has(i + 1) { return decision }
-  }
-
-  none
-}
-
-// An undo goes back one step only, and not past a week's opening.
-pub fn State.can_undo(self, song_id: Str) -> Bool {
-  made = @decisions_on(song_id)
-  made.last() is some(newest)
-    and not @undos_on(song_id).has(made.size)
-    and newest.undo_effect != :unavailable
-    and newest.next_week == @next_week()
-}
-
-// A place isn't saved apart from the decisions and undos, so nothing else can change it.
-pub fn State.place_of(self, song_id: Str) -> Place { @last_decision(song_id)?.place else :unplaced }
-
-// Whether its place lets the song be on that week's list.
-pub fn State.may_list(self, song_id: Str, week: Int) -> Bool {
-  last = @last_decision(song_id) else return true
-  last.place != :dropped and (last.return_week() else week) <= week
 }
 
 pub State is store.Tables
