@@ -51,6 +51,7 @@ export mutation decide(
   record(edit db, song_id, place, rest_weeks else usual_rest_weeks, tx.now)
 }
 
+// allow(slow-guard): its `require` reads a song's undos, and it copies at least as many decisions
 pub fn record(edit db: State, song_id: Str, place: Place, length: RestLength, now: Moment) {
   // This holds of consistent rows, where only a decision that's been made can have been undone.
   require db.decision_log(song_id).is_next_number_free()

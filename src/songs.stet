@@ -56,7 +56,8 @@ export mutation add(_: Staff, edit db: State, edit tx: Tx, name: SongName) -> Te
 
 pub fn create(edit db: State, edit tx: Tx, name: SongName) -> Text {
   id = tx.new_id()
-  song = Song { title: unicode.trim(name.title), artist: unicode.trim(name.artist) }
+  SongName { title, artist } = trimmed(name)
+  song = Song { title, artist }
   check_name_is_free(db, id, song)
   db.songs.insert(id, song)
   id
@@ -64,8 +65,8 @@ pub fn create(edit db: State, edit tx: Tx, name: SongName) -> Text {
 
 export mutation rename(staff: Staff, edit db: State, id: Text, change: Edit<SongName>) -> SongName {
   saved = access.song(db, staff, id)
-  name = change.over(saved.name())
-  var renamed = Song { ..saved, title: unicode.trim(name.title), artist: unicode.trim(name.artist) }
+  SongName { title, artist } = trimmed(change.over(saved.name()))
+  var renamed = Song { ..saved, title, artist }
   if renamed.name() == saved.name() { return saved.name() }
   check_name_is_free(db, id, renamed)
 
@@ -89,6 +90,12 @@ export mutation delete(staff: Staff, edit db: State, id: Text, seen: Seen<SongNa
   db.decisions.remove(id)
   db.undos.remove(id)
   db.songs.remove(id)
+}
+
+// Trimming can't make a name blank or too long. The prover can't see that, so it's tested again.
+fn trimmed(name: SongName) -> SongName {
+  // allow(slow-guard): each has at most 120 characters
+  SongName { title: unicode.trim(name.title), artist: unicode.trim(name.artist) }
 }
 
 fn check_name_is_free(db: State, id: Str, song: Song) {
