@@ -1,4 +1,3 @@
-// What becomes of open invitations when an admin is disabled or demoted.
 import random
 import tasks
 import test_tabs { css }
@@ -8,7 +7,6 @@ import ./helpers { id_of, invite, invited, signed_in }
 import ./main { play }
 import ./people
 import ./reset
-import ./roles { Role }
 
 with scenarios
 

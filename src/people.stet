@@ -1,17 +1,14 @@
-// What staff and admins do to other people's accounts. Each can change those of a lower rank, and
-// admins can also demote or disable each other. Nobody can change their own, so an admin is always
-// left.
+// What staff and admins do to other people's accounts. access.stet says who may change whose, and
+// invitations.stet says when an invitation may give a role.
 //
 // Nothing here sets a password or an address, since whoever can do that can sign in as anyone, and
 // read what's private to them. People choose their own passwords, by a link that's mailed to them.
-import calls
 import server/backend { After, Staff, Tx }
 import server/members
-import server/password_reset
-import ./account
+import ./access
 import ./account { UserName }
 import ./account_mail
-import ./roles
+import ./invitations { Invitation }
 import ./roles { Role }
 import ./state { database, State }
 
@@ -45,8 +42,7 @@ export query list(staff: Staff) -> List<Person> {
     role: roles.with_rank(member.role),
     is_invited: member.invited,
     is_disabled: member.disabled,
-    may_change: member.role < staff.role
-      or (member.role == staff.role and staff.role >= Role.admin.rank() and member.id != staff.id),
+    may_change: access.may_change(staff, member),
   })
 }
 
@@ -65,27 +61,9 @@ export mutation invite(_: Staff, name: UserName, email: Text, role: Role) -> Aft
   After(Invitation { name, email, role })
 }
 
-data Invitation { name: UserName, email: Text, role: Role }
-
-Invitation is backend.Change {
-  fn save(self, staff: Staff, edit db: State, edit tx: Tx) {
-    if @role is not :listener { roles.check_at_least(staff.role, :admin) }
-    member = password_reset.invite(edit tx, @email, members.as_staff(staff), database)
-    members.set_role(edit tx, member.id, @role.rank(), members.as_staff(staff), database)
-    db.names.put(member.id, @name)
-    db.old_invitations.remove(member.id)
-  }
-}
-
 // Removes someone who hasn't accepted, which ends their link and frees their address.
 export mutation withdraw(staff: Staff, edit db: State, edit tx: Tx, id: Text) {
-  remove_invited(staff, edit db, edit tx, id)
-}
-
-fn remove_invited(staff: Staff, edit db: State, edit tx: Tx, id: Str) {
-  members.withdraw_invitation(edit tx, id, members.as_staff(staff), database)
-  db.names.remove(id)
-  db.old_invitations.remove(id)
+  invitations.withdraw(staff, edit db, edit tx, id)
 }
 
 // Returns the addresses of any invitations that this withdrew.
@@ -96,16 +74,11 @@ export mutation set_role(
   id: Text,
   role: Role,
 ) -> List<Text> {
-  roles.check_at_least(staff.role, :admin)
-  if role is not :listener and tx.members.get(id)?.invited == true and db.old_invitations.has(id) {
-    fail calls.invalid(
-      "That invitation was open when an admin was disabled or demoted. To give that role, invite them again."
-    )
-  }
-
+  access.check_may_give_roles(staff)
+  invitations.check_may_give(db, tx, id, role)
   loses_admin = is_joined_admin(tx, id) and role is not :admin
   members.set_role(edit tx, id, role.rank(), members.as_staff(staff), database)
-  if loses_admin { withdraw_staff_invitations(staff, edit db, edit tx) } else { [] }
+  if loses_admin { invitations.after_admin_leaves(staff, edit db, edit tx) } else { [] }
 }
 
 // For someone who has left. They're signed out and can't sign in, and their rows stay. Returns the
@@ -123,27 +96,11 @@ export mutation set_disabled(
   }
 
   members.disable(edit tx, id, members.as_staff(staff), database)
-  if is_joined_admin(tx, id) { withdraw_staff_invitations(staff, edit db, edit tx) } else { [] }
+  if is_joined_admin(tx, id) { invitations.after_admin_leaves(staff, edit db, edit tx) } else { [] }
 }
 
 fn is_joined_admin(tx: Tx, id: Str) -> Bool {
   tx.members.get(id) is some(member)
     and not member.invited
     and roles.with_rank(member.role) is :admin
-}
-
-// An admin can send an invitation to an address of their own, or raise the role of one that someone
-// else sent. So when they go, no open invitation may give more than a listener's role.
-fn withdraw_staff_invitations(staff: Staff, edit db: State, edit tx: Tx) -> List<Text> {
-  var withdrawn = List<Text>()
-  for member in tx.members.list().items.filter(member => member.invited) {
-    if roles.with_rank(member.role) is :listener {
-      db.old_invitations.put(member.id, ())
-    } else {
-      remove_invited(staff, edit db, edit tx, member.id)
-      withdrawn.push(member.name)
-    }
-  }
-
-  withdrawn
 }

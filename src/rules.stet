@@ -20,7 +20,7 @@ pub State is saved_state.Stored {
       reminders,
       decisions,
       undos,
-      old_invitations,
+      invited_before_admin_left,
     } = after
 
     is_programmer = tx.role >= Role.programmer.rank()
@@ -36,9 +36,12 @@ pub State is saved_state.Stored {
     kept_reminders = tx.keeps_rule("nobody can ask for someone else's reminders", only_own_reminder)
     proved require kept_reminders
 
-    same_invitations = old_invitations.all_changes(before.old_invitations, (_, _, _) => false)
-    kept_invitations =
-      tx.keeps_rule("only a programmer can renew an invitation", same_invitations or is_programmer)
+    same_invitations =
+      invited_before_admin_left.all_changes(before.invited_before_admin_left, (_, _, _) => false)
+    kept_invitations = tx.keeps_rule(
+      "only a programmer can change who was invited before an admin left",
+      same_invitations or is_programmer,
+    )
     proved require kept_invitations
 
     // ## Songs

@@ -166,8 +166,8 @@ pub type State {
   pub decisions: store.Table<Text, List<Decision>> = store.Table(),  // by song, from the oldest
   pub undos: store.Table<Text, List<Int>> = store.Table(),  // by song, as in a DecisionLog
 
-  // The ids of the listeners whose invitations were open when an admin was disabled or demoted.
-  pub old_invitations: store.Table<Text, ()> = store.Table(),
+  // The ids of those whose latest invitation was open when an admin was disabled or demoted.
+  pub invited_before_admin_left: store.Table<Text, ()> = store.Table(),
 }
 
 // The number of the last week that opened, or 0 if none has.
@@ -218,7 +218,7 @@ pub fn State.weeks_asked(self, song_id: Str) -> List<Int> {
   @weeks.all_with_key(it => it.song, song_id).keys()
 }
 
-pub State is store.Tables
+pub State is store.Tables { invited_before_admin_left as "old_invitations" }
 
 pub const database = saved_state.Database<State>.new()
 

@@ -40,7 +40,7 @@ fn sample_state() -> State {
   }
 
   sample.undos.insert("undone", [2])
-  sample.old_invitations.insert("di", ())
+  sample.invited_before_admin_left.insert("di", ())
   sample
 }
 
@@ -94,10 +94,12 @@ test "nobody can ask for someone else's reminders" {
   expect breaks(rule, each("bo", "pia"), db => db.reminders.put("ann", ()))
 }
 
-test "only a programmer can renew an invitation" {
-  rule = "only a programmer can renew an invitation"
-  expect is_allowed("pia", db => db.old_invitations.remove("di"))
-  expect breaks(rule, each("di", ""), db => db.old_invitations.remove("di"))
+test "only a programmer can change who was invited before an admin left" {
+  rule = "only a programmer can change who was invited before an admin left"
+  expect is_allowed("pia", db => db.invited_before_admin_left.remove("di"))
+  expect breaks(rule, each("di", ""), db => db.invited_before_admin_left.remove("di"))
+  expect is_allowed("pia", db => db.invited_before_admin_left.put("ed", ()))
+  expect breaks(rule, each("ed", ""), db => db.invited_before_admin_left.put("ed", ()))
 }
 
 test "only a programmer can change the songs" {
