@@ -10,7 +10,7 @@ import unicode
 import server/backend_uploads { SavedFile }
 import server/members
 import server/private_rows { Private }
-import server/saved_state
+import server/saved_state { Tx }
 import server/store
 import ../share/advice
 import ../share/answers { Answer, Tally }
