@@ -68,14 +68,14 @@
   "site/src/decision_dialog.Say.rest_length: Weeks to sit out, from 1 to {max}": "Semaines de repos, de 1 à {max}",
   "site/src/decision_dialog.Say.save: Save the decision": "Enregistrer la décision",
   "site/src/decision_dialog.Say.takes_off: This takes it off the line-up. A week that's open still asks about it.": "Le titre sort alors de la sélection. Il reste en test dans une semaine déjà ouverte.",
-  "site/src/excerpt_views.Say.add: Add an excerpt": "Ajouter un extrait",
-  "site/src/excerpt_views.Say.ask_to_remove: Remove the excerpt? Listeners will only have the title to go by.": "Supprimer l’extrait ? Les auditeurs n’auront plus que le nom du titre.",
-  "site/src/excerpt_views.Say.cannot_play: That excerpt couldn't be played.": "Impossible de lire cet extrait.",
-  "site/src/excerpt_views.Say.listen: Listen to {title}": "Écouter {title}",
-  "site/src/excerpt_views.Say.remove: Remove": "Supprimer",
-  "site/src/excerpt_views.Say.remove_excerpt: Remove the excerpt": "Supprimer l’extrait",
-  "site/src/excerpt_views.Say.stop: Stop {title}": "Arrêter {title}",
-  "site/src/excerpt_views.Say.why: Add ten seconds or so of the chorus, so that listeners can recognize the song. It can be up to 5 MB.": "Ajoutez une dizaine de secondes du refrain, pour que les auditeurs reconnaissent le titre. 5 Mo au plus.",
+  "site/src/excerpt_editor.Say.add: Add an excerpt": "Ajouter un extrait",
+  "site/src/excerpt_editor.Say.ask_to_remove: Remove the excerpt? Listeners will only have the title to go by.": "Supprimer l’extrait ? Les auditeurs n’auront plus que le nom du titre.",
+  "site/src/excerpt_editor.Say.remove: Remove": "Supprimer",
+  "site/src/excerpt_editor.Say.remove_excerpt: Remove the excerpt": "Supprimer l’extrait",
+  "site/src/excerpt_editor.Say.why: Add ten seconds or so of the chorus, so that listeners can recognize the song. It can be up to 5 MB.": "Ajoutez une dizaine de secondes du refrain, pour que les auditeurs reconnaissent le titre. 5 Mo au plus.",
+  "site/src/excerpt_player.Say.cannot_play: That excerpt couldn't be played.": "Impossible de lire cet extrait.",
+  "site/src/excerpt_player.Say.listen: Listen to {title}": "Écouter {title}",
+  "site/src/excerpt_player.Say.stop: Stop {title}": "Arrêter {title}",
   "site/src/figures_table.Say.about: “Know it” is a share of those who answered, and the tick on a bar marks half of them. The three opinions are shares of those who know the song, in italics if too few do. “Fans now tired” follows the listeners who liked it last time and answered again.": "« Connu » est une part des répondants, et le trait sur la barre en marque la moitié. Les trois avis sont des parts de ceux qui connaissent le titre, en italique s’ils sont trop peu. « Fans lassés » suit les auditeurs qui l’aimaient la dernière fois et ont répondu de nouveau.",
   "site/src/figures_table.Say.advice: Advice": "Conseil",
   "site/src/figures_table.Say.answers: Answers": "Réponses",

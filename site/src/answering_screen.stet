@@ -6,7 +6,7 @@ import ../../share/answers { Answer }
 import ../../src/account
 import ../../src/answering { Question, Questionnaire }
 import ./answer_labels { AnswerChip, AnswerIcon, answer_label }
-import ./excerpt_views { PlayButton, Player, stop_playing }
+import ./excerpt_player { PlayButton, Player, recording_of, stop_playing }
 import ./layout { Shell }
 import ./reminder_switch { ReminderSwitch }
 import ./song_label { SongLabel }
@@ -91,13 +91,15 @@ view OpenQuestion(question: Question, week: Int) {
     none => question.answer
   }
 
+  live recording = recording_of(question.song_id, question.excerpt_version)
+
   fn choose(chosen: Answer?) { Server.answering.set(question.song_id, week, chosen) }
 
   <li tabindex="-1">
     <div class="asked">
       <SongLabel name={question.name}/>
-      if question.excerpt_version is some(version) {
-        <PlayButton song_id={question.song_id} version={version} title={question.name.title}/>
+      if @recording is some(recording) {
+        <PlayButton recording={recording} title={question.name.title}/>
       }
     </div>
     <div class="choices">
@@ -117,8 +119,8 @@ view OpenQuestion(question: Question, week: Int) {
         <Icon name={icons.x}/>
       </button>
     }
-    if question.excerpt_version is some(version) {
-      <Player song_id={question.song_id} version={version} key={version}/>
+    if @recording is some(recording) {
+      <Player recording={recording} key={recording.version}/>
     }
   </li>
 }

@@ -7,7 +7,7 @@ import ../../src/lineup
 import ../../src/song_history
 import ../../src/songs { LibrarySong }
 import ./advice_labels { AdviceChip, FadingMark }
-import ./excerpt_views { ExcerptEditor }
+import ./excerpt_editor { ExcerptEditor }
 import ./layout { Shell }
 import ./song_forms { LineupSwitch, RenameDialog }
 import ./song_label { Record }
