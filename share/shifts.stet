@@ -63,6 +63,12 @@ pub fn Shifts.from(self, earlier: Answer) -> Tally {
 // How many listeners answered in both weeks.
 pub fn Shifts.listeners(self) -> Int { Answer.all.sum(answer => @from(answer).answered()) }
 
+// What the listeners who liked a song last time, and answered again, say now. There are none if it
+// has no earlier week to be compared with.
+pub fn returning_fans(comparison: Comparison?) -> Tally {
+  comparison?.shifts.from_like else Tally {}
+}
+
 // A song is fading when at least one in five of its returning fans has grown tired of it. That can
 // show a week or two before the advice turns to resting it.
 pub fn Shifts.is_fading(self) -> Bool {

@@ -30,12 +30,10 @@ progress.lit::-webkit-progress-value { background: var(--on-air) }
 progress.lit::-moz-progress-bar { background: var(--on-air) }
 progress.lit::-webkit-progress-bar { background: none }
 
-.song-link { text-decoration: none }
-.song-link:hover strong { text-decoration: underline }
 /* A dialog may quote a song's name, which can be one long word. */
 dialog { overflow-wrap: anywhere }
-/* The notice of withdrawn invitations may list any number of addresses. */
-.toast[data-kind=warning] { align-items: start; max-height: 50dvh; overflow-y: auto; overflow-wrap: anywhere }
+/* Text that's too long for a toast wraps and scrolls. Text that fits is left as it is. */
+.toast > span { max-height: 47dvh; overflow-y: auto; overflow-wrap: anywhere }
 .asked-as { display: block; color: var(--muted-foreground); font-weight: 400; white-space: normal; overflow-wrap: anywhere }
 .eyebrow { color: var(--primary-text); font-size: .9rem; font-weight: 600 }
 

@@ -126,7 +126,7 @@ test "a notice of many long addresses fits a phone" with test_tabs {
     phone.click("Manage bo@example.com")
     phone.click("Disable the account")
     expect phone.has_text(css(".toast"), "20 open invitations")
-    expect not phone.overflows_horizontally(css(".toast"))
+    expect not phone.overflows_horizontally(css(".toast, .toast > span"))
     expect phone.bounding_box(css(".toast")).height < 500.0
     expect phone.is_focused("Manage bo@example.com")
   })

@@ -38,7 +38,7 @@ pub data Figures {
 pub Figures is fields.Fields
 
 pub fn Figures.new(tally: Tally, comparison: Comparison?) -> Figures {
-  returning_fans = comparison?.shifts.from_like else Tally {}
+  returning_fans = shifts.returning_fans(comparison)
   Figures {
     tally,
     returning_fans,

@@ -9,7 +9,7 @@ import ./advice_labels { AdviceChip, FadingMark, advice_label }
 import ./layout { Shell }
 import ./place_labels { PlaceBadge, place_heading, place_label }
 import ./song_forms { LineupSwitch, NewSongForm }
-import ./song_label { SongLabel }
+import ./song_label { SongLink }
 import ./tally_views { FewAnswersMark }
 
 table Say                 | text: Literal? {
@@ -60,9 +60,7 @@ view LibraryScreen() at "/songs" in Shell {
 
 view SongCell(song: LibrarySong, field: Str) {
   match field {
-    "song.name.title" => <a class="song-link" href="/songs/{song.id}">
-      <SongLabel name={song.name}/>
-    </a>
+    "song.name.title" => <SongLink song_id={song.id} name={song.name}/>
     "song.place" => <PlaceBadge place={song.place}/>
     "song.advice" => <span class="chips">
       if song.advice is some(given) { <AdviceChip advice={given}/> } else { "–" }

@@ -8,7 +8,7 @@ import ../../src/songs { LibrarySong }
 import ./advice_labels { AdviceChip, FadingMark }
 import ./place_labels { PlaceBadge }
 import ./song_forms { NewSongForm }
-import ./song_label { SongLabel }
+import ./song_label { SongLabel, SongLink, song_address }
 import ./tally_views { FewAnswersMark }
 
 table Say               | text: Literal? {
@@ -34,10 +34,10 @@ pub view LineupList(songs: List<LibrarySong>) {
 
 view LineupRow(song: LibrarySong) {
   <li>
-    <a class="song-link" href="/songs/{song.id}"><SongLabel name={song.name}/></a>
+    <SongLink song_id={song.id} name={song.name}/>
     <span class="chips">
       if song.excerpt_version is none {
-        <a class="button ghost small" href="/songs/{song.id}">{say(:add_excerpt)}</a>
+        <a class="button ghost small" href={song_address(song.id)}>{say(:add_excerpt)}</a>
       }
       if song.is_fading { <FadingMark/> }
       <FewAnswersMark tally={song.tally}/>

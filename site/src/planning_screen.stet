@@ -75,9 +75,9 @@ view PlanningScreen() at "/planning" in Shell {
 }
 
 view OpeningForm(number: Int, songs: List<LibrarySong>, today: time.Date) {
-  live decision = calls.deciding_on(songs.map(song => song.id))
+  live shown_lineup = calls.deciding_on(songs.map(song => song.id))
 
-  <form class="card" on.submit={await Server.weeks.open(number, @decision.seen, form)}>
+  <form class="card" on.submit={await Server.weeks.open(number, @shown_lineup.seen, form)}>
     <DeadlineField today={today} name="last_day" value={today.plus_days(6)}/>
     <small class="muted">{say(:opening_detail)}</small>
     <button class="primary" disabled={songs.is_empty()}>{say(:open(number))}</button>

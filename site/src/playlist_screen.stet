@@ -14,7 +14,7 @@ import ./decision_dialog { DecisionDialog }
 import ./layout { Shell }
 import ./place_labels { PlaceBadge, place_label, rest_label }
 import ./playlist_sheet { playlist_sheet }
-import ./song_label { SongLabel }
+import ./song_label { SongLink }
 import ./tally_views { reason }
 import ./week_labels { week_name }
 
@@ -78,13 +78,13 @@ view PlaylistScreen() at "/playlist" in Shell {
 }
 
 view Proposals(proposed: List<ProposedSong>, on.decide: Deciding) {
-  live decision = calls.deciding_on(proposed.map(it => it.proposal))
+  live shown_proposals = calls.deciding_on(proposed.map(it => it.proposal))
 
   <section>
     <header>
       <hgroup><h2>{say(:proposals)}</h2><p>{say(:how(advice.enough_answers))}</p></hgroup>
       if not proposed.is_empty() {
-        <button class="primary" on.click={await Server.playlist.accept_all(@decision.seen)}>
+        <button class="primary" on.click={await Server.playlist.accept_all(@shown_proposals.seen)}>
           {say(:accept_all)}
         </button>
       }
@@ -101,10 +101,10 @@ view Proposals(proposed: List<ProposedSong>, on.decide: Deciding) {
 }
 
 view ProposalRow(song: Standing, proposal: Proposal, on.decide: Deciding) {
-  live decision = calls.deciding_on(song.change_count)
+  live shown_count = calls.deciding_on(song.change_count)
 
   <li class="proposal">
-    <a class="song-link" href="/songs/{song.id}"><SongLabel name={song.name}/></a>
+    <SongLink song_id={song.id} name={song.name}/>
     <div class="why">
       <p class="chips">
         <PlaceBadge place={song.place}/>
@@ -121,7 +121,7 @@ view ProposalRow(song: Standing, proposal: Proposal, on.decide: Deciding) {
       <button
         class="small"
         aria-label={say(:accept_for(song.name.title))}
-        on.click={await Server.playlist.accept(@decision.seen, proposal)}
+        on.click={await Server.playlist.accept(@shown_count.seen, proposal)}
       >
         {say(:accept)}
       </button>
@@ -176,9 +176,7 @@ view PlacedSongs(place: Place, songs: List<Standing>, on.decide: Deciding) {
 
 view PlacedCell(song: Standing, field: Str, on.decide: Deciding) {
   match field {
-    "song.name.title" => <a class="song-link" href="/songs/{song.id}">
-      <SongLabel name={song.name}/>
-    </a>
+    "song.name.title" => <SongLink song_id={song.id} name={song.name}/>
     "song.rest.return_week" => if song.rest is some(rest) { {rest_label(rest)} }
     "song.decided_on" => if song.decided_on is some(day) { {locale.date(day)} }
     else => <button

@@ -14,7 +14,7 @@
 .verdict .row:empty { display: none }
 
 /* The table would otherwise squeeze a name until it broke ordinary words. */
-.song-link { display: inline-block; min-width: 10.25rem }
+.roomy { display: inline-block; min-width: 10.25rem }
 
 @media (max-width: 62rem) { .verdicts { grid-template-columns: repeat(2, minmax(0, 1fr)) } }
 @media (max-width: 34rem) { .verdicts { grid-template-columns: minmax(0, 1fr) } }

@@ -10,7 +10,7 @@ import ./advice_labels { AdviceIcon, FadingMark, advice_label, tone_of }
 import ./figures_table { FigureCell, Figures, FiguresNote, figure_columns }
 import ./layout { Shell }
 import ./results_sheet { results_sheet }
-import ./song_label { SongLabel }
+import ./song_label { SongLabel, SongLink, song_address }
 import ./tally_views { FewAnswersMark, Legend, reason }
 import ./week_labels { week_days, week_name }
 
@@ -104,7 +104,7 @@ view AdviceColumn(kind: Advice, songs: List<SongResult>) {
     if songs.is_empty() { <p class="muted">{say(:nothing)}</p> }
     for song in @ranked {
       <div class="entry">
-        <a href="/songs/{song.id}"><SongLabel name={song.name}/></a>
+        <a href={song_address(song.id)}><SongLabel name={song.name}/></a>
         <p>{reason(song.tally)}</p>
         <div class="row">
           if song.comparison?.shifts.is_fading() else false { <FadingMark/> }
@@ -143,7 +143,7 @@ view SongsTable(songs: List<SongResult>) {
   <data_table.Table table={@table} label={say(:figures)}>
     view cell(row, field) {
       if field == "name.title" {
-        <a class="song-link" href="/songs/{row.id}"><SongLabel name={row.name}/></a>
+        <SongLink class="roomy" song_id={row.id} name={row.name}/>
       } else {
         <FigureCell figures={row.figures} field={field}/>
       }

@@ -2,7 +2,8 @@
 import browser
 import messages
 import ../../share/advice
-import ../../share/answers { Answer, Tally }
+import ../../share/answers { Answer }
+import ../../share/shifts { returning_fans }
 import ../../src/results { Report, SongResult }
 import ./advice_labels { advice_label }
 import ./answer_labels { answer_label }
@@ -30,7 +31,7 @@ fn headings() -> List<Text> {
 }
 
 fn cells(song: SongResult) -> List<Text> {
-  fans = song.comparison?.shifts.from_like else Tally {}
+  fans = returning_fans(song.comparison)
   [Text(song.name.title), Text(song.name.artist), advice_label(advice.advise(song.tally))]
     + Answer.all.map(answer => "{song.tally.count(answer)}")
     + ["{fans.answered()}", "{fans.tired}"]

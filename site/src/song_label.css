@@ -3,6 +3,9 @@
 .song strong { color: var(--foreground); font-weight: 600 }
 .song small { color: var(--muted-foreground); font-size: .875em; font-weight: 400 }
 
+.song-link { text-decoration: none }
+.song-link:hover strong { text-decoration: underline }
+
 .record { flex: none; width: var(--record-size, 2.25rem); height: var(--record-size, 2.25rem) }
 .vinyl { fill: light-dark(#201c2b, #3a3548) }
 .groove { fill: none; stroke: #ffffff2b; stroke-width: .7 }

@@ -11,6 +11,12 @@ Say is translated
 // This follows a week that had another name for the song.
 pub fn asked_as(name: SongName) -> Text { say(:asked_as(name.title, name.artist)) }
 
+pub fn song_address(id: Str) -> Href { "/songs/{id}" }
+
+pub view SongLink(song_id: Str, name: SongName, ...a) {
+  <a class="song-link" href={song_address(song_id)} ...><SongLabel name={name}/></a>
+}
+
 pub view SongLabel(name: SongName) {
   <span class="song">
     <Record name={name}/>

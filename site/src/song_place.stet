@@ -25,7 +25,7 @@ table Say           | text: Literal? {
 Say is translated
 
 pub view SongPlace(song: Standing, made: List<PastDecision>, can_undo: Bool) {
-  live decision = calls.deciding_on(song.change_count)
+  live shown_count = calls.deciding_on(song.change_count)
   var deciding: Standing? = none
 
   <section class="song-place">
@@ -36,7 +36,7 @@ pub view SongPlace(song: Standing, made: List<PastDecision>, can_undo: Bool) {
         if song.rest is some(rest) { <small class="muted">{rest_label(rest)}</small> }
         <button on.click={@deciding = song}>{say(:decide)}</button>
         if can_undo {
-          <button on.click={await Server.decisions.undo(song.id, @decision.seen)}>
+          <button on.click={await Server.decisions.undo(song.id, @shown_count.seen)}>
             {say(:undo)}
           </button>
         }

@@ -57,7 +57,7 @@ view SongScreen(id: Text) at "/songs/{id}" in Shell {
 }
 
 view SongButtons(song: LibrarySong) {
-  live decision = calls.deciding_on(song.name)
+  live shown_name = calls.deciding_on(song.name)
   var is_renaming = false
 
   action delete() {
@@ -65,7 +65,7 @@ view SongButtons(song: LibrarySong) {
 
     question = say(:ask_to_delete(song.name.title))
     if await dialog.confirm(question, accept: say(:delete), is_destructive: true) {
-      await Server.songs.delete(song.id, @decision.seen)
+      await Server.songs.delete(song.id, @shown_name.seen)
       router.replace("/songs")
     }
   }
