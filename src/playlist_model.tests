@@ -1,7 +1,7 @@
-// Runs random seasons on the server and on a plain model, which is written from NOTES.md. The model
-// counts a rest down as weeks open, and forgets a song's weeks at each decision, where the server
-// works both out from week numbers. For an undo, the model keeps a copy of the song that never got
-// the decision. Don't share code between them.
+// Runs random seasons on the server and on a plain model, which is written from README.md and
+// NOTES.md. The model counts a rest down as weeks open, and forgets a song's weeks at each
+// decision, where the server works both out from week numbers. For an undo, the model keeps a copy
+// of the song that never got the decision. Don't share code between them.
 import calls
 import random
 import server/scenarios { TestClient }

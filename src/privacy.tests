@@ -1,6 +1,6 @@
 // Where the promise of secrecy stops. A programmer is sent totals and shifts, and these scenes
 // show how those can give one listener away, even in a week that the whole panel answered. If you
-// close one of these gaps, change its scene, and what README.md and NOTES.md say of it.
+// close one of these gaps, change its scene, and what README.md says of it.
 import test_tabs { css }
 import server/scenarios { TestClient }
 import ../share/answers { Tally }

@@ -82,7 +82,7 @@ fn last_counted(db: State, song_id: Str, limit: Int?) -> CountedWeek? {
 }
 
 // ## What has to be proposed
-// This is written from NOTES.md, and the code above is proved against it, so don't merge the two.
+// This is written from README.md, and the code above is proved against it, so don't merge the two.
 
 // Only a closed week has a result.
 spec fn counts(db: State, song_id: Text, week: Int) -> Bool {
