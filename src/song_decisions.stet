@@ -12,7 +12,12 @@ pub fn DecisionLog.decision(self, number: Int) -> Decision { @made[number - 1] }
 
 pub fn DecisionLog.is_undone(self, number: Int) -> Bool { @undone.has(number) }
 
-pub fn DecisionLog.is_newest_undone(self) -> Bool { @is_undone(@newest_number()) }
+pub fn DecisionLog.is_newest_undone(self) -> Bool {
+  // `can_undo` and the code that it checks both call this, so only this claim would notice a mistake.
+  claim result == @undone.has(@made.size)
+
+  @is_undone(@newest_number())
+}
 
 // If it weren't, a new decision would be taken for an undone one.
 pub fn DecisionLog.is_next_number_free(self) -> Bool { not @is_undone(@newest_number() + 1) }
