@@ -1,8 +1,9 @@
 // The helpers that scenes share. One that only a single file needs stays in that file.
 //
-// `Server.FILE.NAME(…)` makes the call that the page would. A client's `send` sends it and returns
-// the result, or fails as it would on the page. `post_call` returns the whole reply. A helper fails
-// if its call is refused, which a test checks as in `expect undo_last(admin, id) fails e and …`.
+// `Server.FILE.NAME(…)` makes the call that the page would, and needs that FILE to be imported. A
+// client's `send` sends it and returns the result, or fails as it would on the page. `post_call`
+// returns the whole reply. A helper fails too if its call is refused, which a test checks as in
+// `expect undo_last(admin, id) fails e and …`.
 import calls { Edit, Seen }
 import test_tabs { BrowserTab, css }
 import time

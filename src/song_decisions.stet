@@ -13,7 +13,7 @@ pub fn DecisionLog.decision(self, number: Int) -> Decision { @made[number - 1] }
 pub fn DecisionLog.is_undone(self, number: Int) -> Bool { @undone.has(number) }
 
 pub fn DecisionLog.is_newest_undone(self) -> Bool {
-  // `can_undo` and the code that it checks both call this, so only this claim would notice a mistake.
+  // `can_undo` and the code that it checks both call this, so only this claim would notice a slip.
   claim result == @undone.has(@made.size)
 
   @is_undone(@newest_number())
